@@ -1,0 +1,95 @@
+// Chords, and how the notes that are sounding differ from one.
+import ./notes { Note, NoteName, name_of, octave }
+
+pub table Quality | suffix: Str | words: Str {
+  major           | ""          | "major"
+  minor           | "m"         | "minor"
+  suspended       | "sus4"      | "suspended"
+  seventh         | "7"         | "seventh"
+  major_seventh   | "maj7"      | "major seventh"
+  minor_seventh   | "m7"        | "minor seventh"
+}
+
+// Whether a chord has the note that's this many semitones above its root.
+table has_interval(quality: Quality, semitones: Int) -> Bool {
+  :major         | 0 or 4 or 7       => true
+  :minor         | 0 or 3 or 7       => true
+  :suspended     | 0 or 5 or 7       => true
+  :seventh       | 0 or 4 or 7 or 10 => true
+  :major_seventh | 0 or 4 or 7 or 11 => true
+  :minor_seventh | 0 or 3 or 7 or 10 => true
+  _              | _                 => false
+}
+
+pub data Chord { root: NoteName, quality: Quality }
+
+pub fn Chord.symbol(self) -> Text { "{@root.label}{@quality.suffix}" }
+pub fn Chord.title(self) -> Text { "{@root.label} {@quality.words}" }
+
+fn Chord.interval_to(self, name: NoteName) -> Int { (Int(name) - Int(@root) + octave) % octave }
+
+pub fn Chord.has(self, name: NoteName) -> Bool { has_interval(@quality, @interval_to(name)) }
+
+// The chord's note names, from its root upward.
+pub fn Chord.names(self) -> List<NoteName> {
+  claim every name: NoteName { result.has(name) == @has(name) }
+
+  NoteName.all.filter(name => @has(name)).sorted_by(name => @interval_to(name))
+}
+
+pub fn is_heard(name: NoteName, sounding: [Note]) -> Bool {
+  sounding.any(note => name_of(note) == name)
+}
+
+// A chord matches by its note names alone, so octaves, order and doubling make no difference.
+pub fn Chord.matches(self, sounding: [Note]) -> Bool {
+  claim result == every name: NoteName { @has(name) == is_heard(name, sounding) }
+
+  sounding.all(note => @has(name_of(note)))
+    and NoteName.all.all(name => not @has(name) or is_heard(name, sounding))
+}
+
+pub data Difference { extra: List<NoteName>, missing: List<NoteName> }
+
+pub fn Chord.difference(self, sounding: [Note]) -> Difference {
+  claim every name: NoteName {
+    result.extra.has(name) == (is_heard(name, sounding) and not @has(name))
+  }
+
+  claim every name: NoteName {
+    result.missing.has(name) == (@has(name) and not is_heard(name, sounding))
+  }
+
+  // A player is never turned down without a reason, nor given one for a chord that's right.
+  claim @matches(sounding) == (result.extra.is_empty() and result.missing.is_empty())
+
+  Difference {
+    extra: NoteName.all.filter(name => is_heard(name, sounding) and not @has(name)),
+    missing: @names().filter(name => not is_heard(name, sounding)),
+  }
+}
+
+// The chord that these notes make, if it's one that has a name here.
+pub fn recognize(sounding: [Note]) -> Chord? {
+  for root in NoteName.all {
+    for quality in Quality.all {
+      chord = Chord { root, quality }
+      if chord.matches(sounding) { return chord }
+    }
+  }
+
+  none
+}
+
+pub proof fn order_makes_no_difference(chord: Chord, sounding: [Note], shuffled: [Note]) {
+  require is_permutation(sounding, shuffled)
+  claim chord.matches(sounding) == chord.matches(shuffled)
+}
+
+pub proof fn octaves_make_no_difference(chord: Chord, sounding: [Note], moved: [Note]) {
+  require moved.size == sounding.size
+  require every i in 0..moved.size { (moved[i] - sounding[i]) % 12 == 0 }
+  claim chord.matches(sounding) == chord.matches(moved)
+}
+
+pub proof fn silence_is_no_chord(chord: Chord) { claim not chord.matches([]) }
