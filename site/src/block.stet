@@ -1,0 +1,68 @@
+// The apartment block: where its windows and balconies are, and which note each window holds.
+import ./geometry { Point, Rect }
+import ./notes { Note }
+
+pub const scene_width = 800.0
+pub const scene_height = 860.0
+pub const ground = 820.0
+
+pub const floor_count = 5
+pub const column_count = 3
+pub const window_count = floor_count * column_count
+
+pub const floor_height = 122.0
+pub const column_width = 164.0
+pub const window_width = 58.0
+pub const window_height = 66.0
+pub const balcony_width = 104.0
+pub const balcony_height = 20.0
+
+// Windows are numbered from left to right along each floor, starting at the bottom.
+pub type WindowId = Int where 0 <= it < window_count
+
+pub fn floor_of(window: WindowId) -> Int { window / column_count }
+pub fn column_of(window: WindowId) -> Int { window % column_count }
+
+pub fn window_center(window: WindowId) -> Point {
+  Point {
+    x: scene_width / 2.0 + F64(column_of(window) - 1) * column_width,
+    y: ground - F64(floor_of(window) + 1) * floor_height,
+  }
+}
+
+pub fn window_rect(window: WindowId) -> Rect {
+  Rect.around(window_center(window), window_width, window_height)
+}
+
+// A balcony juts out just under its window.
+pub fn balcony_rect(window: WindowId) -> Rect {
+  drop = Point { y: (window_height + balcony_height) / 2.0 }
+  Rect.around(window_center(window) + drop, balcony_width, balcony_height)
+}
+
+// Each window holds one note, and every note on a floor is higher than all the notes below it.
+pub data Block { notes: [Note; window_count], balconies: List<WindowId> }
+  where sings_higher_upstairs(notes)
+
+fn sings_higher_upstairs(notes: [Note; window_count]) -> Bool {
+  every upper in 0..window_count {
+    every lower in 0..window_count {
+      floor_of(upper) <= floor_of(lower) or notes[upper] > notes[lower]
+    }
+  }
+}
+
+pub proof fn higher_floors_sing_higher(block: Block, upper: WindowId, lower: WindowId) {
+  claim if floor_of(upper) > floor_of(lower) { block.notes[upper] > block.notes[lower] }
+}
+
+test "a higher floor is higher in the picture" {
+  expect window_center(0) == Point { x: 236.0, y: 698.0 }
+  expect window_center(14) == Point { x: 564.0, y: 210.0 }
+  expect balcony_rect(0) == Rect { left: 184.0, top: 731.0, right: 288.0, bottom: 751.0 }
+}
+
+test "notes may come in any order along a floor, but not from one floor to the next" {
+  expect sings_higher_upstairs([3, 1, 2, 4, 6, 5, 7, 8, 9, 10, 11, 12, 15, 14, 13])
+  expect not sings_higher_upstairs([4, 1, 2, 3, 6, 5, 7, 8, 9, 10, 11, 12, 15, 14, 13])
+}

@@ -1,0 +1,102 @@
+// The ball's flight. It's worked out whole before the ball leaves the hand, so the dotted line that
+// the player aims with and the throw that follows can't disagree, whatever the frame rate.
+import ./aim { Aim }
+import ./block { Block, WindowId, balcony_rect, ground, scene_width, window_count, window_rect }
+import ./geometry { Point, Rect }
+
+pub const ball_radius = 8.0
+pub const steps_a_second = 120
+
+const step_seconds = 1.0 / F64(steps_a_second)
+const gravity = 640.0
+const springiness = 0.72
+
+// The ball's glow gives out at this bounce, so that it can't rattle on a balcony for ever.
+const last_bounce = 5
+const max_steps = 8 * steps_a_second
+
+// `path` has the ball's position at each step, and `bounces` the steps at which it hit a balcony.
+pub type Flight {
+  pub readonly path: List<Point>,
+  pub readonly bounces: List<Int>,
+  first_touches: List<Int?>,
+}
+  claim @path.size > 0 and @first_touches.size == window_count
+  claim every window: WindowId { @first_touches[window] == first_touch(@path, window) }
+
+pub fn Flight.new(block: Block, aim: Aim) -> Flight {
+  (path, bounces) = trace_path(block.balconies.map(window => balcony_rect(window)), aim)
+  first_touches = List.filled_by(window_count, window => first_touch(path, window))
+  Flight { path, bounces, first_touches }
+}
+
+pub fn Flight.last_step(self) -> Int { @path.size - 1 }
+
+// Whether the ball has touched a window by this step. Touching it again changes nothing.
+pub fn Flight.has_passed(self, window: WindowId, step: Int) -> Bool {
+  claim result == any at in 0..@path.size { at <= step and touches(@path[at], window) }
+
+  @first_touches[window] is some(first) and first <= step
+}
+
+// Whether the ball touches a window anywhere on its way.
+pub fn Flight.passes(self, window: WindowId) -> Bool { @has_passed(window, @last_step()) }
+
+pub fn touches(ball: Point, window: WindowId) -> Bool {
+  window_rect(window).meets_circle(ball, ball_radius)
+}
+
+fn first_touch(path: [Point], window: WindowId) -> Int? {
+  path.find_where(ball => touches(ball, window))
+}
+
+data Ball { position: Point, velocity: Point }
+
+// Throws the ball just hard enough to peak where it's aimed, if nothing is in its way.
+fn Ball.thrown(aim: Aim) -> Ball {
+  hand = aim.thrower.hand()
+  offset = aim.peak() - hand
+  seconds = (-2.0 * offset.y / gravity).sqrt()
+  Ball { position: hand, velocity: Point { x: offset.x / seconds, y: -gravity * seconds } }
+}
+
+// Moves the ball on by one step, and returns true if it bounced.
+fn Ball.step(edit self, balconies: [Rect]) -> Bool {
+  pull = Point { y: gravity * step_seconds }
+  next = @position + (@velocity + pull / 2.0) * step_seconds
+  if not is_blocked(next, balconies) {
+    @position = next
+    @velocity += pull
+    return false
+  }
+
+  // If moving sideways alone would be blocked, the ball has hit the balcony's end.
+  if is_blocked(Point { x: next.x, y: @position.y }, balconies) {
+    @velocity.x *= -springiness
+  } else {
+    @velocity.y *= -springiness
+  }
+
+  true
+}
+
+fn is_blocked(ball: Point, balconies: [Rect]) -> Bool {
+  balconies.any(balcony => balcony.meets_circle(ball, ball_radius))
+}
+
+fn is_in_courtyard(ball: Point) -> Bool {
+  0.0 < ball.x < scene_width and ball.y < ground - ball_radius
+}
+
+fn trace_path(balconies: [Rect], aim: Aim) -> (List<Point>, List<Int>) {
+  var ball = Ball.thrown(aim)
+  var path: List<Point> = [ball.position]
+  var bounces = List<Int>()
+  for step in 1..=max_steps {
+    if ball.step(balconies) { bounces.push(step) }
+    path.push(ball.position)
+    if bounces.size == last_bounce or not is_in_courtyard(ball.position) { break }
+  }
+
+  (path, bounces)
+}
