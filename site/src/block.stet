@@ -6,16 +6,19 @@ pub const scene_width = 800.0
 pub const scene_height = 860.0
 pub const ground = 820.0
 
-pub const floor_count = 5
+pub const floor_count = 4
 pub const column_count = 3
 pub const window_count = floor_count * column_count
 
-pub const floor_height = 122.0
-pub const column_width = 164.0
+pub const floor_height = 138.0
+pub const column_width = 190.0
 pub const window_width = 58.0
 pub const window_height = 66.0
 pub const balcony_width = 104.0
 pub const balcony_height = 20.0
+
+// The street level has shops and a door, and the windows begin above it.
+const first_floor_y = 620.0
 
 // Windows are numbered from left to right along each floor, starting at the bottom.
 pub type WindowId = Int where 0 <= it < window_count
@@ -26,7 +29,7 @@ pub fn column_of(window: WindowId) -> Int { window % column_count }
 pub fn window_center(window: WindowId) -> Point {
   Point {
     x: scene_width / 2.0 + F64(column_of(window) - 1) * column_width,
-    y: ground - F64(floor_of(window) + 1) * floor_height,
+    y: first_floor_y - F64(floor_of(window)) * floor_height,
   }
 }
 
@@ -57,12 +60,12 @@ pub proof fn higher_floors_sing_higher(block: Block, upper: WindowId, lower: Win
 }
 
 test "a higher floor is higher in the picture" {
-  expect window_center(0) == Point { x: 236.0, y: 698.0 }
-  expect window_center(14) == Point { x: 564.0, y: 210.0 }
-  expect balcony_rect(0) == Rect { left: 184.0, top: 731.0, right: 288.0, bottom: 751.0 }
+  expect window_center(0) == Point { x: 210.0, y: 620.0 }
+  expect window_center(11) == Point { x: 590.0, y: 206.0 }
+  expect balcony_rect(0) == Rect { left: 158.0, top: 653.0, right: 262.0, bottom: 673.0 }
 }
 
 test "notes may come in any order along a floor, but not from one floor to the next" {
-  expect sings_higher_upstairs([3, 1, 2, 4, 6, 5, 7, 8, 9, 10, 11, 12, 15, 14, 13])
-  expect not sings_higher_upstairs([4, 1, 2, 3, 6, 5, 7, 8, 9, 10, 11, 12, 15, 14, 13])
+  expect sings_higher_upstairs([3, 1, 2, 4, 6, 5, 7, 8, 9, 12, 11, 10])
+  expect not sings_higher_upstairs([4, 1, 2, 3, 6, 5, 7, 8, 9, 12, 11, 10])
 }

@@ -54,7 +54,7 @@ data Ball { position: Point, velocity: Point }
 
 // Throws the ball just hard enough to peak where it's aimed, if nothing is in its way.
 fn Ball.thrown(aim: Aim) -> Ball {
-  hand = aim.thrower.hand()
+  hand = aim.spot.hand()
   offset = aim.peak() - hand
   seconds = (-2.0 * offset.y / gravity).sqrt()
   Ball { position: hand, velocity: Point { x: offset.x / seconds, y: -gravity * seconds } }

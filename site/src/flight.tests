@@ -1,6 +1,6 @@
 import ./notes { Note }
 
-const scale: [Note; 15] = [48, 50, 52, 53, 55, 57, 59, 60, 62, 64, 65, 67, 69, 71, 72]
+const scale: [Note; 12] = [48, 50, 52, 53, 55, 57, 59, 60, 62, 64, 65, 67]
 
 fn block_with(balconies: [WindowId]) -> Block { Block { notes: scale, balconies } }
 
@@ -10,41 +10,38 @@ fn passed(flight: Flight) -> List<Int> {
 
 test "with nothing in its way, the ball peaks where it's aimed" (aim: Aim) {
   path = Flight(block_with([]), aim).path
-  expect path[0] == aim.thrower.hand()
+  expect path[0] == aim.spot.hand()
   top = try path.min_by(point => point.y)
   expect top.y.is_near(F64(aim.y), 0.1) and top.x.is_near(F64(aim.x), 9.0)
 }
 
-test "a low lob passes the ground floor's windows, and no others" {
-  expect passed(Flight(block_with([]), Aim { thrower: :mira, x: 400, y: 690 })) == [0, 1, 2]
+test "a low lob passes the first floor's windows, and no others" {
+  expect passed(Flight(block_with([]), Aim { spot: :far_left, x: 400, y: 585 })) == [0, 1, 2]
 }
 
 test "a ball that's thrown straight up passes nothing" {
-  expect passed(Flight(block_with([]), Aim { thrower: :theo, x: 716, y: 100 })).is_empty()
+  expect passed(Flight(block_with([]), Aim { spot: :right, x: 495, y: 100 })).is_empty()
 }
 
-// This arc peaks over the left column, and comes down between that and the middle one.
-const over_left_column = Aim { thrower: :mira, x: 170, y: 420 }
-
 test "a ball that lands on a balcony bounces back up, though not as high" {
-  flight = Flight(block_with([3]), over_left_column)
+  flight = Flight(block_with([3]), Aim { spot: :far_left, x: 150, y: 320 })
   bounce = try flight.bounces.first()
   landing = flight.path[bounce]
-  expect landing.y.is_near(609.0 - ball_radius, 5.0)
+  expect landing.y.is_near(515.0 - ball_radius, 5.0)
   top = try flight.path[bounce..].min_by(point => point.y)
-  expect 490.0 < top.y < 520.0
+  expect 405.0 < top.y < 415.0
 }
 
 test "a ball that hits the underside of a balcony drops, and never reaches its peak" {
-  flight = Flight(block_with([6]), Aim { thrower: :mira, x: 450, y: 330 })
+  flight = Flight(block_with([6]), Aim { spot: :far_left, x: 450, y: 160 })
   expect flight.bounces.size == 1
-  expect flight.path.all(point => point.y > 507.0)
+  expect flight.path.all(point => point.y > 397.0)
 }
 
 test "a ball that hits the end of a balcony comes back" {
-  flight = Flight(block_with([3]), Aim { thrower: :mira, x: 220, y: 610 })
+  flight = Flight(block_with([3]), Aim { spot: :far_left, x: 190, y: 515 })
   expect flight.bounces.size == 1
-  expect (try flight.path.last()).x < 176.0
+  expect (try flight.path.last()).x < 150.0
 }
 
 test "the ball never goes into a balcony or through one" (aim: Aim, balconies: List<WindowId>) {
