@@ -3,6 +3,7 @@
 import ./aim { Aim }
 import ./block { Block, WindowId, balcony_rect, ground, scene_width, window_count, window_rect }
 import ./geometry { Point, Rect }
+import ./window_set { WindowSet }
 
 pub const ball_radius = 8.0
 pub const steps_a_second = 120
@@ -39,8 +40,12 @@ pub fn Flight.has_passed(self, window: WindowId, step: Int) -> Bool {
   @first_touches[window] is some(first) and first <= step
 }
 
-// Whether the ball touches a window anywhere on its way.
-pub fn Flight.passes(self, window: WindowId) -> Bool { @has_passed(window, @last_step()) }
+pub fn Flight.passed_by(self, step: Int) -> WindowSet {
+  WindowSet.matching(window => @has_passed(window, step))
+}
+
+// The windows that the ball touches anywhere on its way.
+pub fn Flight.passed(self) -> WindowSet { @passed_by(@last_step()) }
 
 pub fn touches(ball: Point, window: WindowId) -> Bool {
   window_rect(window).meets_circle(ball, ball_radius)

@@ -4,9 +4,7 @@ const scale: [Note; 12] = [48, 50, 52, 53, 55, 57, 59, 60, 62, 64, 65, 67]
 
 fn block_with(balconies: [WindowId]) -> Block { Block { notes: scale, balconies } }
 
-fn passed(flight: Flight) -> List<Int> {
-  List.filled_by(window_count, i => i).filter(window => flight.passes(window))
-}
+fn passed(flight: Flight) -> List<WindowId> { flight.passed().list() }
 
 test "with nothing in its way, the ball peaks where it's aimed" (aim: Aim) {
   path = Flight(block_with([]), aim).path

@@ -1,0 +1,135 @@
+// One song being played: the chords reached so far, and the throws at the next one.
+import ./aim { Aim }
+import ./block { WindowId }
+import ./chords { Chord }
+import ./flight { Flight }
+import ./songs { Song }
+import ./window_set { WindowSet }
+
+pub const max_throws = 2
+
+pub type Throws = Int where 0 <= it <= max_throws
+
+// A chord as the player reached it. The opening chord takes no throws.
+pub data Voicing { lights: WindowSet, throws: Throws }
+
+// A ball in the air, and how far along its flight it is.
+pub data Ball { flight: Flight, step: Int } where 0 <= step <= flight.last_step()
+
+// `settled` is what was lit when the ball last came down, and `throws` counts those that have come
+// down since the last chord.
+pub type Game {
+  pub readonly song: Song,
+  pub readonly reached: List<Voicing>,
+  pub readonly throws: Throws,
+  pub readonly ball: Ball?,
+  settled: WindowSet,
+}
+  claim 1 <= @reached.size <= @song.chords.size
+  // The chords that count are the song's own, in order, and each took one throw or two.
+  claim every i, voicing in @reached { @song.chords[i].matches(voicing.lights.notes(@song.block)) }
+  claim every i in 1..@reached.size { 1 <= @reached[i].throws <= 2 }
+  // Every try starts from the last chord, and there's no third throw.
+  claim if @throws == 0 { @settled == @reached[@reached.size - 1].lights }
+  claim if @ball is not none { @throws < 2 and @reached.size < @song.chords.size }
+
+pub fn Game.new(take song: Song) -> Game {
+  opening = song.opening
+  Game {
+    song,
+    reached: [Voicing { lights: opening, throws: 0 }],
+    throws: 0,
+    ball: none,
+    settled: opening,
+  }
+}
+
+// The chord that's asked for, which is none once the song is finished.
+pub fn Game.wanted(self) -> Chord? { @song.chords.get(@reached.size) }
+
+pub fn Game.last_chord(self) -> Chord { @song.chords[@reached.size - 1] }
+pub fn Game.is_finished(self) -> Bool { @reached.size == @song.chords.size }
+pub fn Game.total_throws(self) -> Int { @reached.sum(voicing => Int(voicing.throws)) }
+
+pub fn Game.lights(self) -> WindowSet {
+  ball = @ball else return @settled
+  @settled.toggled_by(ball.flight.passed_by(ball.step))
+}
+
+pub fn Game.can_throw(self) -> Bool {
+  @ball is none and @throws < max_throws and not @is_finished()
+}
+
+// Does nothing unless the player can throw.
+pub fn Game.throw(edit self, aim: Aim) {
+  claim if old @can_throw() {
+    @ball is some(ball) and ball.step == 0
+  } else {
+    identical(self, old self)
+  }
+
+  claim @settled == old @settled and @reached == old @reached and @throws == old @throws
+
+  if @can_throw() { @ball = Ball { flight: Flight(@song.block, aim), step: 0 } }
+}
+
+// Moves the ball along its flight, as far as the end at most.
+pub fn Game.fly(edit self, steps: Size) {
+  // A window that this throw has toggled stays toggled, however often the ball comes back to it.
+  claim every window: WindowId {
+    if (old self).is_toggled(window) { @is_toggled(window) }
+  }
+
+  // The windows that it has toggled are exactly those that it has touched.
+  claim every window: WindowId {
+    @is_toggled(window) == (@ball is some(ball) and ball.flight.has_passed(window, ball.step))
+  }
+
+  claim @settled == old @settled and @reached == old @reached and @throws == old @throws
+
+  if edit @ball is some(ball) { ball.step += min(steps, ball.flight.last_step() - ball.step) }
+}
+
+spec fn Game.is_toggled(self, window: WindowId) -> Bool {
+  @lights().has(window) != @settled.has(window)
+}
+
+pub fn Game.is_ball_down(self) -> Bool {
+  @ball is some(ball) and ball.step == ball.flight.last_step()
+}
+
+// Ends a throw whose ball has come down, and returns true if it reached the chord. A chord that's
+// only brushed in mid-flight doesn't count.
+pub fn Game.land(edit self) -> Bool {
+  require @is_ball_down()
+  claim @ball is none and @lights() == old @lights()
+  claim result == (old @wanted() is some(chord) and chord.matches(@lights().notes(@song.block)))
+  claim if result {
+    @throws == 0
+      and @reached == old @reached + [Voicing { lights: @lights(), throws: old @throws + 1 }]
+  } else {
+    @throws == old @throws + 1 and @reached == old @reached
+  }
+
+  lights = @lights()
+  is_reached = @song.chords[@reached.size].matches(lights.notes(@song.block))
+  @ball = none
+  @settled = lights
+  @throws += 1
+  if is_reached {
+    @reached.push(Voicing { lights, throws: @throws })
+    @throws = 0
+  }
+
+  is_reached
+}
+
+// Goes back to the last chord that was reached, with both throws to use again.
+pub fn Game.try_again(edit self) {
+  claim @reached == old @reached and @lights() == @reached[@reached.size - 1].lights
+  claim @can_throw() or @is_finished()
+
+  @ball = none
+  @settled = @reached[@reached.size - 1].lights
+  @throws = 0
+}

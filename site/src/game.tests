@@ -1,0 +1,87 @@
+import ./flight { touches }
+import ./known_throws {
+  past_a, past_a_and_g, past_d, past_e_and_f, past_g, past_nothing, twice_past_a,
+}
+import ./notes { full_name }
+import ./songs { songs }
+
+fn sounding(game: Game) -> Text {
+  game.lights().notes(game.song.block).sorted().map(note => full_name(note)).join(" ")
+}
+
+fn play(edit game: Game, aim: Aim) -> Bool {
+  game.throw(aim)
+  game.fly(10_000)
+  game.land()
+}
+
+test "one throw can reach a chord" {
+  var game = Game(songs[0])
+  expect sounding(game) == "G3 E4 C5" and game.wanted()?.symbol() == "Am"
+  expect play(edit game, past_a_and_g)
+  expect sounding(game) == "A3 E4 C5" and game.wanted()?.symbol() == "F"
+  expect game.total_throws() == 1
+}
+
+test "so can two" {
+  var game = Game(songs[0])
+  expect not play(edit game, past_g)
+  expect sounding(game) == "E4 C5"
+  expect play(edit game, past_a)
+  expect game.total_throws() == 2 and game.throws == 0
+}
+
+test "after two misses, the only way on is to try again from the last chord" {
+  var game = Game(songs[0])
+  expect play(edit game, past_a_and_g)
+  expect not play(edit game, past_d) and not play(edit game, past_nothing)
+  game.throw(past_e_and_f)
+  expect game.ball is none and sounding(game) == "A3 D4 E4 C5"
+  game.try_again()
+  expect sounding(game) == "A3 E4 C5" and game.can_throw() and game.total_throws() == 1
+}
+
+test "a chord that's only brushed in mid-flight doesn't count" {
+  var game = Game(songs[0])
+  expect not play(edit game, past_g)
+  game.throw(Aim { spot: :left, x: 480, y: 570 })
+  while sounding(game) != "A3 E4 C5" { game.fly(1) }
+
+  game.fly(10_000)
+  expect not game.land() and sounding(game) == "G3 A3 E4 C5"
+}
+
+test "a ball that comes back to a window doesn't toggle it back" {
+  var game = Game(songs[0])
+  path = Flight(game.song.block, twice_past_a).path
+  visits = path.map(point => if touches(point, 1) { "A" } else { " " }).join("").words().list()
+  expect visits.size == 2
+  expect not play(edit game, twice_past_a)
+  expect sounding(game) == "G3 A3 E4 C5"
+}
+
+test "the song ends with its last chord" {
+  var game = Game(songs[0])
+  for aim in [past_a_and_g, past_e_and_f, past_a_and_g, past_e_and_f] {
+    expect play(edit game, aim)
+  }
+
+  expect game.is_finished() and game.wanted() is none and not game.can_throw()
+  expect sounding(game) == "G3 E4 C5" and game.total_throws() == 4
+}
+
+test "a throw toggles just what it touches, once each, at any frame rate" (aim: Aim, pace: u8) {
+  var game = Game(each(songs))
+  game.throw(aim)
+  var toggles = [0; 12]
+  while not game.is_ball_down() {
+    before = game.lights()
+    game.fly(1 + Int(pace))
+    for window in game.lights().toggled_by(before).list() { toggles[window] += 1 }
+  }
+
+  path = Flight(game.song.block, aim).path
+  for window in 0..12 {
+    expect toggles[window] == (if path.any(point => touches(point, window)) { 1 } else { 0 })
+  }
+}

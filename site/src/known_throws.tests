@@ -1,0 +1,20 @@
+// Throws in the first song's block, named for the notes that they pass. Its windows are:
+//
+//     C5  B4  A4
+//     G4  F4  E4
+//     C4  D4  B3
+//     F3  A3  G3
+//
+// It opens with G3, E4 and C5 lit, and asks for Am, F, Csus4 and C.
+import ./aim { Aim }
+
+pub const past_a_and_g = Aim { spot: :left, x: 480, y: 570 }
+pub const past_e_and_f = Aim { spot: :far_right, x: 480, y: 270 }
+pub const past_a = Aim { spot: :right, x: 400, y: 600 }
+pub const past_g = Aim { spot: :right, x: 680, y: 360 }
+pub const past_d = Aim { spot: :right, x: 380, y: 490 }
+pub const past_f = Aim { spot: :left, x: 70, y: 550 }
+pub const past_nothing = Aim { spot: :far_left, x: 70, y: 400 }
+
+// This one passes A3 on its way up, and again on its way down.
+pub const twice_past_a = Aim { spot: :left, x: 395, y: 575 }

@@ -1,0 +1,55 @@
+// A set of windows, such as those that are lit, or those that a throw passes.
+import ./block { Block, WindowId, window_count }
+import ./notes { Note }
+
+pub type WindowSet { members: [Bool; window_count] }
+
+pub fn WindowSet.empty() -> WindowSet { WindowSet { members: [false; window_count] } }
+
+pub fn WindowSet.matching(belongs: pure fn(WindowId) -> Bool) -> WindowSet {
+  claim every window: WindowId { result.has(window) == belongs(window) }
+
+  var members = [false; window_count]
+  for window in 0..window_count { members[window] = belongs(window) }
+
+  WindowSet { members }
+}
+
+pub fn WindowSet.of(windows: [WindowId]) -> WindowSet {
+  WindowSet.matching(window => windows.has(window))
+}
+
+pub fn WindowSet.has(self, window: WindowId) -> Bool { @members[window] }
+
+pub fn WindowSet.list(self) -> List<WindowId> {
+  claim every window: WindowId { result.has(window) == @has(window) }
+
+  var windows = List<WindowId>()
+  for window in 0..window_count {
+    if @has(window) { windows.push(window) }
+  }
+
+  windows
+}
+
+// Each window that's passed goes dark if it was lit, and lights up if it was dark.
+pub fn WindowSet.toggled_by(self, passed: WindowSet) -> WindowSet {
+  claim every window: WindowId { result.has(window) == (@has(window) != passed.has(window)) }
+
+  WindowSet.matching(window => @has(window) != passed.has(window))
+}
+
+// The notes that sound when these windows are lit: theirs, and no others.
+pub fn WindowSet.notes(self, block: Block) -> List<Note> {
+  claim every window: WindowId {
+    if @has(window) { result.has(block.notes[window]) }
+  }
+
+  claim every note in result {
+    any window: WindowId { @has(window) and block.notes[window] == note }
+  }
+
+  @list().map(window => block.notes[window])
+}
+
+expect WindowSet.of([1, 4, 7]).toggled_by(WindowSet.of([4, 11])).list() == [1, 7, 11]
