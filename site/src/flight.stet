@@ -52,7 +52,8 @@ pub fn touches(ball: Point, window: WindowId) -> Bool {
 }
 
 fn first_touch(path: [Point], window: WindowId) -> Int? {
-  path.find_where(ball => touches(ball, window))
+  pane = window_rect(window)
+  path.find_where(ball => pane.meets_circle(ball, ball_radius))
 }
 
 data Ball { position: Point, velocity: Point }
