@@ -1,0 +1,39 @@
+/* A phone has one column. The scene is at the back, since its sky and ground spill under the rest. */
+main {
+  display: grid;
+  grid-template: "header" auto "ask" auto "stage" auto "controls" auto "score" 1fr / minmax(0, 1fr);
+  min-height: 100dvh;
+  overflow: clip;
+  color: var(--paper);
+  background: none;
+}
+
+main > * { position: relative; z-index: 1; margin-inline: 0.6rem }
+
+header { grid-area: header; padding-block: 0.5rem }
+h1 { margin: 0; font-size: 1.1rem; font-weight: 600; line-height: 1.1 }
+
+.ask { grid-area: ask }
+.stage { grid-area: stage; z-index: 0; width: min(100%, 62dvh); margin-inline: auto }
+
+.welcome { display: grid; gap: 0.8rem }
+.welcome p { margin: 0 }
+
+@media (orientation: landscape) and (min-width: 640px) {
+  main {
+    --side: clamp(19rem, 30vw, 25rem);
+    --scene: min(100dvh * 800 / 860, 100vw - var(--side) - 2rem);
+
+    grid-template:
+      "header stage" auto "ask stage" auto "controls stage" auto "score stage" 1fr
+      / var(--side) var(--scene);
+    justify-content: space-evenly;
+  }
+
+  main > * { margin-inline: 0 }
+
+  header { padding-block: clamp(0.5rem, 4dvh, 3rem) 1rem }
+  h1 { font-size: 1.9rem }
+
+  .stage { position: sticky; bottom: 0; align-self: end; width: 100% }
+}

@@ -1,0 +1,26 @@
+// The whole picture of the courtyard.
+import ../block { scene_height, scene_width, window_count }
+import ../notes { full_name }
+import ../play
+import ./apartment { Apartment, Lamplight }
+import ./backdrop { Backdrop }
+import ./facade { Balcony, Facade }
+
+live lit_notes = play.lights.notes(play.block).sorted().map(note => full_name(note)).join(", ")
+
+pub view Scene() {
+  <svg
+    id="courtyard"
+    viewBox="0 0 {scene_width} {scene_height}"
+    role="img"
+    aria-label="The courtyard. Lit windows: {if @lit_notes.is_empty() { "none" } else { @lit_notes }}."
+  >
+    <Backdrop lateness={play.progress}/>
+    <Facade song_number={play.song_number}/>
+    <Lamplight/>
+    for window in 0..window_count {
+      <Apartment window={window} note={play.block.notes[window]} is_lit={play.lights.has(window)}/>
+    }
+    for window in play.block.balconies { <Balcony window={window}/> }
+  </svg>
+}
