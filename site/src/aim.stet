@@ -13,6 +13,10 @@ pub table Spot | x: F64 {
 pub fn Spot.number(self) -> Int { Int(self) + 1 }
 pub fn Spot.hand(self) -> Point { Point { x: @x, y: ground - 84.0 } }
 
+pub fn Spot.nearest(x: F64) -> Spot {
+  Spot.all.min_by(spot => (spot.x - x).abs()) else panic("there are no spots")
+}
+
 pub const leftmost = 20
 pub const rightmost = 780
 pub const highest = 20

@@ -14,6 +14,7 @@ header { grid-area: header; padding-block: 0.5rem }
 h1 { margin: 0; font-size: 1.1rem; font-weight: 600; line-height: 1.1 }
 
 .ask { grid-area: ask }
+.controls { grid-area: controls; padding-block: 0.6rem }
 .stage { grid-area: stage; z-index: 0; width: min(100%, 62dvh); margin-inline: auto }
 
 .welcome { display: grid; gap: 0.8rem }

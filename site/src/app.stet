@@ -1,3 +1,4 @@
+import ./controls { Controls }
 import ./play
 import ./scene/scene { Scene }
 
@@ -10,6 +11,7 @@ view Page() {
       if not play.has_begun { <Welcome/> }
     </div>
     <div class="stage"><Scene/></div>
+    if play.has_begun { <div class="controls"><Controls/></div> }
   </main>
 }
 

@@ -1,5 +1,5 @@
 import test_tabs { css, open_tab }
-import ./reading { lit }
+import ./player { lit }
 
 with test_tabs
 

@@ -1,10 +1,12 @@
 // The whole picture of the courtyard.
+import ../aiming
 import ../block { scene_height, scene_width, window_count }
 import ../notes { full_name }
 import ../play
 import ./apartment { Apartment, Lamplight }
 import ./backdrop { Backdrop }
 import ./facade { Balcony, Facade }
+import ./throwing { AimLine, ChalkMarks, FlyingBall, Player }
 
 live lit_notes = play.lights.notes(play.block).sorted().map(note => full_name(note)).join(", ")
 
@@ -14,6 +16,11 @@ pub view Scene() {
     viewBox="0 0 {scene_width} {scene_height}"
     role="img"
     aria-label="The courtyard. Lit windows: {if @lit_notes.is_empty() { "none" } else { @lit_notes }}."
+    class.ready={play.can_throw}
+    on.pointerdown={aiming.press(event)}
+    on.pointermove={aiming.move(event)}
+    on.pointerup={aiming.release(event)}
+    on.pointercancel={aiming.cancel_press()}
   >
     <Backdrop lateness={play.progress}/>
     <Facade song_number={play.song_number}/>
@@ -22,5 +29,9 @@ pub view Scene() {
       <Apartment window={window} note={play.block.notes[window]} is_lit={play.lights.has(window)}/>
     }
     for window in play.block.balconies { <Balcony window={window}/> }
+    <ChalkMarks chosen={aiming.aim.spot}/>
+    if play.game.can_throw() { <AimLine aim={aiming.aim} flight={aiming.preview}/> }
+    <Player aim={aiming.aim} has_ball={play.game.ball is none}/>
+    if play.game.ball is some(ball) { <FlyingBall ball={ball}/> }
   </svg>
 }

@@ -1,0 +1,93 @@
+import test_tabs { css, open_tab, wait }
+import ./known_throws { past_a, past_a_and_g, past_d, past_f }
+import ./player { await_landing, begin, is_flying, let_fly, lit, scene, take_aim }
+
+with test_tabs
+
+test "the aim's line starts at the hand, and outlines the windows that the throw then toggles" {
+  tab = begin()
+  take_aim(tab, past_a_and_g)
+  expect (try tab.attribute(css(".aim polyline"), "points")).starts_with("305.0,736.0 ")
+  expect tab.count(css(".passed")) == 2
+  expect tab.count(css(`.passed[y="583"]:is([x="367"], [x="557"])`)) == 2
+  expect lit(tab) == "G3 E4 C5"
+  player.throw(tab, past_a_and_g)
+  expect lit(tab) == "A3 E4 C5"
+}
+
+test "each window changes as the ball gets to it" {
+  tab = begin()
+  let_fly(tab, past_a_and_g)
+  wait(100ms)
+  expect lit(tab) == "G3 E4 C5"
+  wait(500ms)
+  expect lit(tab) == "A3 G3 E4 C5"
+  wait(700ms)
+  expect lit(tab) == "A3 E4 C5" and is_flying(tab)
+}
+
+test "nothing can be thrown before the game begins" {
+  tab = open_tab("/")
+  tab.click(scene())
+  expect not is_flying(tab)
+}
+
+test "a click while the ball is in the air doesn't throw another" {
+  tab = begin()
+  let_fly(tab, past_d)
+  player.throw(tab, past_f)
+  expect lit(tab) == "G3 D4 E4 C5" and tab.is_enabled("Throw")
+}
+
+test "trying again in mid-flight catches the ball, and the next one flies as usual" {
+  tab = begin()
+  let_fly(tab, past_a)
+  wait(600ms)
+  expect lit(tab) == "A3 G3 E4 C5"
+  tab.click("Try again")
+  expect lit(tab) == "G3 E4 C5" and not is_flying(tab)
+  player.throw(tab, past_d)
+  expect lit(tab) == "G3 D4 E4 C5"
+}
+
+test "a click on the ground walks to the nearest mark, and doesn't throw" {
+  tab = begin()
+  tab.point_at(scene(), 520.0, 800.0)
+  tab.pointer_down()
+  tab.pointer_up()
+  expect tab.texts(css(".chalk.chosen")) == ["3"] and not is_flying(tab)
+  expect tab.attribute("Stand on mark 3", "aria-pressed") == "true"
+}
+
+test "a press that's let go outside the scene doesn't throw, and nor does a right click" {
+  tab = begin()
+  take_aim(tab, past_d)
+  tab.pointer_down()
+  tab.point_at(scene(), -100.0, 300.0)
+  tab.pointer_up()
+  tab.right_click(scene())
+  expect not is_flying(tab)
+}
+
+test "a finger aims, and the button throws" {
+  tab = begin()
+  tab.resize(390, 800)
+  tab.tap("Stand on mark 3")
+  tab.finger_down(scene(), 200.0, 200.0)
+  tab.finger_move(scene(), 380.0, 490.0)
+  tab.finger_up()
+  expect not is_flying(tab)
+  tab.tap("Throw")
+  await_landing(tab)
+  expect lit(tab) == "G3 D4 E4 C5"
+}
+
+test "a ball waits in the air while its tab is hidden" {
+  tab = begin()
+  let_fly(tab, past_d)
+  tab.hide()
+  wait(1m)
+  tab.show()
+  wait(50ms)
+  expect is_flying(tab) and lit(tab) == "G3 E4 C5"
+}

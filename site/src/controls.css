@@ -1,0 +1,3 @@
+.buttons { display: flex; flex-wrap: wrap; gap: 0.5rem }
+.buttons > * { flex: 1 1 40% }
+.segmented button { flex: 1 }

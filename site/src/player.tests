@@ -1,0 +1,33 @@
+// What a player does to the page, and what they read from it.
+import test_tabs { BrowserTab, becomes_true, css, open_tab }
+import ./aim { Aim }
+
+pub fn scene() -> Text { css("#courtyard") }
+
+pub fn begin() -> BrowserTab {
+  tab = open_tab("/")
+  tab.click("Light the first chord")
+  tab
+}
+
+pub fn take_aim(tab: BrowserTab, aim: Aim) {
+  tab.click("Stand on mark {aim.spot.number()}")
+  tab.point_at(scene(), F64(aim.x), F64(aim.y))
+}
+
+pub fn let_fly(tab: BrowserTab, aim: Aim) {
+  take_aim(tab, aim)
+  tab.pointer_down()
+  tab.pointer_up()
+}
+
+pub fn is_flying(tab: BrowserTab) -> Bool { tab.count(css(".trail")) > 0 }
+pub fn await_landing(tab: BrowserTab) { expect becomes_true(9s, () => not is_flying(tab)) }
+
+pub fn throw(tab: BrowserTab, aim: Aim) {
+  let_fly(tab, aim)
+  await_landing(tab)
+}
+
+// The notes written in the windows that are drawn lit, from the bottom left.
+pub fn lit(tab: BrowserTab) -> Text { tab.texts(css(".window.lit .name")).join(" ") }
