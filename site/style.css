@@ -18,7 +18,7 @@
 }
 
 .panel {
-  padding: 1.1rem 1.25rem;
+  padding: clamp(0.6rem, 1.5vw, 1.1rem) clamp(0.8rem, 1.7vw, 1.25rem);
   border: 1px solid #ffffff1f;
   border-radius: 16px;
   background: #15142fe0;

@@ -17,6 +17,24 @@ h1 { margin: 0; font-size: 1.1rem; font-weight: 600; line-height: 1.1 }
 .controls { grid-area: controls; padding-block: 0.6rem }
 .stage { grid-area: stage; z-index: 0; width: min(100%, 62dvh); margin-inline: auto }
 
+.cheer { position: absolute; inset: 1.5% 0 auto; display: grid; justify-items: center; pointer-events: none }
+
+.cheer p {
+  margin: 0;
+  padding: 0.35em 1em;
+  border-radius: 2em;
+  color: #48220f;
+  background: var(--lamp);
+  box-shadow: 0 0 40px #ffb955aa;
+  font: 600 clamp(1rem, 2.2vw, 1.5rem) var(--font-heading);
+  animation: cheer 2.4s both;
+}
+
+@keyframes cheer {
+  from, to { opacity: 0 }
+  8%, 80% { opacity: 1 }
+}
+
 .welcome { display: grid; gap: 0.8rem }
 .welcome p { margin: 0 }
 

@@ -1,3 +1,4 @@
+import ./ask { Ask }
 import ./controls { Controls }
 import ./play
 import ./scene/scene { Scene }
@@ -8,9 +9,18 @@ view Page() {
       <h1>"Chords Across the Courtyard"</h1>
     </header>
     <div class="ask">
-      if not play.has_begun { <Welcome/> }
+      if not play.has_begun {
+        <Welcome/>
+      } else if play.game.wanted() is some(chord) {
+        <Ask chord={chord}/>
+      }
     </div>
-    <div class="stage"><Scene/></div>
+    <div class="stage">
+      <Scene/>
+      <div class="cheer" role="status">
+        if play.cheering is some(words) { <p key={words}>{words}</p> }
+      </div>
+    </div>
     if play.has_begun { <div class="controls"><Controls/></div> }
   </main>
 }

@@ -23,7 +23,7 @@ pub type Game {
   pub readonly reached: List<Voicing>,
   pub readonly throws: Throws,
   pub readonly ball: Ball?,
-  settled: WindowSet,
+  pub readonly settled: WindowSet,
 }
   claim 1 <= @reached.size <= @song.chords.size
   // The chords that count are the song's own, in order, and each took one throw or two.
@@ -50,6 +50,11 @@ pub fn Game.wanted(self) -> Chord? { @song.chords.get(@reached.size) }
 pub fn Game.last_chord(self) -> Chord { @song.chords[@reached.size - 1] }
 pub fn Game.is_finished(self) -> Bool { @reached.size == @song.chords.size }
 pub fn Game.total_throws(self) -> Int { @reached.sum(voicing => Int(voicing.throws)) }
+
+// A ball in the air is a throw that's been used.
+pub fn Game.throws_left(self) -> Int {
+  max_throws - @throws - (if @ball is none { 0 } else { 1 })
+}
 
 pub fn Game.lights(self) -> WindowSet {
   ball = @ball else return @settled

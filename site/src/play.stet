@@ -1,7 +1,7 @@
 // The game that's being played.
 import ./aim { Aim }
 import ./flight { steps_a_second }
-import ./game { Game }
+import ./game { Game, max_throws }
 import ./songs { songs }
 import ./window_set { WindowSet }
 
@@ -11,10 +11,16 @@ pub var game = Game(songs[0])
 // A browser allows no sound until the first click, so the windows stay dark until then too.
 pub var has_begun = false
 
+// The words that greet a chord, for a moment after it's reached.
+pub var cheering: Text? = none
+
 pub live block = songs[@song_number].block
 pub live lights = if @has_begun { @game.lights() } else { WindowSet.empty() }
 
+pub live sounding = @lights.notes(@block)
+
 pub live can_throw = @has_begun and @game.can_throw()
+pub live is_out_of_throws = @game.throws == max_throws
 pub live can_try_again = @game.throws > 0 or @game.ball is not none
 
 // How much of the song has been reached, from 0 to 1.
@@ -44,5 +50,16 @@ task fly {
     @game.fly(steps)
   }
 
-  _ = @game.land()
+  is_first_throw = @game.throws == 0
+  if @game.land() {
+    cheer("{@game.last_chord().title()}{if is_first_throw { ", in one throw" } else { "" }}!")
+  }
+}
+
+action cheer(words: Text) {
+  restart if running
+
+  @cheering = words
+  await sleep(2400ms)
+  @cheering = none
 }

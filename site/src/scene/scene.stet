@@ -1,14 +1,16 @@
 // The whole picture of the courtyard.
 import ../aiming
 import ../block { scene_height, scene_width, window_count }
+import ../forecast
 import ../notes { full_name }
 import ../play
 import ./apartment { Apartment, Lamplight }
 import ./backdrop { Backdrop }
+import ./badges { Badges }
 import ./facade { Balcony, Facade }
 import ./throwing { AimLine, ChalkMarks, FlyingBall, Player }
 
-live lit_notes = play.lights.notes(play.block).sorted().map(note => full_name(note)).join(", ")
+live lit_notes = play.sounding.sorted().map(note => full_name(note)).join(", ")
 
 pub view Scene() {
   <svg
@@ -30,7 +32,12 @@ pub view Scene() {
     }
     for window in play.block.balconies { <Balcony window={window}/> }
     <ChalkMarks chosen={aiming.aim.spot}/>
-    if play.game.can_throw() { <AimLine aim={aiming.aim} flight={aiming.preview}/> }
+    if play.game.can_throw() {
+      <AimLine aim={aiming.aim} flight={aiming.preview} would_match={forecast.would_match}/>
+    }
+    if play.has_begun and play.game.wanted() is some(chord) {
+      <Badges block={play.block} lights={play.lights} chord={chord}/>
+    }
     <Player aim={aiming.aim} has_ball={play.game.ball is none}/>
     if play.game.ball is some(ball) { <FlyingBall ball={ball}/> }
   </svg>

@@ -13,6 +13,8 @@
 
 .aim { fill: none; stroke: var(--ball); stroke-linecap: round }
 .aim polyline { stroke-width: 4.5; stroke-dasharray: 0 12; opacity: 0.9 }
+.aim.matches { stroke: #ffd95c }
+.aim.matches polyline { stroke-width: 7 }
 .passed { stroke-width: 3.5 }
 .peak { stroke-width: 2.5 }
 

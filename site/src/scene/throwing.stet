@@ -39,8 +39,8 @@ pub view Player(aim: Aim, has_ball: Bool) {
   </g>
 }
 
-pub view AimLine(aim: Aim, flight: Flight) {
-  <g class="aim">
+pub view AimLine(aim: Aim, flight: Flight, would_match: Bool) {
+  <g class="aim" class.matches={would_match}>
     <polyline points={polyline(flight.path)}/>
     for window in flight.passed().list() {
       center = window_center(window)

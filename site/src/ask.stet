@@ -1,0 +1,62 @@
+// The chord that's asked for, and how the lit windows differ from it.
+import ./chords { Chord, Difference }
+import ./game { max_throws }
+import ./notes { in_words }
+import ./play
+
+pub view Ask(chord: Chord) {
+  live difference = chord.difference(play.sounding)
+  live throws_left = play.game.throws_left()
+
+  <section class="panel" class.failed={play.is_out_of_throws}>
+    <div class="eyebrow">
+      <span class="place">
+        "Chord {play.game.reached.size + 1} of {play.game.song.chords.size}"
+      </span>
+      <span class="throws">
+        for i in 0..max_throws { <i class.spent={i >= @throws_left}></i> }
+        "{@throws_left.with_noun("throw", "throws")} left"
+      </span>
+    </div>
+    <div class="goal" key={play.game.reached.size}>
+      <h2><small>"From {play.game.last_chord().symbol()} to "</small>{chord.title()}</h2>
+      <ul class="chips" aria-label="Notes">
+        for name in chord.names() {
+          state: HtmlName = if @difference.missing.has(name) { "missing" } else { "held" }
+          <li class={state} aria-label="{name.label}, {state}">{name.label}</li>
+        }
+        for name in @difference.extra {
+          <li class="extra" aria-label="{name.label}, extra">{name.label}</li>
+        }
+      </ul>
+    </div>
+    // This goes by the last landing, so that a screen reader isn't told of every window on the way.
+    <Verdict
+      chord={chord}
+      difference={chord.difference(play.game.settled.notes(play.block))}
+      throws={play.game.throws}
+    />
+  </section>
+}
+
+view Verdict(chord: Chord, difference: Difference, throws: Int) {
+  <p class="verdict" role="status">
+    match throws {
+      0 => "To reach {chord.symbol()}: "
+      1 => "Not {chord.symbol()} yet. "
+      else => "That isn't {chord.symbol()}. "
+    }
+    if not difference.extra.is_empty() {
+      <b class="extra">"{in_words(difference.extra)} {is_or_are(difference.extra.size)} extra. "</b>
+    }
+    if not difference.missing.is_empty() {
+      <b class="missing">
+        "{in_words(difference.missing)} {is_or_are(difference.missing.size)} missing. "
+      </b>
+    }
+  </p>
+}
+
+fn is_or_are(count: Int) -> Str {
+  if count == 1 { "is" } else { "are" }
+}

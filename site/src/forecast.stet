@@ -1,0 +1,33 @@
+// Says what the throw that's being aimed would leave sounding.
+import ./aiming
+import ./chords { is_heard, recognize }
+import ./notes { Note, NoteName, in_words }
+import ./play
+
+live notes_after = play.lights.toggled_by(aiming.preview.passed()).notes(play.block)
+
+pub live would_match =
+  play.can_throw and play.game.wanted() is some(chord) and chord.matches(@notes_after)
+
+pub view Forecast() {
+  <p class="forecast" class.matches={@would_match}>
+    if play.is_out_of_throws {
+      "Both throws are spent. Try again from {play.game.last_chord().symbol()}."
+    } else if play.game.ball is not none {
+      "There it goes…"
+    } else if aiming.preview.passed().list().is_empty() {
+      "This throw passes no windows."
+    } else {
+      "This throw leaves {describe(@notes_after)}{if @would_match { "!" } else { "." }}"
+    }
+  </p>
+}
+
+fn describe(sounding: [Note]) -> Text {
+  if sounding.is_empty() { return "silence" }
+  if recognize(sounding) is some(chord) { return "{in_words(chord.names())}: {chord.title()}" }
+  in_words(NoteName.all.filter(name => is_heard(name, sounding)))
+}
+
+expect describe([]) == "silence" and describe([48, 60, 62]) == "C and D"
+expect describe([60, 64, 69]) == "A, C and E: A minor"
