@@ -1,4 +1,7 @@
+import widgets/toasts
 import ./ask { Ask }
+import ./audio/sound_button { SoundButton }
+import ./audio/speaker
 import ./controls { Controls }
 import ./play
 import ./scene/scene { Scene }
@@ -7,6 +10,7 @@ view Page() {
   <main class="dark">
     <header>
       <h1>"Chords Across the Courtyard"</h1>
+      <nav><SoundButton/></nav>
     </header>
     <div class="ask">
       if not play.has_begun {
@@ -22,7 +26,13 @@ view Page() {
       </div>
     </div>
     if play.has_begun { <div class="controls"><Controls/></div> }
+    <toasts.ToastList/>
   </main>
+}
+
+fn begin() {
+  speaker.switch_on()
+  play.begin()
 }
 
 view Welcome() {
@@ -32,6 +42,6 @@ view Welcome() {
       "dark window and it begins to hum. Pass a lit one and it falls silent."
     </p>
     <p>"Carry each chord into the next in one or two throws, and the block will sing them back."</p>
-    <button class="primary" autofocus on.click={play.begin()}>"Light the first chord"</button>
+    <button class="primary" autofocus on.click={begin()}>"Light the first chord"</button>
   </section>
 }

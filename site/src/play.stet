@@ -19,6 +19,10 @@ pub live lights = if @has_begun { @game.lights() } else { WindowSet.empty() }
 
 pub live sounding = @lights.notes(@block)
 
+// How many times the ball in the air has bounced.
+pub live bounces =
+  @game.ball.map(ball => ball.flight.bounces.count(step => step <= ball.step)) else 0
+
 pub live can_throw = @has_begun and @game.can_throw()
 pub live is_out_of_throws = @game.throws == max_throws
 pub live can_try_again = @game.throws > 0 or @game.ball is not none

@@ -31,3 +31,10 @@ pub fn throw(tab: BrowserTab, aim: Aim) {
 
 // The notes written in the windows that are drawn lit, from the bottom left.
 pub fn lit(tab: BrowserTab) -> Text { tab.texts(css(".window.lit .name")).join(" ") }
+
+// The notes that the synthesizer says it's holding, from the lowest.
+pub fn is_humming(tab: BrowserTab, notes: Str) -> Bool {
+  expected = notes.words().list()
+  tab.count(css(".meter i")) == expected.size
+    and expected.all(note => tab.count(css(".meter i[data-note='{note}']")) == 1)
+}

@@ -1,0 +1,78 @@
+// Runs the choir on the browser's audio thread, and keeps it singing the lit windows.
+import browser
+import sound
+import widgets/toasts
+import ../notes { Note }
+import ../play
+import ./choir { Choir, channels }
+
+var audio: AudioContext? = none
+pub var is_muted = false
+
+// The notes that the choir says it's holding.
+pub var humming: List<Note> = []
+
+// A browser only allows this in the handler of a click or a key press.
+pub fn switch_on() {
+  if @audio is not none { return }
+  if window.supports("AudioContext") { @audio = AudioContext() } else { apologize() }
+}
+
+pub fn toggle_mute() { @is_muted = not @is_muted }
+
+fn apologize() {
+  toasts.show("This browser won't play the sound, but the game works without it.")
+}
+
+task sing {
+  run while @audio is not none
+
+  context = @audio else return
+  rate = context.sample_rate
+  var (node, choir) = await sound.keep(
+    context,
+    () => Choir(rate),
+    Choir.fill,
+    channels: channels,
+  ) else {
+    apologize()
+    return
+  }
+
+  node.connect(context.destination)
+
+  var bounces_heard = 0
+  loop {
+    notes = copy play.sounding
+    bounces = play.bounces
+    is_knocked = bounces > bounces_heard
+    bounces_heard = bounces
+    @humming = await choir.run((edit it) => {
+      it.hold(notes)
+      if is_knocked { it.knock() }
+      it.held_notes()
+    })
+
+    await until play.sounding != notes or play.bounces != bounces
+  }
+}
+
+// A chord that hummed on from a hidden tab would be hard to track down.
+task pause_when_unwanted {
+  run while @audio is not none
+  restart on @is_muted
+
+  context = @audio else return
+  loop {
+    set_running(context, Window.is_visible() and not @is_muted)
+    await Window.wait_for(["visibilitychange"])
+  }
+}
+
+action set_running(context: AudioContext, is_running: Bool) {
+  restart if running
+
+  (if is_running { await context.resume() } else { await context.suspend() }) catch _ {
+    apologize()
+  }
+}
