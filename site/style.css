@@ -17,10 +17,37 @@
   background: var(--ink);
 }
 
+/* The look's grays are replaced with the evening's purples. */
+main.dark {
+  --background: #15142f;
+  --card: #201e44;
+  --popover: #201e44;
+  --secondary: #322f62;
+  --muted: #2a2755;
+  --accent: #3b3773;
+  --border: #3b3773;
+  --muted-foreground: #bcb6dc;
+}
+
 .panel {
+  display: grid;
+  gap: 0.5rem;
   padding: clamp(0.6rem, 1.5vw, 1.1rem) clamp(0.8rem, 1.7vw, 1.25rem);
   border: 1px solid #ffffff1f;
   border-radius: 16px;
   background: #15142fe0;
   box-shadow: 0 10px 30px #0a091f55;
+}
+
+.panel p { margin: 0 }
+.panel h2 { margin: 0; font-size: 1.4rem; font-weight: 600; line-height: 1.1 }
+.panel h2 small { color: var(--faded); font-size: 1rem; font-weight: 400; letter-spacing: 0 }
+
+.buttons { display: flex; flex-wrap: wrap; gap: 0.5rem }
+.buttons > * { flex: 1 1 40% }
+
+@media (orientation: landscape) and (min-height: 600px) {
+  .panel { gap: 0.8rem }
+  .panel h2 { font-size: 2.2rem }
+  .panel h2 small { display: block }
 }

@@ -35,9 +35,6 @@ h1 { margin: 0; font-size: 1.1rem; font-weight: 600; line-height: 1.1 }
   8%, 80% { opacity: 1 }
 }
 
-.welcome { display: grid; gap: 0.8rem }
-.welcome p { margin: 0 }
-
 @media (orientation: landscape) and (min-width: 640px) {
   main {
     --side: clamp(19rem, 30vw, 25rem);

@@ -3,6 +3,7 @@ import ./ask { Ask }
 import ./audio/sound_button { SoundButton }
 import ./audio/speaker
 import ./controls { Controls }
+import ./finale { Finale }
 import ./play
 import ./scene/scene { Scene }
 
@@ -17,6 +18,8 @@ view Page() {
         <Welcome/>
       } else if play.game.wanted() is some(chord) {
         <Ask chord={chord}/>
+      } else {
+        <Finale/>
       }
     </div>
     <div class="stage">
@@ -25,7 +28,7 @@ view Page() {
         if play.cheering is some(words) { <p key={words}>{words}</p> }
       </div>
     </div>
-    if play.has_begun { <div class="controls"><Controls/></div> }
+    if play.has_begun and not play.game.is_finished() { <div class="controls"><Controls/></div> }
     <toasts.ToastList/>
   </main>
 }
@@ -36,7 +39,7 @@ fn begin() {
 }
 
 view Welcome() {
-  <section class="panel welcome">
+  <section class="panel">
     <p>
       "Every window holds one note, and the higher floors sing higher. Throw the ball past a "
       "dark window and it begins to hum. Pass a lit one and it falls silent."

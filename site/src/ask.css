@@ -1,4 +1,4 @@
-section { display: grid; gap: 0.45rem; transition: border-color 0.3s }
+section { transition: border-color 0.3s }
 section.failed { border-color: var(--extra) }
 
 .eyebrow { display: flex; justify-content: space-between; color: var(--faded); font-size: 0.85rem }
@@ -15,8 +15,7 @@ section.failed { border-color: var(--extra) }
 .throws .spent { background: #ffffff26; box-shadow: none }
 
 .goal { display: grid; gap: 0.5rem }
-h2 { margin: 0; font-size: 1.4rem; font-weight: 600; line-height: 1.1 }
-h2 small { color: var(--faded); font-size: 1rem; font-weight: 400; letter-spacing: 0 }
+
 
 .chips { display: flex; gap: 0.3rem; margin: 0; padding: 0; list-style: none }
 
@@ -69,10 +68,7 @@ h2 small { color: var(--faded); font-size: 1rem; font-weight: 400; letter-spacin
 }
 
 @media (orientation: landscape) and (min-height: 600px) {
-  section { gap: 0.9rem }
   .goal { gap: 0.9rem }
-  h2 { font-size: 2.3rem }
-  h2 small { display: block }
   .chips li { flex-basis: 2.8rem; height: 3.1rem; font-size: 1.2rem }
   .verdict { font-size: 1rem }
 }

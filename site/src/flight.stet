@@ -6,9 +6,9 @@ import ./geometry { Point, Rect }
 import ./window_set { WindowSet }
 
 pub const ball_radius = 8.0
-pub const steps_a_second = 120
 
-const step_seconds = 1.0 / F64(steps_a_second)
+const steps_a_second = 120
+pub const step_seconds = 1.0 / F64(steps_a_second)
 const gravity = 640.0
 const springiness = 0.72
 

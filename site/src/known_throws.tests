@@ -7,6 +7,10 @@
 //
 // It opens with G3, E4 and C5 lit, and asks for Am, F, Csus4 and C.
 import ./aim { Aim }
+import ./game { Game }
+import ./routes { Puzzle }
+import ./songs { Song }
+import ./survey { survey }
 
 pub const past_a_and_g = Aim { spot: :left, x: 480, y: 570 }
 pub const past_e_and_f = Aim { spot: :far_right, x: 480, y: 270 }
@@ -18,3 +22,17 @@ pub const past_nothing = Aim { spot: :far_left, x: 70, y: 400 }
 
 // This one passes A3 on its way up, and again on its way down.
 pub const twice_past_a = Aim { spot: :left, x: 395, y: 575 }
+
+pub fn finish_by_easiest_routes(song: Song) -> Game {
+  shots = survey(song.block)
+  var game = Game(song)
+  while game.wanted() is some(chord) {
+    puzzle = Puzzle { block: song.block, lights: game.lights(), chord }
+    route = puzzle.find_route(shots, game.throws_left()) else panic("there's no route")
+    game.throw(route.first().aim)
+    game.fly(10_000)
+    _ = game.land()
+  }
+
+  game
+}

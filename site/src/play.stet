@@ -1,21 +1,32 @@
 // The game that's being played.
 import ./aim { Aim }
-import ./flight { steps_a_second }
+import ./concert
+import ./flight { step_seconds }
+import ./frames { Frames }
 import ./game { Game, max_throws }
+import ./serenade
 import ./songs { songs }
 import ./window_set { WindowSet }
+
+// A browser allows no sound until the first click, so the windows wait in the dark until then.
+pub type Phase = waiting | playing | listening
 
 pub var song_number = 0
 pub var game = Game(songs[0])
 
-// A browser allows no sound until the first click, so the windows stay dark until then too.
-pub var has_begun = false
+pub var phase = Phase.waiting
 
 // The words that greet a chord, for a moment after it's reached.
 pub var cheering: Text? = none
 
 pub live block = songs[@song_number].block
-pub live lights = if @has_begun { @game.lights() } else { WindowSet.empty() }
+
+// The picture and the sound both follow this, and nothing else says what's lit.
+pub live lights = match @phase {
+  :waiting => WindowSet.empty()
+  :playing => @game.lights()
+  :listening => concert.beat?.lights else WindowSet.empty()
+}
 
 pub live sounding = @lights.notes(@block)
 
@@ -23,6 +34,7 @@ pub live sounding = @lights.notes(@block)
 pub live bounces =
   @game.ball.map(ball => ball.flight.bounces.count(step => step <= ball.step)) else 0
 
+pub live has_begun = @phase != :waiting
 pub live can_throw = @has_begun and @game.can_throw()
 pub live is_out_of_throws = @game.throws == max_throws
 pub live can_try_again = @game.throws > 0 or @game.ball is not none
@@ -30,7 +42,7 @@ pub live can_try_again = @game.throws > 0 or @game.ball is not none
 // How much of the song has been reached, from 0 to 1.
 pub live progress = F64(@game.reached.size - 1) / F64(@game.song.changes())
 
-pub fn begin() { @has_begun = true }
+pub fn begin() { @phase = :playing }
 
 pub fn throw(aim: Aim) {
   if @can_throw { @game.throw(aim) }
@@ -41,16 +53,9 @@ pub fn try_again() { @game.try_again() }
 task fly {
   run while @game.ball is not none
 
-  var last_frame = await Window.next_frame()
-  var steps_due = 0.0
+  var frames = await Frames.start()
   while not @game.is_ball_down() {
-    now = await Window.next_frame()
-
-    // A hidden tab gets no frames, so a long gap counts as a short one.
-    steps_due += min(now - last_frame, 100.0) / 1000.0 * F64(steps_a_second)
-    last_frame = now
-    steps = steps_due.to_int_clamped(0, steps_a_second)
-    steps_due -= F64(steps)
+    steps = await frames.next_ticks(step_seconds)
     @game.fly(steps)
   }
 
@@ -66,4 +71,10 @@ action cheer(words: Text) {
   @cheering = words
   await sleep(2400ms)
   @cheering = none
+  if @game.is_finished() and @phase == :playing { play_back() }
+}
+
+pub fn play_back() {
+  @phase = :listening
+  concert.perform(serenade.arrange(@game))
 }

@@ -1,11 +1,13 @@
 // What a player does to the page, and what they read from it.
 import test_tabs { BrowserTab, becomes_true, css, open_tab }
 import ./aim { Aim }
+import ./known_throws { past_a, past_a_and_g, past_e_and_f, past_g }
 
 pub fn scene() -> Text { css("#courtyard") }
 
 pub fn begin() -> BrowserTab {
   tab = open_tab("/")
+  tab.set_frame_rate(20)
   tab.click("Light the first chord")
   tab
 }
@@ -37,4 +39,9 @@ pub fn is_humming(tab: BrowserTab, notes: Str) -> Bool {
   expected = notes.words().list()
   tab.count(css(".meter i")) == expected.size
     and expected.all(note => tab.count(css(".meter i[data-note='{note}']")) == 1)
+}
+
+// Plays the first song, in five throws.
+pub fn finish_first_song(tab: BrowserTab) {
+  for aim in [past_g, past_a, past_e_and_f, past_a_and_g, past_e_and_f] { throw(tab, aim) }
 }

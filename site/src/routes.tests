@@ -2,7 +2,6 @@ import ./block { window_count }
 import ./game { Game }
 import ./songs { Song, songs }
 import ./survey { survey }
-import ./flight { Flight }
 
 // Every way of lighting the block that makes this chord.
 fn voicings(block: Block, chord: Chord) -> List<WindowSet> {

@@ -2,9 +2,20 @@
 import browser
 import sound
 import widgets/toasts
+import ../concert
 import ../notes { Note }
 import ../play
 import ./choir { Choir, channels }
+
+// All that the choir needs to know. A new bounce is a thud, and a new beat strikes its note.
+data Cue { notes: List<Note> = [], bounces: Int = 0, beat: Int? = none, struck: Note? = none }
+
+live cue = Cue {
+  notes: play.sounding,
+  bounces: play.bounces,
+  beat: concert.position,
+  struck: concert.beat?.struck.map(window => play.block.notes[window]),
+}
 
 var audio: AudioContext? = none
 pub var is_muted = false
@@ -41,19 +52,20 @@ task sing {
 
   node.connect(context.destination)
 
-  var bounces_heard = 0
+  var last = Cue {}
   loop {
-    notes = copy play.sounding
-    bounces = play.bounces
-    is_knocked = bounces > bounces_heard
-    bounces_heard = bounces
+    next = copy @cue
+    is_knocked = next.bounces > last.bounces
+    struck = if next.beat == last.beat { none } else { next.struck }
     @humming = await choir.run((edit it) => {
-      it.hold(notes)
+      it.hold(next.notes)
+      if struck is some(note) { it.strike(note) }
       if is_knocked { it.knock() }
       it.held_notes()
     })
 
-    await until play.sounding != notes or play.bounces != bounces
+    last = next
+    await until @cue != last
   }
 }
 

@@ -20,11 +20,25 @@
 
 .hum { fill: var(--lamp); font-size: 22px; opacity: 0 }
 
+.chime {
+  fill: #ffe9a822;
+  stroke: #ffe9a8;
+  stroke-width: 3;
+  opacity: 0;
+  transform-box: fill-box;
+  transform-origin: center;
+}
+
 @media (prefers-reduced-motion: no-preference) {
   .hum { animation: drift 3.2s ease-out infinite }
+  .chime { animation: chime 0.32s ease-out }
 }
 
 @keyframes drift {
   20% { opacity: 0.85 }
   to { opacity: 0; translate: 22px -46px }
+}
+
+@keyframes chime {
+  from { opacity: 1; scale: 0.5 }
 }

@@ -75,3 +75,8 @@ pub view Apartment(window: WindowId, note: Note, is_lit: Bool) {
     }
   </g>
 }
+
+// A ring that spreads from a window as its note is struck.
+pub view Chime(window: WindowId) {
+  <circle class="chime" cx={window_center(window).x} cy={window_center(window).y} r="84"/>
+}

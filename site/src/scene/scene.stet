@@ -1,10 +1,11 @@
 // The whole picture of the courtyard.
 import ../aiming
 import ../block { scene_height, scene_width, window_count }
+import ../concert
 import ../forecast
 import ../notes { full_name }
 import ../play
-import ./apartment { Apartment, Lamplight }
+import ./apartment { Apartment, Chime, Lamplight }
 import ./backdrop { Backdrop }
 import ./badges { Badges }
 import ./facade { Balcony, Facade }
@@ -31,6 +32,7 @@ pub view Scene() {
       <Apartment window={window} note={play.block.notes[window]} is_lit={play.lights.has(window)}/>
     }
     for window in play.block.balconies { <Balcony window={window}/> }
+    if concert.beat?.struck is some(window) { <Chime key={concert.position} window={window}/> }
     <ChalkMarks chosen={aiming.aim.spot}/>
     if play.game.can_throw() {
       <AimLine aim={aiming.aim} flight={aiming.preview} would_match={forecast.would_match}/>

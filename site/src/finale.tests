@@ -1,0 +1,39 @@
+import test_tabs { becomes_true, css, wait }
+import ./player { begin, finish_first_song, is_humming, lit }
+
+with test_tabs
+
+test "the whole progression plays back by itself, and then the block goes dark" {
+  set_time_limit(120s)
+  tab = begin()
+  finish_first_song(tab)
+  expect tab.texts(css("h2")) == ["Your evening song Lamplighting"]
+  expect tab.is_visible("4 chord changes in 5 throws.") and lit(tab) == "G3 E4 C5"
+  expect becomes_true(3s, () => tab.is_visible("Stop"))
+
+  // A bar lasts 1.92 seconds, and this looks in the middle of each.
+  wait(960ms)
+  for chord in ["G3 E4 C5", "A3 E4 C5", "A3 F4 C5", "G3 F4 C5", "G3 E4 C5"] {
+    expect lit(tab) == chord and is_humming(tab, chord)
+    wait(1920ms)
+  }
+
+  expect becomes_true(14s, () => lit(tab) == "G3 C4 G4 E4 C5")
+  wait(4s)
+  expect tab.is_visible("Listen") and lit(tab) == "" and is_humming(tab, "")
+}
+
+test "the song can be started early, stopped, and heard again from the top" {
+  set_time_limit(120s)
+  tab = begin()
+  finish_first_song(tab)
+  tab.click("Listen")
+  wait(3s)
+  expect lit(tab) == "A3 E4 C5"
+  tab.click("Stop")
+  wait(3s)
+  expect lit(tab) == "" and is_humming(tab, "")
+  tab.click("Listen")
+  wait(1s)
+  expect lit(tab) == "G3 E4 C5"
+}
