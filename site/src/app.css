@@ -14,7 +14,8 @@ header { grid-area: header; padding-block: 0.5rem }
 h1 { margin: 0; font-size: 1.1rem; font-weight: 600; line-height: 1.1 }
 
 .ask { grid-area: ask }
-.controls { grid-area: controls; padding-block: 0.6rem }
+.controls { grid-area: controls; padding-top: 0.6rem }
+.score { grid-area: score; padding-block: 0.6rem }
 .stage { grid-area: stage; z-index: 0; width: min(100%, 62dvh); margin-inline: auto }
 
 .cheer { position: absolute; inset: 1.5% 0 auto; display: grid; justify-items: center; pointer-events: none }

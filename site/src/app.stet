@@ -6,6 +6,7 @@ import ./controls { Controls }
 import ./finale { Finale }
 import ./play
 import ./scene/scene { Scene }
+import ./score { Score }
 
 view Page() {
   <main class="dark">
@@ -29,6 +30,7 @@ view Page() {
       </div>
     </div>
     if play.has_begun and not play.game.is_finished() { <div class="controls"><Controls/></div> }
+    if play.has_begun { <div class="score"><Score/></div> }
     <toasts.ToastList/>
   </main>
 }
