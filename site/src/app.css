@@ -8,15 +8,24 @@ main {
   background: none;
 }
 
-main > * { position: relative; z-index: 1; margin-inline: 0.6rem }
+header, .ask, .controls, .score { z-index: 1; margin-inline: 0.6rem }
 
-header { grid-area: header; padding-block: 0.5rem }
-h1 { margin: 0; font-size: 1.1rem; font-weight: 600; line-height: 1.1 }
+header {
+  grid-area: header;
+  display: flex;
+  align-items: center;
+  justify-content: space-between;
+  gap: 0.5rem;
+  padding-block: 0.3rem;
+}
+
+nav { display: flex; flex-wrap: nowrap; gap: 0 }
+h1 { margin: 0; font-size: 1rem; font-weight: 600; line-height: 1.1 }
 
 .ask { grid-area: ask }
 .controls { grid-area: controls; padding-top: 0.6rem }
 .score { grid-area: score; padding-block: 0.6rem }
-.stage { grid-area: stage; z-index: 0; width: min(100%, 62dvh); margin-inline: auto }
+.stage { grid-area: stage; position: relative; width: min(100%, 62dvh); margin-inline: auto }
 
 .cheer { position: absolute; inset: 1.5% 0 auto; display: grid; justify-items: center; pointer-events: none }
 
@@ -47,10 +56,10 @@ h1 { margin: 0; font-size: 1.1rem; font-weight: 600; line-height: 1.1 }
     justify-content: space-evenly;
   }
 
-  main > * { margin-inline: 0 }
+  header, .ask, .controls, .score { margin-inline: 0 }
 
-  header { padding-block: clamp(0.5rem, 4dvh, 3rem) 1rem }
-  h1 { font-size: 1.9rem }
+  header { padding-block: clamp(0.3rem, 2.5dvh, 3rem) 0.7rem }
+  h1 { font-size: 1.6rem }
 
   .stage { position: sticky; bottom: 0; align-self: end; width: 100% }
 }

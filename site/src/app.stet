@@ -1,4 +1,6 @@
+import icons { Icon }
 import widgets/toasts
+import widgets/tooltips
 import ./ask { Ask }
 import ./audio/sound_button { SoundButton }
 import ./audio/speaker
@@ -7,12 +9,25 @@ import ./finale { Finale }
 import ./play
 import ./scene/scene { Scene }
 import ./score { Score }
+import ./songbook { Songbook }
 
 view Page() {
+  var shows_songs = false
+
   <main class="dark">
     <header>
       <h1>"Chords Across the Courtyard"</h1>
-      <nav><SoundButton/></nav>
+      <nav>
+        <button
+          class="ghost icon"
+          aria-label="Songs"
+          data-tip="Songs"
+          on.click={@shows_songs = true}
+        >
+          <Icon name={icons.list_music}/>
+        </button>
+        <SoundButton/>
+      </nav>
     </header>
     <div class="ask">
       if not play.has_begun {
@@ -31,13 +46,23 @@ view Page() {
     </div>
     if play.has_begun and not play.game.is_finished() { <div class="controls"><Controls/></div> }
     if play.has_begun { <div class="score"><Score/></div> }
+    if @shows_songs {
+      <Songbook
+        on.choose={
+          @shows_songs = false
+          start(value)
+        }
+        on.close={@shows_songs = false}
+      />
+    }
     <toasts.ToastList/>
+    <tooltips.Tooltips/>
   </main>
 }
 
-fn begin() {
+fn start(song_number: Int) {
   speaker.switch_on()
-  play.begin()
+  play.start(song_number)
 }
 
 view Welcome() {
@@ -47,6 +72,8 @@ view Welcome() {
       "dark window and it begins to hum. Pass a lit one and it falls silent."
     </p>
     <p>"Carry each chord into the next in one or two throws, and the block will sing them back."</p>
-    <button class="primary" autofocus on.click={begin()}>"Light the first chord"</button>
+    <button class="primary" autofocus on.click={start(play.song_number)}>
+      "Light the first chord"
+    </button>
   </section>
 }

@@ -11,7 +11,7 @@ pub view Ask(chord: Chord) {
   <section class="panel" class.failed={play.is_out_of_throws}>
     <div class="eyebrow">
       <span class="place">
-        "Chord {play.game.reached.size + 1} of {play.game.song.chords.size}"
+        "{play.game.song.title} · chord {play.game.reached.size + 1} of {play.game.song.chords.size}"
       </span>
       <span class="throws">
         for i in 0..max_throws { <i class.spent={i >= @throws_left}></i> }

@@ -15,7 +15,7 @@ fn is_marked(tab: BrowserTab, state: Str, notes: [Str]) -> Bool {
 test "the page asks for a chord, and shows what has to change" {
   tab = begin()
   expect tab.texts(css(".goal h2")) == ["From C to A minor"]
-  expect tab.is_visible("Chord 2 of 5") and tab.is_visible("2 throws left")
+  expect tab.is_visible("Lamplighting · chord 2 of 5") and tab.is_visible("2 throws left")
   expect verdict(tab) == "To reach Am: G is extra. A is missing."
   expect (chips(tab, "held"), chips(tab, "missing"), chips(tab, "extra")) == ("C E", "A", "G")
 
@@ -28,7 +28,7 @@ test "one throw reaches the chord, and the page asks for the next" {
   throw(tab, past_a_and_g)
   expect tab.texts(css(".cheer p")) == ["A minor, in one throw!"]
   expect tab.texts(css(".goal h2")) == ["From Am to F major"]
-  expect tab.is_visible("Chord 3 of 5") and tab.is_visible("2 throws left")
+  expect tab.is_visible("Lamplighting · chord 3 of 5") and tab.is_visible("2 throws left")
   expect tab.is_disabled("Try again")
   wait(3s)
   expect tab.count(css(".cheer p")) == 0

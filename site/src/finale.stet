@@ -2,13 +2,23 @@
 import icons { Icon }
 import ./concert
 import ./play
+import ./records
+import ./songs { songs }
+
+live song = play.game.song
+live throws = play.game.total_throws()
+live next_number = (play.song_number + 1) % songs.size
+
+live remark = match records.best(@song) {
+  _ if @throws == @song.changes() => "That's perfect!"
+  some(best) if best < @throws => "Your best is {best}."
+  else => "It can be done in {@song.changes()}."
+}
 
 pub view Finale() {
-  live game = play.game
-
   <section class="panel">
-    <h2><small>"Your evening song "</small>{@game.song.title}</h2>
-    <p>"{@game.song.changes()} chord changes in {@game.total_throws()} throws."</p>
+    <h2><small>"Your evening song "</small>{@song.title}</h2>
+    <p role="status">"{@song.changes()} chord changes in {@throws} throws. {@remark}"</p>
     <div class="buttons">
       <button on.click={if concert.perform.running { concert.stop() } else { play.play_back() }}>
         if concert.perform.running {
@@ -16,6 +26,9 @@ pub view Finale() {
         } else {
           <Icon name={icons.play}/>"Listen"
         }
+      </button>
+      <button class="primary" on.click={play.start(@next_number)}>
+        if @next_number == 0 { "Back to the first song" } else { "Next song" }
       </button>
     </div>
   </section>

@@ -8,7 +8,8 @@ test "the whole progression plays back by itself, and then the block goes dark" 
   tab = begin()
   finish_first_song(tab)
   expect tab.texts(css("h2")) == ["Your evening song Lamplighting"]
-  expect tab.is_visible("4 chord changes in 5 throws.") and lit(tab) == "G3 E4 C5"
+  expect tab.is_visible("4 chord changes in 5 throws. It can be done in 4.")
+    and lit(tab) == "G3 E4 C5"
   expect becomes_true(3s, () => tab.is_visible("Stop"))
 
   // A bar lasts 1.92 seconds, and this looks in the middle of each.

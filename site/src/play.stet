@@ -4,6 +4,7 @@ import ./concert
 import ./flight { step_seconds }
 import ./frames { Frames }
 import ./game { Game, max_throws }
+import ./records
 import ./serenade
 import ./songs { songs }
 import ./window_set { WindowSet }
@@ -42,7 +43,21 @@ pub live can_try_again = @game.throws > 0 or @game.ball is not none
 // How much of the song has been reached, from 0 to 1.
 pub live progress = F64(@game.reached.size - 1) / F64(@game.song.changes())
 
-pub fn begin() { @phase = :playing }
+// Someone who comes back finds the first block that they haven't finished.
+task pick_up { choose(records.first_unfinished() else 0) }
+
+fn choose(song_number: Int) {
+  @song_number = song_number
+  @game = Game(songs[song_number])
+}
+
+pub fn start(song_number: Int) {
+  cheer.stop()
+  concert.stop()
+  choose(song_number)
+  @cheering = none
+  @phase = :playing
+}
 
 pub fn throw(aim: Aim) {
   if @can_throw { @game.throw(aim) }
@@ -60,9 +75,9 @@ task fly {
   }
 
   is_first_throw = @game.throws == 0
-  if @game.land() {
-    cheer("{@game.last_chord().title()}{if is_first_throw { ", in one throw" } else { "" }}!")
-  }
+  if not @game.land() { return }
+  if @game.is_finished() { records.add(@game.song, @game.total_throws()) }
+  cheer("{@game.last_chord().title()}{if is_first_throw { ", in one throw" } else { "" }}!")
 }
 
 action cheer(words: Text) {

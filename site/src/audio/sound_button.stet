@@ -7,6 +7,7 @@ pub view SoundButton() {
   <button
     class="ghost"
     aria-label="Sound"
+    data-tip={if speaker.is_muted { "Turn the sound on" } else { "Mute" }}
     aria-pressed={not speaker.is_muted}
     on.click={speaker.toggle_mute()}
   >
