@@ -10,6 +10,7 @@
   --extra: #ff8f85;
   --missing: #7fe9cf;
   --ball: #d9fbff;
+  --hint: #d5bcff;
   --ink: #15142f;
   --paper: #f6eee2;
   --faded: #bcb6dc;

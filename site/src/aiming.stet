@@ -3,10 +3,13 @@ import ./aim { Aim, Spot }
 import ./block { scene_width }
 import ./flight { Flight }
 import ./geometry { Point }
+import ./hints
 import ./play
 
 // Below this line, a press chooses a chalk mark and doesn't aim.
 const street = 720.0
+
+pub const ring_radius = 20.0
 
 pub var aim = Aim { spot: :far_left, x: 330, y: 330 }
 
@@ -47,7 +50,19 @@ pub fn release(event: PointerEvent) {
 
 pub fn cancel_press() { @pressed_pointer = none }
 
-fn aim_at(point: Point) { @aim = Aim.toward(@aim.spot, point) }
+// Anywhere in a hint's ring counts as its very middle.
+fn aim_at(point: Point) {
+  @aim = match hints.aim {
+    some(hint) if hint.spot == @aim.spot and hint.peak().distance_to(point) < ring_radius => hint
+    else => Aim.toward(@aim.spot, point)
+  }
+}
+
+task take_the_hint {
+  restart on hints.aim
+
+  if hints.aim is some(hint) { @aim = hint }
+}
 
 // The event gives pixels on the screen, and the scene may be drawn at any size.
 fn point_of(event: PointerEvent) -> Point {

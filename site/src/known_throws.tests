@@ -15,6 +15,7 @@ import ./survey { survey }
 pub const past_a_and_g = Aim { spot: :left, x: 480, y: 570 }
 pub const past_e_and_f = Aim { spot: :far_right, x: 480, y: 270 }
 pub const past_a = Aim { spot: :right, x: 400, y: 600 }
+pub const past_high_a = Aim { spot: :far_right, x: 650, y: 40 }
 pub const past_g = Aim { spot: :right, x: 680, y: 360 }
 pub const past_d = Aim { spot: :right, x: 380, y: 490 }
 pub const past_f = Aim { spot: :left, x: 70, y: 550 }

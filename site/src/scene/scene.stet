@@ -3,13 +3,14 @@ import ../aiming
 import ../block { scene_height, scene_width, window_count }
 import ../concert
 import ../forecast
+import ../hints
 import ../notes { full_name }
 import ../play
 import ./apartment { Apartment, Chime, Lamplight }
 import ./backdrop { Backdrop }
 import ./badges { Badges }
 import ./facade { Balcony, Facade }
-import ./throwing { AimLine, ChalkMarks, FlyingBall, Player }
+import ./throwing { AimLine, ChalkMarks, FlyingBall, HintRing, Player }
 
 live lit_notes = play.sounding.sorted().map(note => full_name(note)).join(", ")
 
@@ -39,6 +40,9 @@ pub view Scene() {
     }
     if play.has_begun and play.game.wanted() is some(chord) {
       <Badges block={play.block} lights={play.lights} chord={chord}/>
+    }
+    if hints.aim is some(hint) {
+      <HintRing peak={hint.peak()} radius={aiming.ring_radius}/>
     }
     <Player aim={aiming.aim} has_ball={play.game.ball is none}/>
     if play.game.ball is some(ball) { <FlyingBall ball={ball}/> }

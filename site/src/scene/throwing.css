@@ -18,6 +18,8 @@
 .passed { stroke-width: 3.5 }
 .peak { stroke-width: 2.5 }
 
+.ring { fill: #c9a8ff33; stroke: var(--hint); stroke-width: 4 }
+
 .trail { fill: none; stroke: #9eeaff; stroke-linecap: round; stroke-linejoin: round; opacity: 0.3 }
 
 .ripple {

@@ -57,6 +57,10 @@ pub view AimLine(aim: Aim, flight: Flight, would_match: Bool) {
   </g>
 }
 
+pub view HintRing(peak: Point, radius: F64) {
+  <circle class="ring" cx={peak.x} cy={peak.y} r={radius}/>
+}
+
 pub view FlyingBall(ball: Ball) {
   // The trail is three lines of different lengths, so that it tapers.
   for share in 1..=3 {

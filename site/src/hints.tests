@@ -1,0 +1,80 @@
+import test_tabs { BrowserTab, becomes_true, css, wait }
+import ./aim { Aim }
+import ./known_throws { past_a_and_g, past_e_and_f, past_high_a }
+import ./player { await_landing, begin, scene, throw }
+
+with test_tabs
+
+fn ask_for_a_hint(tab: BrowserTab) {
+  tab.click("Hint")
+  expect becomes_true(10s, () => not tab.is_visible("Looking for a way…"))
+}
+
+fn throw_as_aimed(tab: BrowserTab) {
+  tab.click("Throw")
+  await_landing(tab)
+}
+
+fn has_ring(tab: BrowserTab) -> Bool { tab.count(css(".ring")) == 1 }
+
+test "following the hints finishes a song" {
+  set_time_limit(120s)
+  tab = begin()
+  tab.click("Songs")
+  tab.click("Play Blue Hour")
+  for _ in 0..6 {
+    expect not has_ring(tab)
+    ask_for_a_hint(tab)
+    throw_as_aimed(tab)
+  }
+
+  expect tab.is_visible("6 chord changes in 6 throws. That's perfect!")
+}
+
+test "a hint leads through both throws, when it takes two" {
+  set_time_limit(120s)
+  tab = begin()
+  for aim in [past_high_a, past_a_and_g, past_e_and_f] { throw(tab, aim) }
+
+  ask_for_a_hint(tab)
+  expect tab.has_text(css(".advice"), "Take two throws.")
+  throw_as_aimed(tab)
+  expect has_ring(tab) and not tab.has_text(css(".advice"), "Take two throws.")
+  throw_as_aimed(tab)
+  expect tab.texts(css(".cheer p")) == ["C suspended!"]
+}
+
+test "the hint names the mark that it moves to, and the pointer snaps to its ring" {
+  set_time_limit(120s)
+  tab = begin()
+  ask_for_a_hint(tab)
+  mark = tab.texts(css(".chalk.chosen")).join("")
+  expect tab.is_visible("Stand on mark {mark} and aim at the ring.")
+  x = try (try tab.attribute(css(".ring"), "cx")).to_float()
+  y = try (try tab.attribute(css(".ring"), "cy")).to_float()
+  line = tab.attribute(css(".aim polyline"), "points")
+  tab.point_at(scene(), 100.0, 100.0)
+  expect tab.attribute(css(".aim polyline"), "points") != line
+  tab.point_at(scene(), x + 9.0, y - 9.0)
+  expect tab.attribute(css(".aim polyline"), "points") == line
+}
+
+test "after a throw that leaves no way on, the hint says to try again" {
+  set_time_limit(120s)
+  tab = begin()
+  throw(tab, Aim { spot: :far_left, x: 260, y: 150 })
+  ask_for_a_hint(tab)
+  expect tab.is_visible("No easy throw finishes it from here. Try again.") and not has_ring(tab)
+  tab.click("Try again")
+  expect has_ring(tab)
+}
+
+test "a hint that was asked for in one song isn't given in the next" {
+  set_time_limit(120s)
+  tab = begin()
+  tab.click("Hint")
+  tab.click("Songs")
+  tab.click("Play Night Bus")
+  wait(1s)
+  expect not has_ring(tab) and tab.attribute("Hint", "aria-pressed") == "false"
+}
