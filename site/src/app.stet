@@ -6,6 +6,8 @@ import ./audio/sound_button { SoundButton }
 import ./audio/speaker
 import ./controls { Controls }
 import ./finale { Finale }
+import ./help { Help }
+import ./keys
 import ./play
 import ./scene/scene { Scene }
 import ./score { Score }
@@ -13,8 +15,9 @@ import ./songbook { Songbook }
 
 view Page() {
   var shows_songs = false
+  var shows_help = false
 
-  <main class="dark">
+  <main class="dark" on.keydown={keys.press(event)}>
     <header>
       <h1>"Chords Across the Courtyard"</h1>
       <nav>
@@ -26,6 +29,9 @@ view Page() {
         >
           <Icon name={icons.list_music}/>
         </button>
+        <button class="ghost icon" aria-label="How to play" data-tip="How to play" on.click={@shows_help = true}>
+          <Icon name={icons.circle_question_mark}/>
+        </button>
         <SoundButton/>
       </nav>
     </header>
@@ -35,7 +41,7 @@ view Page() {
       } else if play.game.wanted() is some(chord) {
         <Ask chord={chord}/>
       } else {
-        <Finale/>
+        <Finale on.next={start(value)}/>
       }
     </div>
     <div class="stage">
@@ -44,7 +50,7 @@ view Page() {
         if play.cheering is some(words) { <p key={words}>{words}</p> }
       </div>
     </div>
-    if play.has_begun and not play.game.is_finished() { <div class="controls"><Controls/></div> }
+    if play.is_underway { <div class="controls"><Controls/></div> }
     if play.has_begun { <div class="score"><Score/></div> }
     if @shows_songs {
       <Songbook
@@ -55,6 +61,7 @@ view Page() {
         on.close={@shows_songs = false}
       />
     }
+    if @shows_help { <Help on.close={@shows_help = false}/> }
     <toasts.ToastList/>
     <tooltips.Tooltips/>
   </main>
@@ -63,6 +70,7 @@ view Page() {
 fn start(song_number: Int) {
   speaker.switch_on()
   play.start(song_number)
+  keys.focus_scene()
 }
 
 view Welcome() {

@@ -4,12 +4,14 @@ import ./aim { Spot }
 import ./aiming
 import ./forecast { Forecast }
 import ./hints
+import ./keys
 import ./play
 
 pub view Controls() {
   <section class="panel">
     <Forecast/>
-    <div class="buttons">
+    // Each button hands the focus back, so that Space then throws.
+    <div class="buttons" on.click={keys.focus_scene()}>
       <Marks/>
       <button
         class.primary={not play.is_out_of_throws}

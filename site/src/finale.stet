@@ -15,7 +15,7 @@ live remark = match records.best(@song) {
   else => "It can be done in {@song.changes()}."
 }
 
-pub view Finale() {
+pub view Finale(on.next: Int) {
   <section class="panel">
     <h2><small>"Your evening song "</small>{@song.title}</h2>
     <p role="status">"{@song.changes()} chord changes in {@throws} throws. {@remark}"</p>
@@ -27,7 +27,7 @@ pub view Finale() {
           <Icon name={icons.play}/>"Listen"
         }
       </button>
-      <button class="primary" on.click={play.start(@next_number)}>
+      <button class="primary" on.click={on.next(@next_number)}>
         if @next_number == 0 { "Back to the first song" } else { "Next song" }
       </button>
     </div>

@@ -36,6 +36,7 @@ pub live bounces =
   @game.ball.map(ball => ball.flight.bounces.count(step => step <= ball.step)) else 0
 
 pub live has_begun = @phase != :waiting
+pub live is_underway = @has_begun and not @game.is_finished()
 pub live can_throw = @has_begun and @game.can_throw()
 pub live is_out_of_throws = @game.throws == max_throws
 pub live can_try_again = @game.throws > 0 or @game.ball is not none

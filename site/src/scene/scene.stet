@@ -4,6 +4,7 @@ import ../block { scene_height, scene_width, window_count }
 import ../concert
 import ../forecast
 import ../hints
+import ../keys
 import ../notes { full_name }
 import ../play
 import ./apartment { Apartment, Chime, Lamplight }
@@ -18,9 +19,12 @@ pub view Scene() {
   <svg
     id="courtyard"
     viewBox="0 0 {scene_width} {scene_height}"
-    role="img"
+    role="application"
+    tabindex="0"
     aria-label="The courtyard. Lit windows: {if @lit_notes.is_empty() { "none" } else { @lit_notes }}."
     class.ready={play.can_throw}
+    on.keydown.space.prevent={keys.throw(event)}
+    on.keydown.enter={keys.throw(event)}
     on.pointerdown={aiming.press(event)}
     on.pointermove={aiming.move(event)}
     on.pointerup={aiming.release(event)}

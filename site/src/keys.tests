@@ -1,0 +1,65 @@
+import test_tabs { BrowserTab, css, open_tab }
+import ./player { await_landing, begin, is_flying, lit, scene }
+
+with test_tabs
+
+fn is_aimed_at(tab: BrowserTab, x: Int, y: Int) -> Bool {
+  (tab.attribute(css(".peak"), "d") else "").starts_with("M {x} {y} ")
+}
+
+test "a chord can be reached with the keyboard alone" {
+  tab = open_tab("/")
+  tab.press("enter")
+  expect tab.is_focused(scene()) and not is_flying(tab)
+  tab.press("2")
+  for _ in 0..15 { tab.press("right") }
+  for _ in 0..24 { tab.press("down") }
+
+  expect is_aimed_at(tab, 480, 570)
+  tab.press("space")
+  await_landing(tab)
+  expect lit(tab) == "A3 E4 C5"
+}
+
+test "Shift makes the steps small, and the aim stops at the edge" {
+  tab = begin()
+  tab.press("shift+left")
+  tab.press("shift+up")
+  expect is_aimed_at(tab, 328, 328)
+  for _ in 0..33 { tab.press("up") }
+
+  expect is_aimed_at(tab, 328, 20)
+}
+
+test "a key that's held down throws only once, and R tries again" {
+  tab = begin()
+  tab.key_down("space")
+  await_landing(tab)
+  tab.key_repeat("space")
+  tab.key_up("space")
+  expect not is_flying(tab) and tab.is_visible("1 throw left")
+  tab.press("r")
+  expect tab.is_visible("2 throws left")
+}
+
+test "after a click on a mark, Space throws" {
+  tab = begin()
+  tab.click("Stand on mark 3")
+  tab.press("space")
+  expect is_flying(tab)
+}
+
+test "the game's keys do nothing while a dialog is open" {
+  tab = begin()
+  tab.click("How to play")
+  for key in ["3", "m"] { tab.press(key) }
+
+  tab.press("escape")
+  expect tab.texts(css(".chalk.chosen")) == ["1"]
+    and tab.attribute("Sound", "aria-pressed") == "true"
+  for key in ["3", "m", "h"] { tab.press(key) }
+
+  expect tab.texts(css(".chalk.chosen")) == ["3"]
+    and tab.attribute("Sound", "aria-pressed") == "false"
+  expect tab.attribute("Hint", "aria-pressed") == "true"
+}
