@@ -1,8 +1,12 @@
 // What the page says once a song's last chord has been reached.
+import browser
 import icons { Icon }
+import worker
+import ./audio/recording { record }
 import ./concert
 import ./play
 import ./records
+import ./serenade
 import ./songs { songs }
 
 live song = play.game.song
@@ -13,6 +17,16 @@ live remark = match records.best(@song) {
   _ if @throws == @song.changes() => "That's perfect!"
   some(best) if best < @throws => "Your best is {best}."
   else => "It can be done in {@song.changes()}."
+}
+
+action save() {
+  skip if running
+
+  name = "{@song.title}.wav"
+  block = copy play.block
+  beats = serenade.arrange(play.game)
+  bytes = await worker.run(() => record(block, beats)) else record(block, beats)
+  Files.download(File([Uint8Array(bytes)], name, type: "audio/wav"))
 }
 
 pub view Finale(on.next: Int) {
@@ -26,6 +40,9 @@ pub view Finale(on.next: Int) {
         } else {
           <Icon name={icons.play}/>"Listen"
         }
+      </button>
+      <button aria-busy={save.running} on.click={save()}>
+        <Icon name={icons.download}/>"Save as audio"
       </button>
       <button class="primary" on.click={on.next(@next_number)}>
         if @next_number == 0 { "Back to the first song" } else { "Next song" }

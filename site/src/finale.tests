@@ -38,3 +38,20 @@ test "the song can be started early, stopped, and heard again from the top" {
   wait(1s)
   expect lit(tab) == "G3 E4 C5"
 }
+
+test "the song can be saved as a WAV file of the right length" {
+  set_time_limit(120s)
+  tab = begin()
+  finish_first_song(tab)
+  tab.click("Save as audio")
+  expect becomes_true(10s, () => tab.downloads().size == 1)
+  file = tab.downloads()[0]
+  expect file.name == "Lamplighting.wav" and file.body.starts_with("RIFF")
+
+  // There are 72 beats and 3 of silence, at 0.32 seconds and 96,000 bytes a second.
+  expect file.body.size == 44 + 2_304_000
+  expect file.body.le32(4) == 2_304_036 and file.body.le32(40) == 2_304_000
+  expect file.body.le32(24) == 24_000 and file.body.le32(28) == 96_000
+  expect file.body[44..1000].any(byte => byte != 0)
+  expect file.body[file.body.size - 1000..].all(byte => byte == 0)
+}
