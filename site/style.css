@@ -36,18 +36,18 @@ main.dark {
   padding: clamp(0.6rem, 1.5vw, 1.1rem) clamp(0.8rem, 1.7vw, 1.25rem);
   border: 1px solid #ffffff1f;
   border-radius: 16px;
-  background: #15142fe0;
+  background: #15142ff5;
   box-shadow: 0 10px 30px #0a091f55;
 }
 
 .panel p { margin: 0 }
-.panel h2 { margin: 0; font-size: 1.4rem; font-weight: 600; line-height: 1.1 }
-.panel h2 small { color: var(--faded); font-size: 1rem; font-weight: 400; letter-spacing: 0 }
+.panel h2 { margin: 0; font: 600 1.5rem / 1.1 var(--font-heading) }
+.panel h2 small { color: var(--faded); font: 1rem var(--font-sans); letter-spacing: 0 }
 
 .buttons { display: flex; flex-wrap: wrap; gap: 0.5rem }
 .buttons > * { flex: 1 1 40% }
 
-@media (orientation: landscape) and (min-height: 600px) {
+@media (orientation: landscape) and (min-height: 760px) {
   .panel { gap: 0.8rem }
   .panel h2 { font-size: 2.2rem }
   .panel h2 small { display: block }

@@ -26,10 +26,10 @@ test "each window changes as the ball gets to it" {
   expect lit(tab) == "A3 E4 C5" and is_flying(tab)
 }
 
-test "nothing can be thrown before the game begins" {
+test "a click on the dark block begins the game, and doesn't throw" {
   tab = open_tab("/")
   tab.click(scene())
-  expect not is_flying(tab)
+  expect not is_flying(tab) and lit(tab) == "G3 E4 C5"
 }
 
 test "a click while the ball is in the air doesn't throw another" {

@@ -19,30 +19,18 @@ header {
   padding-block: 0.3rem;
 }
 
-nav { display: flex; flex-wrap: nowrap; gap: 0 }
 h1 { margin: 0; font-size: 1rem; font-weight: 600; line-height: 1.1 }
 
 .ask { grid-area: ask }
 .controls { grid-area: controls; padding-top: 0.6rem }
 .score { grid-area: score; padding-block: 0.6rem }
-.stage { grid-area: stage; position: relative; width: min(100%, 62dvh); margin-inline: auto }
+.stage {
+  grid-area: stage;
+  position: relative; 
+  margin-inline: auto;
 
-.cheer { position: absolute; inset: 1.5% 0 auto; display: grid; justify-items: center; pointer-events: none }
-
-.cheer p {
-  margin: 0;
-  padding: 0.35em 1em;
-  border-radius: 2em;
-  color: #48220f;
-  background: var(--lamp);
-  box-shadow: 0 0 40px #ffb955aa;
-  font: 600 clamp(1rem, 2.2vw, 1.5rem) var(--font-heading);
-  animation: cheer 2.4s both;
-}
-
-@keyframes cheer {
-  from, to { opacity: 0 }
-  8%, 80% { opacity: 1 }
+  /* This leaves room for the chord above and the Throw button below. */
+  width: min(100%, max(17rem, (100dvh - 19.5rem) * 800 / 860));
 }
 
 @media (orientation: landscape) and (min-width: 640px) {
@@ -59,7 +47,7 @@ h1 { margin: 0; font-size: 1rem; font-weight: 600; line-height: 1.1 }
   header, .ask, .controls, .score { margin-inline: 0 }
 
   header { padding-block: clamp(0.3rem, 2.5dvh, 3rem) 0.7rem }
-  h1 { font-size: 1.6rem }
+  h1 { font-size: clamp(1rem, 3.4dvh, 1.8rem) }
 
   .stage { position: sticky; bottom: 0; align-self: end; width: 100% }
 }

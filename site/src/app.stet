@@ -1,39 +1,21 @@
-import icons { Icon }
 import widgets/toasts
 import widgets/tooltips
 import ./ask { Ask }
-import ./audio/sound_button { SoundButton }
 import ./audio/speaker
+import ./banner { Banner }
 import ./controls { Controls }
 import ./finale { Finale }
-import ./help { Help }
 import ./keys
 import ./play
 import ./scene/scene { Scene }
 import ./score { Score }
-import ./songbook { Songbook }
+import ./toolbar { Toolbar }
 
 view Page() {
-  var shows_songs = false
-  var shows_help = false
-
   <main class="dark" on.keydown={keys.press(event)}>
     <header>
       <h1>"Chords Across the Courtyard"</h1>
-      <nav>
-        <button
-          class="ghost icon"
-          aria-label="Songs"
-          data-tip="Songs"
-          on.click={@shows_songs = true}
-        >
-          <Icon name={icons.list_music}/>
-        </button>
-        <button class="ghost icon" aria-label="How to play" data-tip="How to play" on.click={@shows_help = true}>
-          <Icon name={icons.circle_question_mark}/>
-        </button>
-        <SoundButton/>
-      </nav>
+      <Toolbar on.choose={start(value)}/>
     </header>
     <div class="ask">
       if not play.has_begun {
@@ -44,24 +26,12 @@ view Page() {
         <Finale on.next={start(value)}/>
       }
     </div>
-    <div class="stage">
+    <div class="stage" on.click={if not play.has_begun { start(play.song_number) }}>
       <Scene/>
-      <div class="cheer" role="status">
-        if play.cheering is some(words) { <p key={words}>{words}</p> }
-      </div>
+      <Banner/>
     </div>
     if play.is_underway { <div class="controls"><Controls/></div> }
     if play.has_begun { <div class="score"><Score/></div> }
-    if @shows_songs {
-      <Songbook
-        on.choose={
-          @shows_songs = false
-          start(value)
-        }
-        on.close={@shows_songs = false}
-      />
-    }
-    if @shows_help { <Help on.close={@shows_help = false}/> }
     <toasts.ToastList/>
     <tooltips.Tooltips/>
   </main>

@@ -1,5 +1,6 @@
 import test_tabs { css, open_tab }
-import ./player { lit }
+import ./known_throws { past_d }
+import ./player { begin, lit, scene, throw }
 
 with test_tabs
 
@@ -17,4 +18,27 @@ test "each balcony is drawn under its window" {
   expect tab.count(css(".balcony")) == 4
   expect tab.attribute(css(`.window[data-note="B3"]`), "transform") == "translate(590 482)"
   expect tab.count(css(`.balcony[transform="translate(538 515)"]`)) == 1
+}
+
+test "the page says how to aim, until the first throw" {
+  tab = begin()
+  expect tab.has_text(css(".coaching"), "Point where the arc should peak, and click to throw.")
+  throw(tab, past_d)
+  expect tab.count(css(".coaching")) == 0
+}
+
+test "the chord, the block and the Throw button fit on the screen together" {
+  (width, height) = each((360, 640), (390, 664), (844, 390), (820, 1180), (1366, 640), (1920, 1080))
+  tab = begin()
+  tab.resize(width, height)
+  expect not tab.overflows_horizontally(css("html"))
+  for target in [css(".goal"), scene(), "Throw"] {
+    box = tab.bounding_box(target)
+    expect box.y >= -1.0 and box.y + box.height <= F64(height) + 1.0
+  }
+}
+
+test "nothing that a player does makes the page panic" {
+  set_time_limit(120s)
+  begin().run_random_steps(60)
 }

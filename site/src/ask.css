@@ -57,7 +57,8 @@ section.failed { border-color: var(--extra) }
 
 /* There's room for two lines, so that the scene doesn't move when this grows. */
 .verdict { min-height: 2lh; margin: 0; font-size: 0.92rem; line-height: 1.3 }
-.verdict b { font-weight: 600 }
+.verdict b { display: inline-block; font-weight: 600; white-space: pre-wrap }
+.flying .verdict { opacity: 0.35; transition: opacity 0.3s }
 
 @media (prefers-reduced-motion: no-preference) {
   .goal { animation: arrive 0.6s ease-out }
@@ -67,7 +68,7 @@ section.failed { border-color: var(--extra) }
   from { opacity: 0; translate: 1.5rem 0 }
 }
 
-@media (orientation: landscape) and (min-height: 600px) {
+@media (orientation: landscape) and (min-height: 760px) {
   .goal { gap: 0.9rem }
   .chips li { flex-basis: 2.8rem; height: 3.1rem; font-size: 1.2rem }
   .verdict { font-size: 1rem }

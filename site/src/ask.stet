@@ -8,7 +8,11 @@ pub view Ask(chord: Chord) {
   live difference = chord.difference(play.sounding)
   live throws_left = play.game.throws_left()
 
-  <section class="panel" class.failed={play.is_out_of_throws}>
+  <section
+    class="panel"
+    class.failed={play.is_out_of_throws}
+    class.flying={play.game.ball is not none}
+  >
     <div class="eyebrow">
       <span class="place">
         "{play.game.song.title} · chord {play.game.reached.size + 1} of {play.game.song.chords.size}"

@@ -71,3 +71,12 @@ test "the forecast says what a throw would leave, and turns gold only for the ch
   expect tab.is_visible("This throw leaves A, C and E: A minor!")
   expect tab.count(css(".aim.matches")) == 1
 }
+
+test "a miss offers the way back over the roof too" {
+  tab = begin()
+  throw(tab, past_d)
+  expect tab.count(css(".retry")) == 0
+  throw(tab, past_f)
+  tab.click("Missed. Back to C")
+  expect lit(tab) == "G3 E4 C5" and not is_flying(tab)
+}

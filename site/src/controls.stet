@@ -31,12 +31,20 @@ pub view Controls() {
         <Icon name={icons.undo_2}/>"Try again"
       </button>
     </div>
+    if not play.has_thrown and not hints.is_on {
+      <p class="coaching">
+        <span class="for-mouse">"Point where the arc should peak, and click to throw. "</span>
+        <span class="for-touch">"Drag on the block to aim, and then tap Throw. "</span>
+        "Stand on another chalk mark for a new angle."
+      </p>
+    }
     <p class="advice" role="status">{hints.advice}</p>
   </section>
 }
 
 view Marks() {
   <div class="segmented" role="group" aria-label="Where to stand">
+    <span>"Stand"</span>
     for spot in Spot.all {
       <button
         aria-label="Stand on mark {spot.number()}"

@@ -12,6 +12,9 @@ pub const step_seconds = 1.0 / F64(steps_a_second)
 const gravity = 640.0
 const springiness = 0.72
 
+// A wide screen shows this much beyond the scene's sides, so the ball is followed that far.
+const margin = 200.0
+
 // The ball's glow gives out at this bounce, so that it can't rattle on a balcony for ever.
 const last_bounce = 5
 const max_steps = 8 * steps_a_second
@@ -91,7 +94,7 @@ fn is_blocked(ball: Point, balconies: [Rect]) -> Bool {
 }
 
 fn is_in_courtyard(ball: Point) -> Bool {
-  0.0 < ball.x < scene_width and ball.y < ground - ball_radius
+  -margin < ball.x < scene_width + margin and ball.y < ground - ball_radius
 }
 
 fn trace_path(balconies: [Rect], aim: Aim) -> (List<Point>, List<Int>) {

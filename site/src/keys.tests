@@ -42,8 +42,13 @@ test "a key that's held down throws only once, and R tries again" {
   expect tab.is_visible("2 throws left")
 }
 
-test "after a click on a mark, Space throws" {
+test "after choosing a song or a mark, Space throws" {
   tab = begin()
+  tab.click("Songs")
+  tab.click("Play Night Bus")
+  tab.press("space")
+  expect is_flying(tab)
+  await_landing(tab)
   tab.click("Stand on mark 3")
   tab.press("space")
   expect is_flying(tab)

@@ -16,6 +16,7 @@ pub var song_number = 0
 pub var game = Game(songs[0])
 
 pub var phase = Phase.waiting
+pub var has_thrown = false
 
 // The words that greet a chord, for a moment after it's reached.
 pub var cheering: Text? = none
@@ -61,7 +62,9 @@ pub fn start(song_number: Int) {
 }
 
 pub fn throw(aim: Aim) {
-  if @can_throw { @game.throw(aim) }
+  if not @can_throw { return }
+  @game.throw(aim)
+  @has_thrown = true
 }
 
 pub fn try_again() { @game.try_again() }

@@ -5,7 +5,7 @@ svg { display: block; width: 100% }
 .bar.current rect { fill: #8f88ff3d }
 .bar text { text-anchor: middle }
 
-.symbol { fill: var(--faded); font-size: 11.5px }
+.symbol { fill: var(--faded); font-size: 11px }
 .reached .symbol, .current .symbol { fill: var(--paper); font-weight: 700 }
 .star { fill: var(--ball); font-size: 13px }
 

@@ -39,7 +39,7 @@ fn header(sound_size: Int) -> List<u8> {
   bytes.put_le32(u32(36 + sound_size))  // This is the size of all that follows.
   bytes.extend("WAVEfmt ")
   bytes.put_le32(16)  // This is the size of the next six fields.
-  bytes.put_le16(1)  // The samples are plain integers.
+  bytes.put_le16(1)   // The samples are plain integers.
   bytes.put_le16(channels)
   bytes.put_le32(sample_rate)
   bytes.put_le32(sample_rate * channels * bytes_a_sample)

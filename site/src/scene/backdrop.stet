@@ -46,8 +46,8 @@ pub view Backdrop(lateness: F64) {
       <stop offset="0.92" stop-color="#ffb27a"/>
     </linearGradient>
     <linearGradient id="night" gradientUnits="userSpaceOnUse" x1="0" y1="-40" x2="0" y2="720">
-      <stop offset="0" stop-color="#090b26"/>
-      <stop offset="0.6" stop-color="#1c2260"/>
+      <stop offset="0" stop-color="#12163f"/>
+      <stop offset="0.6" stop-color="#222a6e"/>
       <stop offset="1" stop-color="#4b3f86"/>
     </linearGradient>
   </defs>

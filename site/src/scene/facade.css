@@ -4,11 +4,11 @@
 .mortar { stroke: #100e2a; opacity: 0.13 }
 .door { fill: #1d1a3a }
 .panels { fill: none; stroke: hsl(var(--hue) 22% 33%); stroke-width: 2 }
-.silhouette { fill: #1b1839 }
+.silhouette { fill: #0f0e28 }
 
 .rods, .bicycle {
   fill: none;
-  stroke: #1b1839;
+  stroke: #0f0e28;
   stroke-width: 3;
   stroke-linecap: round;
   stroke-linejoin: round;

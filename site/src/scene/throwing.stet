@@ -6,6 +6,7 @@ import ../game { Ball }
 import ../geometry { Point }
 
 const trail_steps = 36
+const fading_steps = 14.0
 
 fn polyline(points: [Point]) -> Text {
   points.map(point => "{point.x.to_fixed(1)},{point.y.to_fixed(1)}").join(" ")
@@ -62,19 +63,23 @@ pub view HintRing(peak: Point, radius: F64) {
 }
 
 pub view FlyingBall(ball: Ball) {
-  // The trail is three lines of different lengths, so that it tapers.
-  for share in 1..=3 {
-    from = max(ball.step - trail_steps / share, 0)
-    <polyline
-      class="trail"
-      stroke-width={share * 3}
-      points={polyline(ball.flight.path[from..ball.step + 1])}
-    />
-  }
-  for step in ball.flight.bounces if step <= ball.step {
-    <circle class="ripple" cx={ball.flight.path[step].x} cy={ball.flight.path[step].y} r="26"/>
-  }
-  <Glow at={ball.flight.path[ball.step]}/>
+  live steps_left = ball.flight.last_step() - ball.step
+
+  <g opacity={min(F64(@steps_left) / fading_steps, 1.0)}>
+    // The trail is three lines of different lengths, so that it tapers.
+    for share in 1..=3 {
+      from = max(ball.step - trail_steps / share, 0)
+      <polyline
+        class="trail"
+        stroke-width={share * 3}
+        points={polyline(ball.flight.path[from..ball.step + 1])}
+      />
+    }
+    for step in ball.flight.bounces if step <= ball.step {
+      <circle class="ripple" cx={ball.flight.path[step].x} cy={ball.flight.path[step].y} r="26"/>
+    }
+    <Glow at={ball.flight.path[ball.step]}/>
+  </g>
 }
 
 view Glow(at: Point) {
