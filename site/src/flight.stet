@@ -17,7 +17,7 @@ const margin = 200.0
 
 // The ball's glow gives out at this bounce, so that it can't rattle on a balcony for ever.
 const last_bounce = 5
-const max_steps = 8 * steps_a_second
+const max_steps = 10 * steps_a_second
 
 // `path` has the ball's position at each step, and `bounces` the steps at which it hit a balcony.
 pub type Flight {

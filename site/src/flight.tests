@@ -55,3 +55,8 @@ test "the ball never goes into a balcony or through one" (aim: Aim, balconies: L
 test "every flight ends by itself, before the limit" (aim: Aim, balconies: List<WindowId>) {
   expect Flight(block_with(balconies), aim).last_step() < max_steps
 }
+
+test "even a high lob that dribbles along the lowest balcony ends by itself" {
+  flight = Flight(block_with([0]), Aim { spot: :left, x: 283, y: 20 })
+  expect flight.bounces.size == last_bounce and flight.last_step() < max_steps
+}
