@@ -26,7 +26,11 @@ view Page() {
         <Finale on.next={start(value)}/>
       }
     </div>
-    <div class="stage" on.click={if not play.has_begun { start(play.song_number) }}>
+    <div
+      class="stage"
+      role="presentation"
+      on.click={if not play.has_begun { start(play.song_number) }}
+    >
       <Scene/>
       <Banner/>
     </div>

@@ -85,6 +85,12 @@ pub fn Game.fly(edit self, steps: Size) {
     if (old self).is_toggled(window) { @is_toggled(window) }
   }
 
+  claim if old @ball is some(before) {
+    @ball is some(after)
+      and identical(after.flight, before.flight)
+      and after.step == min(before.step + steps, before.flight.last_step())
+  }
+
   // The windows that it has toggled are exactly those that it has touched.
   claim every window: WindowId {
     @is_toggled(window) == (@ball is some(ball) and ball.flight.has_passed(window, ball.step))

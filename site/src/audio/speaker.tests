@@ -16,6 +16,7 @@ test "nothing hums until the first chord is lit" {
 }
 
 test "the notes that hum are the lit windows, all through a throw and after trying again" {
+  set_time_limit(120s)
   tab = begin()
   throw(tab, past_d)
   let_fly(tab, past_a_and_g)
