@@ -91,3 +91,14 @@ test "a ball waits in the air while its tab is hidden" {
   wait(50ms)
   expect is_flying(tab) and lit(tab) == "G3 E4 C5"
 }
+
+// From mark 2, a peak of (480, 570) is reached after 0.72 seconds. The ball starts on the next
+// frame, and covers 12 units in each.
+test "the ball is drawn at the top of its arc when it should be there" {
+  tab = begin()
+  let_fly(tab, past_a_and_g)
+  wait(800ms)
+  transform = try tab.attribute(css(".ball"), "transform")
+  (x, y) = (try (try transform.strip_prefix("translate(")).strip_suffix(")")).cut(' ')
+  expect (try x.to_float()).is_near(480.0, 25.0) and (try (try y).to_float()).is_near(570.0, 4.0)
+}

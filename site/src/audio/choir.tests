@@ -1,3 +1,5 @@
+import ./ear { strength }
+
 const rate = 8000.0
 
 // The left channel of the next half second.
@@ -7,18 +9,6 @@ fn listen(edit choir: Choir) -> List<F64> {
   List.filled_by(4000, i => F64(samples[i * channels]))
 }
 
-// The amplitude at one pitch, by a Fourier sum over a Hann window.
-fn strength(sound: [F64], hertz: F64) -> F64 {
-  var real = 0.0, imaginary = 0.0
-  for i, sample in sound {
-    weighted = sample * (1.0 - (tau * F64(i) / F64(sound.size)).cos())
-    real += weighted * (tau * hertz * F64(i) / rate).cos()
-    imaginary += weighted * (tau * hertz * F64(i) / rate).sin()
-  }
-
-  2.0 * real.hypot(imaginary) / F64(sound.size)
-}
-
 // The notes from D3 to D5 that stand out once the chimes have died away. Overtones are too weak to.
 fn notes_heard(edit choir: Choir) -> List<Int> {
   for _ in 0..4 { _ = listen(edit choir) }
@@ -26,7 +16,7 @@ fn notes_heard(edit choir: Choir) -> List<Int> {
   sound = listen(edit choir)
   List
     .filled_by(25, i => 50 + i)
-    .filter(note => strength(sound, 440.0 * (F64(note - 69) / 12.0).exp2()) > 0.04)
+    .filter(note => strength(sound, rate, 440.0 * (F64(note - 69) / 12.0).exp2()) > 0.04)
 }
 
 fn peak(sound: [F64]) -> F64 { sound.map(sample => sample.abs()).max() else 0.0 }
