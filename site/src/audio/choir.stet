@@ -52,7 +52,11 @@ pub fn Choir.new(sample_rate: F64) -> Choir {
 
 pub fn Choir.holds(self, note: Note) -> Bool { @voices[note].is_held }
 
+// The notes that are held, each once, from the lowest.
 pub fn Choir.held_notes(self) -> List<Note> {
+  claim every note: Note { result.has(note) == @holds(note) }
+  claim every i in 1..result.size { result[i - 1] < result[i] }
+
   var notes = List<Note>()
   for note in 0..note_count {
     if @holds(note) { notes.push(note) }
@@ -78,10 +82,16 @@ pub fn Choir.strike(edit self, note: Note) {
   if @holds(note) { @voices[note].chime_due = 1.0 }
 }
 
-pub fn Choir.knock(edit self) { @thud.level = 1.0 }
+pub fn Choir.knock(edit self) {
+  claim every note: Note { @holds(note) == old @holds(note) }
+
+  @thud.level = 1.0
+}
 
 // Makes the next samples, with the left and right channels taking turns.
 pub fn Choir.fill(edit self, edit samples: [F32]) {
+  claim every note: Note { @holds(note) == old @holds(note) }
+
   samples.fill(0.0)
   for note, edit voice in @voices {
     if voice.is_held or voice.level > inaudible {

@@ -2,18 +2,18 @@ import ./ear { strength }
 
 const rate = 8000.0
 
-// The left channel of the next half second.
-fn listen(edit choir: Choir) -> List<F64> {
+// One channel of the next half second, where 0 is the left.
+fn listen(edit choir: Choir, channel: Int = 0) -> List<F64> {
   var samples = List.filled(8000, F32(0.0))
   choir.fill(edit samples)
-  List.filled_by(4000, i => F64(samples[i * channels]))
+  List.filled_by(4000, i => F64(samples[i * channels + channel]))
 }
 
 // The notes from D3 to D5 that stand out once the chimes have died away. Overtones are too weak to.
-fn notes_heard(edit choir: Choir) -> List<Int> {
+fn notes_heard(edit choir: Choir, channel: Int = 0) -> List<Int> {
   for _ in 0..4 { _ = listen(edit choir) }
 
-  sound = listen(edit choir)
+  sound = listen(edit choir, channel: channel)
   List
     .filled_by(25, i => 50 + i)
     .filter(note => strength(sound, rate, 440.0 * (F64(note - 69) / 12.0).exp2()) > 0.04)
@@ -33,6 +33,42 @@ test "the pitches in the sound are those of the notes that are held" (
     choir.hold(some_of_them)
     expect notes_heard(edit choir) == some_of_them.map(note => Int(note))
   }
+}
+
+test "both ears hear the chord" {
+  var choir = Choir(rate)
+  choir.hold([55, 64, 72])
+  expect notes_heard(edit choir, channel: each(0, 1)) == [55, 64, 72]
+}
+
+test "a note chimes as it begins and when it's struck, and the others don't" {
+  var choir = Choir(rate)
+  choir.hold([57, 64])
+  expect strength(listen(edit choir), rate, 220.0) > 0.12
+  for _ in 0..4 { _ = listen(edit choir) }
+
+  var unstruck = copy choir
+  choir.strike(57)
+  (chimed, plain) = (listen(edit choir), listen(edit unstruck))
+  expect strength(chimed, rate, 220.0) > strength(plain, rate, 220.0) + 0.03
+  expect strength(chimed, rate, 329.63).is_near(strength(plain, rate, 329.63), 0.003)
+}
+
+// The audio thread asks for 128 samples at a time, and the recording for a whole beat.
+test "the sound is the same however it's cut into blocks" {
+  var whole = Choir(rate)
+  whole.hold([55, 64, 72])
+  whole.knock()
+  var cut = copy whole
+  var at_once = List.filled(1024, F32(0.0)), in_blocks = List<F32>()
+  whole.fill(edit at_once)
+  var block = List.filled(256, F32(0.0))
+  for _ in 0..4 {
+    cut.fill(edit block)
+    in_blocks.extend(block)
+  }
+
+  expect in_blocks == at_once
 }
 
 test "a note that's let go is silent within a second, even if it's struck" {
@@ -78,6 +114,6 @@ test "the whole block at once doesn't clip" {
 test "a bounce is a short thud" {
   var choir = Choir(rate)
   choir.knock()
-  sound = listen(edit choir)
+  sound = listen(edit choir, channel: each(0, 1))
   expect peak(sound[..400]) > 0.05 and peak(sound[2000..]) < 0.001
 }
