@@ -29,6 +29,14 @@ pub type Flight {
   claim every window: WindowId { @first_touches[window] == first_touch(@path, window) }
 
 pub fn Flight.new(block: Block, aim: Aim) -> Flight {
+  // The ball leaves the player's hand, and keeps out of this block's balconies.
+  claim result.path[0] == aim.spot.hand()
+  claim every point in result.path {
+    point == aim.spot.hand() or every window in block.balconies {
+      not balcony_rect(window).meets_circle(point, ball_radius)
+    }
+  }
+
   (path, bounces) = trace_path(block.balconies.map(window => balcony_rect(window)), aim)
   first_touches = List.filled_by(window_count, window => first_touch(path, window))
   Flight { path, bounces, first_touches }
@@ -48,7 +56,13 @@ pub fn Flight.passed_by(self, step: Int) -> WindowSet {
 }
 
 // The windows that the ball touches anywhere on its way.
-pub fn Flight.passed(self) -> WindowSet { @passed_by(@last_step()) }
+pub fn Flight.passed(self) -> WindowSet {
+  claim every window: WindowId {
+    result.has(window) == @path.any(point => touches(point, window))
+  }
+
+  @passed_by(@last_step())
+}
 
 pub fn touches(ball: Point, window: WindowId) -> Bool {
   window_rect(window).meets_circle(ball, ball_radius)
@@ -98,6 +112,9 @@ fn is_in_courtyard(ball: Point) -> Bool {
 }
 
 fn trace_path(balconies: [Rect], aim: Aim) -> (List<Point>, List<Int>) {
+  claim result.0.first() == aim.spot.hand()
+  claim every point in result.0 { point == aim.spot.hand() or not is_blocked(point, balconies) }
+
   var ball = Ball.thrown(aim)
   var path: List<Point> = [ball.position]
   var bounces = List<Int>()

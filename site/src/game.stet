@@ -28,12 +28,16 @@ pub type Game {
   claim 1 <= @reached.size <= @song.chords.size
   // The chords that count are the song's own, in order, and each took one throw or two.
   claim every i, voicing in @reached { @song.chords[i].matches(voicing.lights.notes(@song.block)) }
+  claim @reached[0] == Voicing { lights: @song.opening, throws: 0 }
   claim every i in 1..@reached.size { 1 <= @reached[i].throws <= 2 }
   // Every try starts from the last chord, and there's no third throw.
   claim if @throws == 0 { @settled == @reached[@reached.size - 1].lights }
   claim if @ball is not none { @throws < 2 and @reached.size < @song.chords.size }
 
 pub fn Game.new(take song: Song) -> Game {
+  claim identical(result.song, song) and result.reached.size == 1
+  claim result.lights() == song.opening and result.can_throw()
+
   opening = song.opening
   Game {
     song,
@@ -45,11 +49,21 @@ pub fn Game.new(take song: Song) -> Game {
 }
 
 // The chord that's asked for, which is none once the song is finished.
-pub fn Game.wanted(self) -> Chord? { @song.chords.get(@reached.size) }
+pub fn Game.wanted(self) -> Chord? {
+  claim if @is_finished() { result is none } else { result == some(@song.chords[@reached.size]) }
+
+  @song.chords.get(@reached.size)
+}
 
 pub fn Game.last_chord(self) -> Chord { @song.chords[@reached.size - 1] }
 pub fn Game.is_finished(self) -> Bool { @reached.size == @song.chords.size }
-pub fn Game.total_throws(self) -> Int { @reached.sum(voicing => Int(voicing.throws)) }
+
+pub fn Game.total_throws(self) -> Int {
+  // Nobody can beat a perfect score, which is one throw to a chord.
+  claim @reached.size - 1 <= result <= 2 * (@reached.size - 1)
+
+  @reached.sum(voicing => Int(voicing.throws))
+}
 
 // A ball in the air is a throw that's been used.
 pub fn Game.throws_left(self) -> Int {
@@ -57,23 +71,33 @@ pub fn Game.throws_left(self) -> Int {
 }
 
 pub fn Game.lights(self) -> WindowSet {
+  // Since the ball last came down, the only windows to have changed are those that it has touched.
+  claim every window: WindowId {
+    (result.has(window) != @settled.has(window))
+      == (@ball is some(flying) and flying.flight.has_passed(window, flying.step))
+  }
+
   ball = @ball else return @settled
   @settled.toggled_by(ball.flight.passed_by(ball.step))
 }
 
 pub fn Game.can_throw(self) -> Bool {
+  // The player is never refused a first or a second throw at a chord.
+  claim result == (@ball is none and @throws <= 1 and @wanted() is not none)
+
   @ball is none and @throws < max_throws and not @is_finished()
 }
 
 // Does nothing unless the player can throw.
 pub fn Game.throw(edit self, aim: Aim) {
   claim if old @can_throw() {
-    @ball is some(ball) and ball.step == 0
+    @ball is some(ball) and ball.step == 0 and identical(ball.flight, Flight(@song.block, aim))
   } else {
     identical(self, old self)
   }
 
   claim @settled == old @settled and @reached == old @reached and @throws == old @throws
+  claim identical(@song, old @song)
 
   if @can_throw() { @ball = Ball { flight: Flight(@song.block, aim), step: 0 } }
 }
@@ -89,6 +113,8 @@ pub fn Game.fly(edit self, steps: Size) {
     @ball is some(after)
       and identical(after.flight, before.flight)
       and after.step == min(before.step + steps, before.flight.last_step())
+  } else {
+    @ball is none
   }
 
   // The windows that it has toggled are exactly those that it has touched.
@@ -97,6 +123,7 @@ pub fn Game.fly(edit self, steps: Size) {
   }
 
   claim @settled == old @settled and @reached == old @reached and @throws == old @throws
+  claim identical(@song, old @song)
 
   if edit @ball is some(ball) { ball.step += min(steps, ball.flight.last_step() - ball.step) }
 }
@@ -106,6 +133,11 @@ spec fn Game.is_toggled(self, window: WindowId) -> Bool {
 }
 
 pub fn Game.is_ball_down(self) -> Bool {
+  // A throw isn't judged until the ball has passed every window that it's going to.
+  claim if result {
+    @ball is some(down) and @lights() == @settled.toggled_by(down.flight.passed())
+  }
+
   @ball is some(ball) and ball.step == ball.flight.last_step()
 }
 
@@ -113,7 +145,7 @@ pub fn Game.is_ball_down(self) -> Bool {
 // only brushed in mid-flight doesn't count.
 pub fn Game.land(edit self) -> Bool {
   require @is_ball_down()
-  claim @ball is none and @lights() == old @lights()
+  claim @ball is none and @lights() == old @lights() and identical(@song, old @song)
   claim result == (old @wanted() is some(chord) and chord.matches(@lights().notes(@song.block)))
   claim if result {
     @throws == 0
@@ -138,6 +170,7 @@ pub fn Game.land(edit self) -> Bool {
 // Goes back to the last chord that was reached, with both throws to use again.
 pub fn Game.try_again(edit self) {
   claim @reached == old @reached and @lights() == @reached[@reached.size - 1].lights
+  claim @ball is none and @throws_left() == 2 and identical(@song, old @song)
   claim @can_throw() or @is_finished()
 
   @ball = none
