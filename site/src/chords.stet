@@ -92,4 +92,24 @@ pub proof fn octaves_make_no_difference(chord: Chord, sounding: [Note], moved: [
   claim chord.matches(sounding) == chord.matches(moved)
 }
 
+pub proof fn has_three_names(chord: Chord) {
+  claim any a: NoteName {
+    any b: NoteName {
+      any c: NoteName {
+        a != b and b != c and a != c and chord.has(a) and chord.has(b) and chord.has(c)
+      }
+    }
+  }
+
+  spec third = match chord.quality {
+    :minor | :minor_seventh => 3
+    :suspended => 5
+    else => 4
+  }
+
+  prove every interval in [0, third, 7] {
+    chord.has(NoteName.all[(Int(chord.root) + interval) % 12])
+  }
+}
+
 pub proof fn silence_is_no_chord(chord: Chord) { claim not chord.matches([]) }

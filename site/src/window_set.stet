@@ -1,6 +1,7 @@
 // A set of windows, such as those that are lit, or those that a throw passes.
 import ./block { Block, WindowId, window_count }
-import ./notes { Note }
+import ./chords { Chord }
+import ./notes { Note, NoteName, name_of }
 
 pub type WindowSet { members: [Bool; window_count] }
 
@@ -50,6 +51,22 @@ pub fn WindowSet.notes(self, block: Block) -> List<Note> {
   }
 
   @list().map(window => block.notes[window])
+}
+
+// The windows make a chord when every lit one belongs to it, and each of its names is lit
+// somewhere.
+pub proof fn judged_by_windows(chord: Chord, lit: WindowSet, block: Block) {
+  spec has_no_extra = every window: WindowId {
+    if lit.has(window) { chord.has(name_of(block.notes[window])) }
+  }
+
+  spec has_none_missing = every name: NoteName {
+    if chord.has(name) {
+      any window: WindowId { lit.has(window) and name_of(block.notes[window]) == name }
+    }
+  }
+
+  claim chord.matches(lit.notes(block)) == (has_no_extra and has_none_missing)
 }
 
 expect WindowSet.of([1, 4, 7]).toggled_by(WindowSet.of([4, 11])).list() == [1, 7, 11]
