@@ -59,6 +59,13 @@ pub proof fn higher_floors_sing_higher(block: Block, upper: WindowId, lower: Win
   claim if floor_of(upper) > floor_of(lower) { block.notes[upper] > block.notes[lower] }
 }
 
+// The same rule as the player sees it, which doesn't depend on how floors are numbered.
+pub proof fn higher_in_the_picture_sings_higher(block: Block, upper: WindowId, lower: WindowId) {
+  claim if window_center(upper).y < window_center(lower).y {
+    block.notes[upper] > block.notes[lower]
+  }
+}
+
 test "a higher floor is higher in the picture" {
   expect window_center(0) == Point { x: 210.0, y: 620.0 }
   expect window_center(11) == Point { x: 590.0, y: 206.0 }

@@ -28,7 +28,25 @@ pub fn Chord.title(self) -> Text { "{@root.label} {@quality.words}" }
 
 fn Chord.interval_to(self, name: NoteName) -> Int { (Int(name) - Int(@root) + octave) % octave }
 
-pub fn Chord.has(self, name: NoteName) -> Bool { has_interval(@quality, @interval_to(name)) }
+pub fn Chord.has(self, name: NoteName) -> Bool {
+  claim result
+    == any semitones in intervals(@quality) { (Int(@root) + semitones) % 12 == Int(name) }
+
+  has_interval(@quality, @interval_to(name))
+}
+
+// Each kind of chord as a musician would build it, a third or a fourth at a time.
+spec fn intervals(quality: Quality) -> [Int] {
+  (minor_third, major_third, fourth, fifth) = (3, 4, 5, 7)
+  match quality {
+    :major => [0, major_third, fifth]
+    :minor => [0, minor_third, fifth]
+    :suspended => [0, fourth, fifth]
+    :seventh => [0, major_third, fifth, fifth + minor_third]
+    :major_seventh => [0, major_third, fifth, fifth + major_third]
+    :minor_seventh => [0, minor_third, fifth, fifth + minor_third]
+  }
+}
 
 // The chord's note names, from its root upward.
 pub fn Chord.names(self) -> List<NoteName> {
@@ -38,6 +56,8 @@ pub fn Chord.names(self) -> List<NoteName> {
 }
 
 pub fn is_heard(name: NoteName, sounding: [Note]) -> Bool {
+  claim result == any note in sounding { note % 12 == Int(name) }
+
   sounding.any(note => name_of(note) == name)
 }
 
@@ -63,15 +83,26 @@ pub fn Chord.difference(self, sounding: [Note]) -> Difference {
   // A player is never turned down without a reason, nor given one for a chord that's right.
   claim @matches(sounding) == (result.extra.is_empty() and result.missing.is_empty())
 
-  Difference {
-    extra: NoteName.all.filter(name => is_heard(name, sounding) and not @has(name)),
-    missing: @names().filter(name => not is_heard(name, sounding)),
-  }
+  extra = NoteName.all.filter(name => is_heard(name, sounding) and not @has(name))
+  missing = @names().filter(name => not is_heard(name, sounding))
+
+  // A list that isn't empty has a name that shows the chord is wrong.
+  prove if extra.first() is some(name) { is_heard(name, sounding) and not @has(name) }
+  prove if missing.first() is some(name) { @has(name) and not is_heard(name, sounding) }
+  Difference { extra, missing }
 }
 
 // The chord that these notes make, if it's one that has a name here.
 pub fn recognize(sounding: [Note]) -> Chord? {
-  for root in NoteName.all {
+  claim if result is some(named) {
+    named.matches(sounding)
+  } else {
+    every other: Chord { not other.matches(sounding) }
+  }
+
+  for at, root in NoteName.all {
+    invariant every other: Chord { Int(other.root) >= at or not other.matches(sounding) }
+
     for quality in Quality.all {
       chord = Chord { root, quality }
       if chord.matches(sounding) { return chord }

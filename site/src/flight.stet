@@ -65,6 +65,13 @@ pub fn Flight.passed(self) -> WindowSet {
 }
 
 pub fn touches(ball: Point, window: WindowId) -> Bool {
+  // A ball whose middle is over the pane touches it, and one that's clear of it on any side
+  // doesn't.
+  spec pane = window_rect(window)
+  claim if pane.left <= ball.x <= pane.right and pane.top <= ball.y <= pane.bottom { result }
+  claim if ball.x < pane.left - 9.0 or ball.x > pane.right + 9.0 { not result }
+  claim if ball.y < pane.top - 9.0 or ball.y > pane.bottom + 9.0 { not result }
+
   window_rect(window).meets_circle(ball, ball_radius)
 }
 

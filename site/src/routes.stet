@@ -2,6 +2,8 @@
 // won.
 import ./block { Block }
 import ./chords { Chord }
+import ./flight { Flight }
+import ./game { Game }
 import ./survey { Shot }
 import ./window_set { WindowSet }
 
@@ -30,6 +32,15 @@ pub fn Puzzle.find_route(self, shots: [Shot], throws_left: Int) -> Route? {
     none => throws_left < 1 or every shot in shots { not @after(shot).is_solved() }
   }
 
+  // It only offers shots that it was given, and with two throws left it overlooks no pair of them.
+  claim match result {
+    some(:one(shot)) => shots.has(shot)
+    some(:two(first, second)) => shots.has(first) and shots.has(second)
+    none => throws_left < 2 or every i in 0..shots.size {
+      every j in 0..i { not @after(shots[i]).after(shots[j]).is_solved() }
+    }
+  }
+
   if throws_left < 1 { return none }
   if @finishing_shot(shots) is some(shot) { return :one(shot) }
   if throws_left < 2 { return none }
@@ -38,6 +49,22 @@ pub fn Puzzle.find_route(self, shots: [Shot], throws_left: Int) -> Route? {
   }
 
   none
+}
+
+// Shows that a shot which solves the puzzle reaches the chord when it's really thrown.
+pub fn is_reached_as_promised(take game: Game, shot: Shot, steps: Size) -> Bool {
+  claim result
+
+  chord = game.wanted() else return true
+  if not game.can_throw() or shot.passed != Flight(game.song.block, shot.aim).passed() {
+    return true
+  }
+
+  promised = Puzzle { block: game.song.block, lights: game.lights(), chord }.after(shot)
+  game.throw(shot.aim)
+  game.fly(steps)
+  not game.is_ball_down()
+    or (game.land() == promised.is_solved() and game.lights() == promised.lights)
 }
 
 fn Puzzle.finishing_shot(self, shots: [Shot]) -> Shot? {

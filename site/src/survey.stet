@@ -20,6 +20,9 @@ pub data Shot { aim: Aim, passed: WindowSet, room: Int }
 
 // The easiest shot for each set of windows that can be passed, with the easiest of those first.
 pub fn survey(block: Block) -> List<Shot> {
+  // Throwing a shot's aim in this block passes just the windows that the shot says.
+  claim every shot in result { shot.passed == Flight(block, shot.aim).passed() }
+
   var easiest = Map<WindowSet, Shot>()
   for spot in Spot.all {
     grid = List.filled_by(columns * rows, cell => Flight(block, aim_at(spot, cell)).passed())
