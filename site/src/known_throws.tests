@@ -24,16 +24,20 @@ pub const past_nothing = Aim { spot: :far_left, x: 70, y: 400 }
 // This one passes A3 on its way up, and again on its way down.
 pub const twice_past_a = Aim { spot: :left, x: 395, y: 575 }
 
-pub fn finish_by_easiest_routes(song: Song) -> Game {
+pub fn finish_by_easiest_routes(song: Song) -> Game { play_easiest_routes(song).0 }
+
+// The finished game, and the throws that it took.
+pub fn play_easiest_routes(song: Song) -> (Game, List<Aim>) {
   shots = survey(song.block)
-  var game = Game(song)
+  var game = Game(song), aims = List<Aim>()
   while game.wanted() is some(chord) {
     puzzle = Puzzle { block: song.block, lights: game.lights(), chord }
     route = puzzle.find_route(shots, game.throws_left()) else panic("there's no route")
+    aims.push(route.first().aim)
     game.throw(route.first().aim)
     game.fly(10_000)
     _ = game.land()
   }
 
-  game
+  (game, aims)
 }

@@ -1,0 +1,114 @@
+// Plays each song on the page, and compares all that it shows with a plain model of the spec. Most
+// page tests use the first song, so they wouldn't notice a part that always used that song's block.
+import test_tabs { BrowserTab, becomes_true, css, open_tab }
+import ./aim { Aim }
+import ./audio/ear { expect_sings }
+import ./flight { Flight, touches }
+import ./known_throws { play_easiest_routes }
+import ./notes { full_name, name_of }
+import ./player { is_humming, lit, take_aim, throw }
+import ./serenade { arrange }
+import ./songs { Song, songs }
+
+with test_tabs
+
+// `chord` is the position of the one that's asked for.
+type Model { song: Song, lit: List<Int>, chord: Int = 1 }
+
+fn Model.new(song: Song) -> Model { Model { song, lit: song.opening.list().map(it => Int(it)) } }
+
+fn Model.windows(self, keeps: fn(Int) -> Bool) -> List<Int> {
+  List.filled_by(12, window => window).filter(window => keeps(window))
+}
+
+fn Model.name(self, window: Int) -> Text { name_of(@song.block.notes[window]).label }
+fn Model.wanted(self) -> List<Text> { @song.chords[@chord].names().map(name => name.label) }
+fn Model.heard(self) -> List<Text> { @lit.map(window => @name(window)) }
+fn Model.missing(self) -> List<Text> { @wanted().filter(name => not @heard().has(name)) }
+
+fn Model.extra(self) -> List<Text> {
+  Set.of(@heard().filter(name => not @wanted().has(name))).keys()
+}
+
+fn Model.notes(self, windows: [Int]) -> List<Text> {
+  windows.map(window => full_name(@song.block.notes[window]))
+}
+
+fn Model.toggle(edit self, aim: Aim) {
+  path = Flight(@song.block, aim).path
+  @lit = @windows(window => @lit.has(window) != path.any(point => touches(point, window)))
+}
+
+// The note names in a sentence such as "D, F and G are extra."
+fn names_in(tab: BrowserTab, selector: Str) -> List<Text> {
+  words = tab.texts(css(selector)).join(" ").replace(",", "")
+  words.words().list().filter(word => word[0] is 'A'..='G').map(word => Text(word)).sorted()
+}
+
+fn is_marked(tab: BrowserTab, state: Str, notes: [Text]) -> Bool {
+  tab.count(css(".mark.{state}")) == notes.size
+    and notes.all(note => tab.count(css(".mark.{state}[data-note='{note}']")) == 1)
+}
+
+fn Model.expect_shown(self, tab: BrowserTab) {
+  notes = @notes(@lit).join(" ")
+  expect lit(tab) == notes and becomes_true(1s, () => is_humming(tab, notes))
+  chord = @song.chords.get(@chord) else return
+  expect tab.texts(css(".goal h2"))
+    == ["From {@song.chords[@chord - 1].symbol()} to {chord.title()}"]
+  for part in [".verdict", ".chips"] {
+    expect names_in(tab, "{part} .extra") == @extra().sorted()
+    expect names_in(tab, "{part} .missing") == @missing().sorted()
+  }
+
+  expect is_marked(tab, "extra", @notes(@lit.filter(window => @extra().has(@name(window)))))
+  expect is_marked(tab, "missing", @notes(@windows(window => @missing().has(@name(window)))))
+}
+
+fn Model.throw(edit self, tab: BrowserTab, aim: Aim) {
+  before = copy @lit
+  @toggle(aim)
+  is_reached = @extra().is_empty() and @missing().is_empty()
+  take_aim(tab, aim)
+  expect tab.count(css(".passed"))
+    == @windows(window => @lit.has(window) != before.has(window)).size
+  expect tab.count(css(".aim.matches")) == (if is_reached { 1 } else { 0 })
+  throw(tab, aim)
+  if is_reached { @chord += 1 }
+  @expect_shown(tab)
+}
+
+const wild_throws = [
+  Aim { spot: :far_left, x: 400, y: 585 },
+  Aim { spot: :far_right, x: 380, y: 190 },
+]
+
+test "each song can be missed, tried again, finished and saved" {
+  set_time_limit(240s)
+  song = each(songs)
+  tab = open_tab("/")
+  tab.set_frame_rate(10)
+  tab.click("Songs")
+  tab.click("Play {song.title}")
+  var model = Model(song)
+  expect tab.texts(css(".window .name")) == model.notes(model.windows(_ => true))
+  expect tab.count(css(".balcony")) == song.block.balconies.size
+  model.expect_shown(tab)
+
+  for aim in wild_throws { model.throw(tab, aim) }
+
+  expect model.chord == 1 and tab.is_disabled("Throw")
+  tab.click("Try again")
+  model = Model(song)
+  model.expect_shown(tab)
+
+  (game, aims) = play_easiest_routes(song)
+  for aim in aims { model.throw(tab, aim) }
+
+  expect model.chord == song.chords.size
+  tab.click("Save as audio")
+  expect becomes_true(10s, () => tab.downloads().size == 1)
+  file = tab.downloads()[0]
+  expect file.name == "{song.title}.wav"
+  expect_sings(file.body, song.block, arrange(game))
+}
