@@ -14,6 +14,13 @@ PITCHES = {f"{NAMES[n % 12]}{n // 12 - 1}": 440 * 2 ** ((n - 69) / 12) for n in 
 # A held note's amplitude wavers from 0.045 to 0.095, and its overtones stay under 0.03.
 HUMMING = 0.037
 
+# A chime takes it over 0.125.
+CHIMING = 0.11
+
+# A thud is noise, so it reaches down to where there are no notes. It's 0.007 or more there, and
+# the start of a note is about 0.0004.
+RUMBLING = 0.002
+
 
 class Sound:
     def __init__(self, samples, rate):
@@ -29,6 +36,19 @@ class Sound:
 
     def notes(self):
         return " ".join(note for note, hertz in PITCHES.items() if self.strength(hertz) > HUMMING)
+
+    def moments(self):
+        """Overlapping pieces that are 80 ms long."""
+        size = round(0.08 * self.rate)
+        starts = range(0, len(self.samples) - size + 1, size // 4)
+        return [Sound(self.samples[start:start + size], self.rate) for start in starts]
+
+    def chimes(self, notes):
+        moments = self.moments()
+        return [note for note in notes if any(it.strength(PITCHES[note]) > CHIMING for it in moments)]
+
+    def has_thud(self):
+        return any(sum(map(it.strength, [15, 35, 55])) / 3 > RUMBLING for it in self.moments())
 
 
 class Player:
@@ -49,6 +69,9 @@ class Player:
         end = start + round(seconds * self.rate)
         eventually("the sound is running", lambda: self.position() >= end)
         return Sound(self.tab.run(f"tap.samples.slice({start}, {end})"), self.rate)
+
+    def since(self, start):
+        return Sound(self.tab.run(f"tap.samples.slice({start})"), self.rate)
 
     def expect_notes(self, notes):
         assert sorted(self.tab.each(".window.lit", "it.dataset.note")) == sorted(notes.split())
@@ -87,6 +110,9 @@ class Player:
 PAST_A_AND_G = (2, 480, 570)
 PAST_D = (3, 380, 490)
 
+# This one bounces after 2.3, 3.4, 4.3, 4.9 and 5.3 seconds, and then goes out.
+DRIBBLE = (3, 525, 30)
+
 
 def the_loudspeaker_plays_the_lit_windows(tab):
     player = Player(tab)
@@ -114,10 +140,46 @@ def muting_or_hiding_the_tab_silences_it(tab):
     player.expect_notes("G3 E4 C5")
 
 
+def each_bounce_is_a_thud(tab):
+    player = Player(tab)
+    player.expect_notes("G3 E4 C5")
+    start = player.position()
+    player.throw(*PAST_D)
+    player.expect_notes("G3 D4 E4 C5")
+    assert not player.since(start).has_thud(), "a throw that hit nothing made a thud"
+
+    player.let_fly(*DRIBBLE)
+    for bounce, ms in enumerate([2800, 1100, 700, 600], start=1):
+        player.listen(0.2)
+        start = player.position()
+        player.advance(ms)
+        eventually(f"bounce {bounce} is heard", lambda: player.since(start).has_thud())
+
+
+def each_beat_of_the_evening_song_chimes_its_window(tab):
+    player = Player(tab, "Blue Hour")
+    for _ in range(6):
+        tab.click("Hint")
+        eventually("there's a hint", lambda: bool(tab.each(".ring")))
+        tab.click("Throw")
+        player.await_landing()
+
+    # The song starts by itself, and its chime runs up the opening chord.
+    eventually("the song starts", lambda: bool(tab.each(".chime")))
+    player.expect_notes("E3 A4 C5")
+    for note in ["A4", "C5", "E3"]:
+        player.listen(1.5)  # The last chime dies away.
+        start = player.position()
+        player.advance(330)
+        eventually("the chimes", lambda: player.since(start).chimes(["E3", "A4", "C5"]), [note])
+
+
 with open_tab() as tab:
     for check in [
         the_loudspeaker_plays_the_lit_windows,
         muting_or_hiding_the_tab_silences_it,
+        each_bounce_is_a_thud,
+        each_beat_of_the_evening_song_chimes_its_window,
     ]:
         print(check.__name__.replace("_", " "), flush=True)
         check(tab)
