@@ -149,7 +149,7 @@ def each_bounce_is_a_thud(tab):
     assert not player.since(start).has_thud(), "a throw that hit nothing made a thud"
 
     player.let_fly(*DRIBBLE)
-    for bounce, ms in enumerate([2800, 1100, 700, 600], start=1):
+    for bounce, ms in enumerate([2800, 1100, 700, 600, 600], start=1):
         player.listen(0.2)
         start = player.position()
         player.advance(ms)

@@ -81,6 +81,12 @@ pub fn Game.lights(self) -> WindowSet {
   @settled.toggled_by(ball.flight.passed_by(ball.step))
 }
 
+// How many times the ball in the air has bounced.
+pub fn Game.bounces(self) -> Int {
+  ball = @ball else return 0
+  ball.flight.bounces.count(step => step <= ball.step)
+}
+
 pub fn Game.can_throw(self) -> Bool {
   // The player is never refused a first or a second throw at a chord.
   claim result == (@ball is none and @throws <= 1 and @wanted() is not none)

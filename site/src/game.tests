@@ -60,6 +60,17 @@ test "a ball that comes back to a window doesn't toggle it back" {
   expect sounding(game) == "G3 A3 E4 C5"
 }
 
+test "a bounce counts from the step at which it happens, and so does the one that ends the flight" {
+  var game = Game(songs[0])
+  game.throw(Aim { spot: :right, x: 520, y: 30 })
+  game.fly(273)
+  expect game.bounces() == 0
+  game.fly(1)
+  expect game.bounces() == 1
+  game.fly(10_000)
+  expect game.bounces() == 5
+}
+
 test "the song ends with its last chord" {
   var game = Game(songs[0])
   for aim in [past_a_and_g, past_e_and_f, past_a_and_g, past_e_and_f] {

@@ -18,6 +18,10 @@ pub var game = Game(songs[0])
 pub var phase = Phase.waiting
 pub var has_thrown = false
 
+// How many times a ball has bounced, in all throws. A count for the ball in the air would never
+// show its last bounce, since the ball is gone in that same frame.
+pub var bounces = 0
+
 // The words that greet a chord, for a moment after it's reached.
 pub var cheering: Text? = none
 
@@ -31,10 +35,6 @@ pub live lights = match @phase {
 }
 
 pub live sounding = @lights.notes(@block)
-
-// How many times the ball in the air has bounced.
-pub live bounces =
-  @game.ball.map(ball => ball.flight.bounces.count(step => step <= ball.step)) else 0
 
 pub live has_begun = @phase != :waiting
 pub live is_underway = @has_begun and not @game.is_finished()
@@ -75,7 +75,9 @@ task fly {
   var frames = await Frames.start()
   while not @game.is_ball_down() {
     steps = await frames.next_ticks(step_seconds)
+    bounces_before = @game.bounces()
     @game.fly(steps)
+    @bounces += @game.bounces() - bounces_before
   }
 
   is_first_throw = @game.throws == 0
