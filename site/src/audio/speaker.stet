@@ -6,9 +6,7 @@ import ../concert
 import ../notes { Note }
 import ../play
 import ./choir { Choir, channels }
-
-// All that the choir needs to know. A new bounce is a thud, and a new beat strikes its note.
-data Cue { notes: List<Note> = [], bounces: Int = 0, beat: Int? = none, struck: Note? = none }
+import ./cue { Cue, follow }
 
 live cue = Cue {
   notes: play.sounding,
@@ -55,15 +53,7 @@ task sing {
   var last = Cue {}
   loop {
     next = copy @cue
-    is_knocked = next.bounces > last.bounces
-    struck = if next.beat == last.beat { none } else { next.struck }
-    @humming = await choir.run((edit it) => {
-      it.hold(next.notes)
-      if struck is some(note) { it.strike(note) }
-      if is_knocked { it.knock() }
-      it.held_notes()
-    })
-
+    @humming = await choir.run((edit it) => follow(edit it, last, next))
     last = next
     await until @cue != last
   }
