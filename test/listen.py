@@ -140,6 +140,22 @@ def muting_or_hiding_the_tab_silences_it(tab):
     player.expect_notes("G3 E4 C5")
 
 
+def nothing_from_a_muted_throw_lingers_when_the_sound_comes_back(tab):
+    player = Player(tab)
+    player.expect_notes("G3 E4 C5")
+    tab.click("Sound")
+    player.expect_silence()
+    player.throw(*PAST_A_AND_G)  # This one bounces.
+    start = player.position()
+    tab.click("Sound")
+    player.expect_notes("A3 E4 C5")
+
+    # The sound resumes in mid-wave, and the recorder may hold a little from before. Skip both.
+    resumed = player.since(start + round(0.02 * player.rate))
+    assert not resumed.has_thud(), "a thud was heard long after its bounce"
+    assert max(it.strength(PITCHES["G3"]) for it in resumed.moments()) < 0.02, "G3 is dark, but was heard"
+
+
 def each_bounce_is_a_thud(tab):
     player = Player(tab)
     player.expect_notes("G3 E4 C5")
@@ -178,6 +194,7 @@ with open_tab() as tab:
     for check in [
         the_loudspeaker_plays_the_lit_windows,
         muting_or_hiding_the_tab_silences_it,
+        nothing_from_a_muted_throw_lingers_when_the_sound_comes_back,
         each_bounce_is_a_thud,
         each_beat_of_the_evening_song_chimes_its_window,
     ]:

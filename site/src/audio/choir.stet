@@ -88,6 +88,16 @@ pub fn Choir.knock(edit self) {
   @thud.level = 1.0
 }
 
+// Cuts short whatever is dying away, so that only the held notes are left.
+pub fn Choir.hush(edit self) {
+  claim every note: Note { @holds(note) == old @holds(note) }
+
+  @thud.level = 0.0
+  for edit voice in @voices {
+    if not voice.is_held { voice.level = 0.0 }
+  }
+}
+
 // Makes the next samples, with the left and right channels taking turns.
 pub fn Choir.fill(edit self, edit samples: [F32]) {
   claim every note: Note { @holds(note) == old @holds(note) }

@@ -3,7 +3,13 @@ import ../notes { Note }
 import ./choir { Choir }
 
 // All that the choir needs to know. A new bounce is a thud, and a new beat strikes its note.
-pub data Cue { notes: List<Note> = [], bounces: Int = 0, beat: Int? = none, struck: Note? = none }
+pub data Cue {
+  notes: List<Note> = [],
+  bounces: Int = 0,
+  beat: Int? = none,
+  struck: Note? = none,
+  is_muted: Bool = false,
+}
 
 // Brings the choir from the last cue to the next, and returns the notes that it's then holding.
 pub fn follow(edit choir: Choir, last: Cue, next: Cue) -> List<Note> {
@@ -11,6 +17,7 @@ pub fn follow(edit choir: Choir, last: Cue, next: Cue) -> List<Note> {
   claim every note: Note { result.has(note) == choir.holds(note) }
   claim (Choir.knock called) == (next.bounces > last.bounces)
   claim (Choir.strike called) == (next.beat != last.beat and next.struck is not none)
+  claim (Choir.hush called) == next.is_muted
 
   // Only a note that's held already can chime.
   claim before Choir.strike(singers, note) {
@@ -20,5 +27,8 @@ pub fn follow(edit choir: Choir, last: Cue, next: Cue) -> List<Note> {
   choir.hold(next.notes)
   if next.beat != last.beat and next.struck is some(note) { choir.strike(note) }
   if next.bounces > last.bounces { choir.knock() }
+
+  // Time stands still for a muted choir, so nothing would die away until the sound came back.
+  if next.is_muted { choir.hush() }
   choir.held_notes()
 }

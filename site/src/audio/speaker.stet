@@ -13,6 +13,7 @@ live cue = Cue {
   bounces: play.bounces,
   beat: concert.position,
   struck: concert.beat?.struck.map(window => play.block.notes[window]),
+  is_muted: @is_muted,
 }
 
 var audio: AudioContext? = none
