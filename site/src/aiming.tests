@@ -69,6 +69,15 @@ test "a press that's let go outside the scene doesn't throw, and nor does a righ
   expect not is_flying(tab)
 }
 
+test "a right click inside the scene doesn't throw, where a left click does" {
+  tab = begin()
+  take_aim(tab, past_d)
+  tab.right_click(scene())
+  expect not is_flying(tab)
+  let_fly(tab, past_d)
+  expect is_flying(tab)
+}
+
 test "a finger aims, and the button throws" {
   tab = begin()
   tab.resize(390, 800)

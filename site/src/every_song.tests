@@ -93,7 +93,13 @@ test "each song can be missed, tried again, finished and saved" {
   var model = Model(song)
   expect tab.texts(css(".window .name")) == model.notes(model.windows(_ => true))
   expect tab.count(css(".balcony")) == song.block.balconies.size
+  for window in song.block.balconies {
+    corner = "{158 + 190 * (window % 3)} {653 - 138 * (window / 3)}"
+    expect tab.count(css(".balcony[transform='translate({corner})']")) == 1
+  }
+
   model.expect_shown(tab)
+  expect tab.texts(css(".score .note text")) == model.heard()
 
   for aim in wild_throws { model.throw(tab, aim) }
 

@@ -69,6 +69,19 @@ test "after a throw that leaves no way on, the hint says to try again" {
   expect has_ring(tab)
 }
 
+test "a hint in a second song is worked out for that song's block" {
+  set_time_limit(120s)
+  tab = begin()
+  ask_for_a_hint(tab)
+  tab.click("Songs")
+  tab.click("Play Last One Up")
+  for chord in ["F♯ minor", "B minor"] {
+    ask_for_a_hint(tab)
+    throw_as_aimed(tab)
+    expect tab.texts(css(".cheer p")) == ["{chord}, in one throw!"]
+  }
+}
+
 test "a hint that was asked for in one song isn't given in the next" {
   set_time_limit(120s)
   tab = begin()

@@ -1,6 +1,8 @@
 import test_tabs { BrowserTab, css, open_blank_tab, open_tab, wait }
-import ./known_throws { past_a, past_a_and_g, past_e_and_f }
-import ./player { begin, finish_first_song, is_flying, is_humming, let_fly, lit, throw }
+import ./known_throws { past_a, past_a_and_g, past_e_and_f, past_g }
+import ./player {
+  await_landing, begin, finish_first_song, is_flying, is_humming, let_fly, lit, throw,
+}
 
 with test_tabs
 
@@ -57,6 +59,29 @@ test "only a better score replaces a record" {
   finish_first_song(tab)
   expect tab.is_visible("4 chord changes in 5 throws. Your best is 4.")
   expect bests(tab) == ["★ Perfect"]
+}
+
+test "two tabs that finish at the same time keep the better score, and the other records" {
+  set_time_limit(120s)
+  (quick, slow) = (begin(), begin())
+  for aim in [past_a_and_g, past_e_and_f, past_a_and_g] { throw(quick, aim) }
+  for aim in [past_g, past_a, past_e_and_f, past_a_and_g] { throw(slow, aim) }
+
+  slow.store(:local, "records", `{"fewest_throws":{"Blue Hour":9}}`)
+  for tab in [quick, slow] { let_fly(tab, past_e_and_f) }
+  for tab in [quick, slow] { await_landing(tab) }
+
+  expect slow.is_visible("4 chord changes in 5 throws. Your best is 4.")
+  for tab in [quick, slow] { expect bests(tab) == ["★ Perfect", "Best: 9 throws"] }
+}
+
+test "someone who has finished every song comes back to the first" {
+  tab = open_blank_tab()
+  scores = songs.map(song => "\"{song.title}\":20").join(",")
+  tab.store(:local, "records", `{"fewest_throws":{` + scores + "}}")
+  tab.visit("/")
+  tab.click("Light the first chord")
+  expect tab.is_visible("Lamplighting · chord 2 of 5") and bests(tab).size == 5
 }
 
 test "records that can't be read are no records" {

@@ -77,3 +77,6 @@ pub const songs: List<Song> = [
     ],
   },
 ]
+
+// Records are kept by title, so two songs with one title would share a best score.
+expect Set.of(songs.map(song => song.title)).size == songs.size
