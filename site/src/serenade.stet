@@ -54,11 +54,15 @@ pub fn arrange(game: Game) -> List<Beat> {
     lit: game.reached[number].lights,
   })
 
+  first_verse = bars.flat_map(bar => bar.rippled())
+  second_verse = bars.flat_map(bar => bar.with_tune())
+
+  // Each verse is in order by itself, before they're joined.
   proof six_beats_each(bars, bar => bar.rippled())
   proof six_beats_each(bars, bar => bar.with_tune())
-  bars.flat_map(bar => bar.rippled())
-    + bars.flat_map(bar => bar.with_tune())
-    + bars[bars.size - 1].swelled()
+  prove every i in 0..verse { first_verse[i].chord == i / 6 }
+  prove every i in 0..verse { second_verse[i].chord == i / 6 }
+  first_verse + second_verse + bars[bars.size - 1].swelled()
 }
 
 spec fn Beat.plays(self, chord: Chord, lit: WindowSet, block: Block) -> Bool {
