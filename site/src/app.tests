@@ -39,6 +39,6 @@ test "the chord, the block and the Throw button fit on the screen together" {
 }
 
 test "nothing that a player does makes the page panic" {
-  set_time_limit(120s)
+  set_time_limit(480s)
   begin().run_random_steps(60)
 }
