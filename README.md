@@ -8,6 +8,7 @@ songs, and the page synthesizes all of its sound.
 
     stet run --watch    # serves it at http://127.0.0.1:8080
     stet test           # needs Node 22.15 or later, and Chromium
+    stet test --scripts # also listens to the built page, and needs Python 3.10 or later
     stet prove
 
 It's written in Stet, whose pages are experimental, and it has only been tried in Chromium. The
@@ -30,47 +31,78 @@ a hint, R tries again, and M mutes.
 
 ## The rules that it keeps
 
+No claim covers the views, or the files that hold the page's state. So that the page uses each proved
+rule, and with the right song's block, is only tested. every_song.tests does that for all five songs,
+beside a plain model.
+
 **The notes sounding are exactly the windows lit.** This holds in the evening song too, whose tune
 is made by lighting windows. Only muting, or hiding the tab, silences a lit window. A note takes a
-moment to fade, and a bounce is a thud that has no pitch.
-- Proved: the notes worked out from the lit windows are theirs and no others, and the synthesizer
-  holds just the notes that it's given.
-- Only tested: that the page passes those notes on, and that the samples have those pitches.
+moment to fade, and each bounce is a thud that has no pitch. No fade or thud from a muted throw is
+heard when the sound comes back.
+- Proved: the notes worked out from the lit windows are theirs and no others. The synthesizer holds
+  just the notes that it's given, and reports just those. Chiming, thudding and making samples don't
+  change them. It's told to thud exactly when its cue has a new bounce, and to strike a note exactly
+  when its cue has a new beat with one.
+- Only tested: that the page's cues are right, that the samples have those pitches, chimes and thuds,
+  that they reach the loudspeaker, and that muting or hiding stops them. test/listen.py records the
+  built page's output in Chromium for that.
 
 **A chord matches by its note names, in any octave or order.**
-- Proved: it matches exactly when the names heard are the chord's, and neither reordering the notes
-  nor moving them by octaves changes that.
-- Only tested: which names each kind of chord has.
+- Proved: it matches exactly when every lit window has one of the chord's names, and each of those
+  names is lit somewhere. Neither reordering the notes nor moving them by octaves changes that. Each
+  kind of chord has its usual intervals, on every root.
+- Only tested: how the notes and chords are spelled.
 
 **When it fails, the page identifies the extra and missing notes.**
-- Proved: the two lists are exactly right, and they're both empty only for a match.
-- Only tested: the sentence, the tiles and the marks on the windows that show them.
+- Proved: the two lists have exactly the right names, and they're both empty only for a match.
+- Only tested: that each is named once, and the sentence, the tiles and the marks on the windows.
 
 **A ball toggles each window at most once per throw.**
-- Proved: at each point of a flight, the windows toggled are exactly those touched so far, and one
-  that's been toggled stays so, however the flight is cut into frames.
-- Only tested: the path itself, its bounces, and the geometry of a touch.
+- Proved: a throw follows the flight that's worked out for its aim, in this song's block. That starts
+  at the player's hand, and after that is never inside a balcony. At each point of it, the windows
+  toggled are exactly those touched so far, and one that's been toggled stays so, however the flight
+  is cut into frames. A ball whose middle is over a pane touches it, and one that's clear of it
+  doesn't.
+- Only tested: that the path peaks where it's aimed, how it bounces, that it ends, and a touch that
+  only grazes a pane.
 
 **Each chord is reached from the last in one or two throws.**
 - Proved: a chord counts exactly when the windows match it as the ball lands. The chords that count
-  are the song's, in order, each try starts from the last of them, and there's no third throw.
+  are the song's, in order, and each try starts from the last of them. A first or second throw is
+  never refused, and there's no third.
 - Only tested: that it can be done. A test plays every chord change from every possible voicing of
   the chord before. Another finds a way through each song with one throw to a chord.
 
-**Higher floors sing higher.** A block's type requires it, so a song that broke it wouldn't build.
+**At the end, the whole progression plays back as an evening song.**
+- Proved: the arrangement has two verses, each with a bar for every chord that was reached, in
+  order, and then holds the last. The first verse lights just the windows that the player did. No
+  beat drops one of those, spoils its chord or chimes a dark window, and arranging never panics.
+- Only tested: the tune, that the page plays the beats in time, and the WAV file. Each song is saved
+  from the page, and every beat of the file is checked for its notes and its chime. That check leaves
+  out a note that's an octave above a lit one, which it can't tell from an overtone.
 
-The hints, the song's arrangement, the piano roll, the records, the WAV file, the controls and the
-layout are tested. Nobody has yet judged the sound by ear.
+**A hint leads to the chord.**
+- Proved: the survey's shots pass the windows that they say. A route is made of the shots that it was
+  given, fits the throws that are left, and makes the chord. A shot lands in a game as its route
+  promised. If there's no route, then no one shot would do, nor, with two throws left, any two
+  different ones.
+- Only tested: that the survey finds enough shots, and the ring and the advice.
+
+**Higher floors sing higher.** A block's type requires it, so a song that broke it wouldn't build.
+It's proved that a window whose place in the picture is higher has a higher note.
+
+The piano roll, the records, the controls and the layout are tested. Nothing tests the notice for a
+browser that won't play sound. Nobody has yet judged the sound by ear.
 
 ## The code
 
-It's all in site/src.
+It's all in site/src, apart from the script in test/ that listens to the built page.
 
 | Part | Files |
 |-|-|
 | The rules, with no vars or views | notes, chords, geometry, block, window_set, aim, flight, game, songs |
 | Finding a way to a chord | survey, routes |
-| The music | serenade, audio/choir, audio/recording |
+| The music | serenade, audio/choir, audio/cue, audio/recording |
 | The state | play, aiming, keys, hints, concert, frames, records, audio/speaker |
 | The views | app, scene/, and the rest |
 
