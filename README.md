@@ -59,7 +59,7 @@ heard when the sound comes back.
 
 **A ball toggles each window at most once per throw.**
 - Proved: a throw follows the flight that's worked out for its aim, in this song's block. That starts
-  at the player's hand, and after that is never inside a balcony. At each point of it, the windows
+  at the player's hand, and is nowhere else inside a balcony. At each point of it, the windows
   toggled are exactly those touched so far, and one that's been toggled stays so, however the flight
   is cut into frames. A ball whose middle is over a pane touches it, and one that's clear of it
   doesn't.
