@@ -68,9 +68,13 @@ class Tab:
     def each(self, selector, code="it.textContent"):
         return self.run(f"[...document.querySelectorAll({json.dumps(selector)})].map(it => {code})")
 
-    def visit(self):
+    def visit(self, first_script=""):
+        """`first_script` runs before the page's own, on this visit alone."""
+        added = self.send("Page.addScriptToEvaluateOnNewDocument", source=first_script)
+        self.run("delete window.tap")
         self.send("Page.navigate", url=self.address)
-        eventually("the page loads", lambda: self.run("!!window.tap && !tap.context"))
+        eventually("the page loads", lambda: self.run("!!window.tap && !!document.querySelector('main')"))
+        self.send("Page.removeScriptToEvaluateOnNewDocument", **added)
 
     def click_at(self, x, y):
         """These count as a person's clicks, without which a browser allows no sound."""

@@ -3,6 +3,7 @@
 import sys
 
 sys.dont_write_bytecode = True
+from chromium import eventually
 from player import PAST_A_AND_G, PITCHES, Player, run
 
 
@@ -37,7 +38,14 @@ def nothing_from_a_muted_throw_lingers_when_the_sound_comes_back(tab):
     assert max(it.strength(PITCHES["G3"]) for it in resumed.moments()) < 0.02, "G3 is dark, but was heard"
 
 
+def the_game_begins_though_the_browser_will_not_make_a_sound_context(tab):
+    tab.visit("window.AudioContext = class { constructor() { throw new DOMException('', 'NotSupportedError') } }")
+    tab.click("Light the first chord")
+    eventually("the lit windows", lambda: tab.each(".window.lit", "it.dataset.note"), ["G3", "E4", "C5"])
+
+
 run(
     muting_or_hiding_the_tab_silences_it,
     nothing_from_a_muted_throw_lingers_when_the_sound_comes_back,
+    the_game_begins_though_the_browser_will_not_make_a_sound_context,
 )
