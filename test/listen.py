@@ -4,11 +4,11 @@ import sys
 
 sys.dont_write_bytecode = True
 from chromium import eventually
-from player import DRIBBLE, PAST_A_AND_G, PAST_D, Player, run
+from player import DRIBBLE, PAST_A_AND_G, PAST_D, begin, run
 
 
 def the_loudspeaker_plays_the_lit_windows(tab):
-    player = Player(tab)
+    player = begin(tab)
     player.expect_notes("G3 E4 C5")
     player.throw(*PAST_D)
     player.expect_notes("G3 D4 E4 C5")
@@ -19,7 +19,7 @@ def the_loudspeaker_plays_the_lit_windows(tab):
 
 
 def each_bounce_is_a_thud(tab):
-    player = Player(tab)
+    player = begin(tab)
     player.expect_notes("G3 E4 C5")
     start = player.position()
     player.throw(*PAST_D)
@@ -35,7 +35,7 @@ def each_bounce_is_a_thud(tab):
 
 
 def each_beat_of_the_evening_song_chimes_its_window(tab):
-    player = Player(tab, "Blue Hour")
+    player = begin(tab, "Blue Hour")
     for _ in range(6):
         tab.click("Hint")
         eventually("there's a hint", lambda: bool(tab.each(".ring")))

@@ -49,12 +49,8 @@ class Sound:
 
 
 class Player:
-    def __init__(self, tab, song="Lamplighting"):
+    def __init__(self, tab):
         self.tab = tab
-        tab.visit()
-        tab.click("Songs")
-        tab.click(f"Play {song}")
-        eventually("the page is wired to the loudspeaker", lambda: tab.run("!!tap.context"))
         self.rate = tab.run("tap.rate")
 
     def position(self):
@@ -101,6 +97,14 @@ class Player:
     def throw(self, mark, x, y):
         self.let_fly(mark, x, y)
         self.await_landing()
+
+
+def begin(tab, song="Lamplighting"):
+    tab.visit()
+    tab.click("Songs")
+    tab.click(f"Play {song}")
+    eventually("the page is wired to the loudspeaker", lambda: tab.run("!!tap.context"))
+    return Player(tab)
 
 
 # These throws in the first song are from site/src/known_throws.tests.

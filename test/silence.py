@@ -4,11 +4,11 @@ import sys
 
 sys.dont_write_bytecode = True
 from chromium import eventually
-from player import PAST_A_AND_G, PITCHES, Player, run
+from player import PAST_A_AND_G, PITCHES, Player, begin, run
 
 
 def muting_or_hiding_the_tab_silences_it(tab):
-    player = Player(tab)
+    player = begin(tab)
     tab.click("Sound")
     player.expect_silence()
     with tab.hidden():
@@ -23,7 +23,7 @@ def muting_or_hiding_the_tab_silences_it(tab):
 
 
 def nothing_from_a_muted_throw_lingers_when_the_sound_comes_back(tab):
-    player = Player(tab)
+    player = begin(tab)
     player.expect_notes("G3 E4 C5")
     tab.click("Sound")
     player.expect_silence()
@@ -38,14 +38,34 @@ def nothing_from_a_muted_throw_lingers_when_the_sound_comes_back(tab):
     assert max(it.strength(PITCHES["G3"]) for it in resumed.moments()) < 0.02, "G3 is dark, but was heard"
 
 
-def the_game_begins_though_the_browser_will_not_make_a_sound_context(tab):
-    tab.visit("window.AudioContext = class { constructor() { throw new DOMException('', 'NotSupportedError') } }")
-    tab.click("Light the first chord")
-    eventually("the lit windows", lambda: tab.each(".window.lit", "it.dataset.note"), ["G3", "E4", "C5"])
+NOTICE = "This browser won't play the sound, but the game works without it."
+THROW = "throw new DOMException('Refused', 'NotSupportedError')"
+
+# Each step on the way to the loudspeaker, as it is in a browser that refuses it.
+REFUSALS = [
+    "delete window.AudioContext",
+    f"window.AudioContext = class {{ constructor() {{ {THROW} }} }}",
+    f"AudioContext.prototype.resume = async () => {{ {THROW} }}",
+    "delete BaseAudioContext.prototype.audioWorklet; delete window.AudioWorkletNode",
+    f"Worklet.prototype.addModule = async () => {{ {THROW} }}",
+]
+
+
+def whatever_sound_the_browser_refuses_the_page_says_so_and_plays_on(tab):
+    def text():
+        return tab.run("document.body.innerText")
+
+    for refusal in REFUSALS:
+        tab.visit(refusal)
+        tab.click("Light the first chord")
+        eventually(f"the notice, after {refusal}", lambda: NOTICE in text())
+        Player(tab).throw(*PAST_A_AND_G)
+        assert tab.each(".goal h2") == ["From Am to F major"], refusal
+        assert "Something went wrong" not in text(), refusal
 
 
 run(
     muting_or_hiding_the_tab_silences_it,
     nothing_from_a_muted_throw_lingers_when_the_sound_comes_back,
-    the_game_begins_though_the_browser_will_not_make_a_sound_context,
+    whatever_sound_the_browser_refuses_the_page_says_so_and_plays_on,
 )
