@@ -44,8 +44,8 @@ heard when the sound comes back.
   change them. It's told to thud exactly when its cue has a new bounce, and to strike a note exactly
   when its cue has a new beat with one.
 - Only tested: that the page's cues are right, that the samples have those pitches, chimes and thuds,
-  that they reach the loudspeaker, and that muting or hiding stops them. test/listen.py records the
-  built page's output in Chromium for that.
+  that they reach the loudspeaker, and that muting or hiding stops them. The scripts in test/ record
+  the built page's output in Chromium for that.
 
 **A chord matches by its note names, in any octave or order.**
 - Proved: it matches exactly when every lit window has one of the chord's names, and each of those
@@ -91,12 +91,12 @@ heard when the sound comes back.
 **Higher floors sing higher.** A block's type requires it, so a song that broke it wouldn't build.
 It's proved that a window whose place in the picture is higher has a higher note.
 
-The piano roll, the records, the controls and the layout are tested. Nothing tests the notice for a
-browser that won't play sound. Nobody has yet judged the sound by ear.
+The piano roll, the records, the controls and the layout are tested. So is that the page says so and
+plays on, in a browser that refuses sound. Nobody has yet judged the sound by ear.
 
 ## The code
 
-It's all in site/src, apart from the script in test/ that listens to the built page.
+It's all in site/src, apart from the scripts in test/ that listen to the built page.
 
 | Part | Files |
 |-|-|

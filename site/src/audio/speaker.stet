@@ -25,7 +25,13 @@ pub var humming: List<Note> = []
 // A browser only allows this in the handler of a click or a key press.
 pub fn switch_on() {
   if @audio is not none { return }
-  if window.supports("AudioContext") { @audio = AudioContext() } else { apologize() }
+  @audio = new_context()
+  if @audio is none { apologize() }
+}
+
+fn new_context() -> AudioContext? {
+  if not window.supports("AudioContext") { return none }
+  AudioContext() catch _ { return none }
 }
 
 pub fn toggle_mute() { @is_muted = not @is_muted }
