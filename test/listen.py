@@ -36,11 +36,7 @@ def each_bounce_is_a_thud(tab):
 
 def each_beat_of_the_evening_song_chimes_its_window(tab):
     player = begin(tab, "Blue Hour")
-    for _ in range(6):
-        tab.click("Hint")
-        eventually("there's a hint", lambda: bool(tab.each(".ring")))
-        tab.click("Throw")
-        player.await_landing()
+    player.follow_hints(6)
 
     # The song starts by itself, and its chime runs up the opening chord.
     eventually("the song starts", lambda: bool(tab.each(".chime")))

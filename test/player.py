@@ -98,6 +98,13 @@ class Player:
         self.let_fly(mark, x, y)
         self.await_landing()
 
+    def follow_hints(self, throws):
+        for _ in range(throws):
+            self.tab.click("Hint")
+            eventually("there's a hint", lambda: bool(self.tab.each(".ring")))
+            self.tab.click("Throw")
+            self.await_landing()
+
 
 def begin(tab, song="Lamplighting"):
     tab.visit()

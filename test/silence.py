@@ -38,6 +38,19 @@ def nothing_from_a_muted_throw_lingers_when_the_sound_comes_back(tab):
     assert max(it.strength(PITCHES["G3"]) for it in resumed.moments()) < 0.02, "G3 is dark, but was heard"
 
 
+def the_last_chord_does_not_linger_when_the_evening_song_starts_in_a_hidden_tab(tab):
+    player = begin(tab, "Blue Hour")
+    player.follow_hints(6)
+    with tab.hidden():
+        player.expect_silence()
+        eventually("the song starts", lambda: "Stop" in tab.each("button", "it.textContent.trim()"))
+        start = player.position()
+    player.expect_notes("E3 A4 C5")
+
+    resumed = player.since(start + round(0.02 * player.rate))
+    assert max(it.strength(PITCHES["C4"]) for it in resumed.moments()) < 0.02, "C4 is dark, but was heard"
+
+
 NOTICE = "This browser won't play the sound, but the game works without it."
 THROW = "throw new DOMException('Refused', 'NotSupportedError')"
 
@@ -67,5 +80,6 @@ def whatever_sound_the_browser_refuses_the_page_says_so_and_plays_on(tab):
 run(
     muting_or_hiding_the_tab_silences_it,
     nothing_from_a_muted_throw_lingers_when_the_sound_comes_back,
+    the_last_chord_does_not_linger_when_the_evening_song_starts_in_a_hidden_tab,
     whatever_sound_the_browser_refuses_the_page_says_so_and_plays_on,
 )
