@@ -66,6 +66,10 @@ class Player:
     def since(self, start):
         return Sound(self.tab.run(f"tap.samples.slice({start})"), self.rate)
 
+    def since_resuming(self, start):
+        """The sound resumes in mid-wave, and the recorder may hold a little from before. This skips both."""
+        return self.since(start + round(0.02 * self.rate))
+
     def expect_notes(self, notes):
         assert sorted(self.tab.each(".window.lit", "it.dataset.note")) == sorted(notes.split())
         eventually("the notes heard", lambda: self.listen(0.3).notes(), notes)

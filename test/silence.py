@@ -1,10 +1,11 @@
 #!/usr/bin/env python3
 """Checks the built page when its sound is stopped, and when it comes back."""
+import contextlib
 import sys
 
 sys.dont_write_bytecode = True
-from chromium import eventually
-from player import PAST_A_AND_G, PITCHES, Player, begin, run
+from chromium import Tab, eventually
+from player import PAST_A_AND_G, PAST_D, PITCHES, Player, begin, run
 
 
 def muting_or_hiding_the_tab_silences_it(tab):
@@ -32,23 +33,45 @@ def nothing_from_a_muted_throw_lingers_when_the_sound_comes_back(tab):
     tab.click("Sound")
     player.expect_notes("A3 E4 C5")
 
-    # The sound resumes in mid-wave, and the recorder may hold a little from before. Skip both.
-    resumed = player.since(start + round(0.02 * player.rate))
+    resumed = player.since_resuming(start)
     assert not resumed.has_thud(), "a thud was heard long after its bounce"
     assert max(it.strength(PITCHES["G3"]) for it in resumed.moments()) < 0.02, "G3 is dark, but was heard"
 
 
-def the_last_chord_does_not_linger_when_the_evening_song_starts_in_a_hidden_tab(tab):
-    player = begin(tab, "Blue Hour")
-    player.follow_hints(6)
-    with tab.hidden():
-        player.expect_silence()
-        eventually("the song starts", lambda: "Stop" in tab.each("button", "it.textContent.trim()"))
-        start = player.position()
-    player.expect_notes("E3 A4 C5")
+@contextlib.contextmanager
+def muted(tab):
+    tab.click("Sound")
+    yield
+    tab.click("Sound")
 
-    resumed = player.since(start + round(0.02 * player.rate))
-    assert max(it.strength(PITCHES["C4"]) for it in resumed.moments()) < 0.02, "C4 is dark, but was heard"
+
+def expect_no_trace(player, stopped, change, gone, notes):
+    with stopped(player.tab):
+        player.expect_silence()
+        change()
+        start = player.position()
+    player.expect_notes(notes)
+    for moment in player.since_resuming(start).moments():
+        for note in gone.split():
+            assert moment.strength(PITCHES[note]) < 0.02, f"{note} went dark while {stopped.__name__}, but was heard"
+
+
+def however_the_sound_was_stopped_no_dark_window_is_heard_when_it_comes_back(tab):
+    def press_r():
+        tab.run("document.activeElement.dispatchEvent(new KeyboardEvent('keydown', { key: 'r', bubbles: true }))")
+
+    def await_the_song():
+        eventually("the song starts", lambda: "Stop" in tab.each("button", "it.textContent.trim()"))
+
+    for stopped in muted, Tab.hidden:
+        player = begin(tab)
+        player.throw(*PAST_D)
+        player.expect_notes("G3 D4 E4 C5")
+        expect_no_trace(player, stopped, press_r, gone="D4", notes="G3 E4 C5")
+
+        player = begin(tab, "Blue Hour")
+        player.follow_hints(6)
+        expect_no_trace(player, stopped, await_the_song, gone="A3 C4", notes="E3 A4 C5")
 
 
 NOTICE = "This browser won't play the sound, but the game works without it."
@@ -80,6 +103,6 @@ def whatever_sound_the_browser_refuses_the_page_says_so_and_plays_on(tab):
 run(
     muting_or_hiding_the_tab_silences_it,
     nothing_from_a_muted_throw_lingers_when_the_sound_comes_back,
-    the_last_chord_does_not_linger_when_the_evening_song_starts_in_a_hidden_tab,
+    however_the_sound_was_stopped_no_dark_window_is_heard_when_it_comes_back,
     whatever_sound_the_browser_refuses_the_page_says_so_and_plays_on,
 )
