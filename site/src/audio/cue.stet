@@ -8,7 +8,7 @@ pub data Cue {
   bounces: Int = 0,
   beat: Int? = none,
   struck: Note? = none,
-  is_muted: Bool = false,
+  is_paused: Bool = false,
 }
 
 // Brings the choir from the last cue to the next, and returns the notes that it's then holding.
@@ -17,7 +17,7 @@ pub fn follow(edit choir: Choir, last: Cue, next: Cue) -> List<Note> {
   claim every note: Note { result.has(note) == choir.holds(note) }
   claim (Choir.knock called) == (next.bounces > last.bounces)
   claim (Choir.strike called) == (next.beat != last.beat and next.struck is not none)
-  claim (Choir.hush called) == next.is_muted
+  claim (Choir.hush called) == next.is_paused
 
   // Only a note that's held already can chime.
   claim before Choir.strike(singers, note) {
@@ -28,7 +28,7 @@ pub fn follow(edit choir: Choir, last: Cue, next: Cue) -> List<Note> {
   if next.beat != last.beat and next.struck is some(note) { choir.strike(note) }
   if next.bounces > last.bounces { choir.knock() }
 
-  // Time stands still for a muted choir, so nothing would die away until the sound came back.
-  if next.is_muted { choir.hush() }
+  // Time stands still for a paused choir, so nothing would die away until the sound came back.
+  if next.is_paused { choir.hush() }
   choir.held_notes()
 }

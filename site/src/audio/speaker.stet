@@ -13,11 +13,15 @@ live cue = Cue {
   bounces: play.bounces,
   beat: concert.position,
   struck: concert.beat?.struck.map(window => play.block.notes[window]),
-  is_muted: @is_muted,
+  is_paused: @is_paused,
 }
 
 var audio: AudioContext? = none
 pub var is_muted = false
+var is_hidden = false
+
+// A chord that hummed on from a hidden tab would be hard to track down.
+live is_paused = @is_muted or @is_hidden
 
 // The notes that the choir says it's holding.
 pub var humming: List<Note> = []
@@ -66,16 +70,19 @@ task sing {
   }
 }
 
-// A chord that hummed on from a hidden tab would be hard to track down.
-task pause_when_unwanted {
-  run while @audio is not none
-  restart on @is_muted
-
-  context = @audio else return
+task watch_the_tab {
   loop {
-    set_running(context, Window.is_visible() and not @is_muted)
+    @is_hidden = not Window.is_visible()
     await Window.wait_for(["visibilitychange"])
   }
+}
+
+task pause_when_unwanted {
+  run while @audio is not none
+  restart on @is_paused
+
+  context = @audio else return
+  set_running(context, not @is_paused)
 }
 
 action set_running(context: AudioContext, is_running: Bool) {
