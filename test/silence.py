@@ -74,6 +74,14 @@ def however_the_sound_was_stopped_no_dark_window_is_heard_when_it_comes_back(tab
         expect_no_trace(player, stopped, await_the_song, gone="A3 C4", notes="E3 A4 C5")
 
 
+def the_sound_comes_back_at_the_next_throw_after_the_browser_stopped_it(tab):
+    player = begin(tab)
+    player.expect_notes("G3 E4 C5")
+    tab.run("tap.context.suspend()")
+    player.throw(*PAST_D)
+    player.expect_notes("G3 D4 E4 C5")
+
+
 NOTICE = "This browser won't play the sound, but the game works without it."
 THROW = "throw new DOMException('Refused', 'NotSupportedError')"
 
@@ -104,5 +112,6 @@ run(
     muting_or_hiding_the_tab_silences_it,
     nothing_from_a_muted_throw_lingers_when_the_sound_comes_back,
     however_the_sound_was_stopped_no_dark_window_is_heard_when_it_comes_back,
+    the_sound_comes_back_at_the_next_throw_after_the_browser_stopped_it,
     whatever_sound_the_browser_refuses_the_page_says_so_and_plays_on,
 )
