@@ -82,6 +82,10 @@ class Tab:
         for kind in "mousePressed", "mouseReleased":
             self.send("Input.dispatchMouseEvent", type=kind, x=x, y=y, button="left", clickCount=1)
 
+    def press(self, key):
+        for kind in "keyDown", "keyUp":
+            self.send("Input.dispatchKeyEvent", type=kind, key=key)
+
     def click(self, label):
         def clickable():
             return self.each("button:enabled", f"""{{

@@ -121,6 +121,7 @@ def begin(tab, song="Lamplighting"):
 # These throws in the first song are from site/src/known_throws.tests.
 PAST_A_AND_G = (2, 480, 570)
 PAST_D = (3, 380, 490)
+PAST_NOTHING = (1, 70, 400)
 
 # This one bounces after 2.3, 3.4, 4.3, 4.9 and 5.3 seconds, and then goes out.
 DRIBBLE = (3, 525, 30)

@@ -5,7 +5,7 @@ import sys
 
 sys.dont_write_bytecode = True
 from chromium import Tab, eventually
-from player import PAST_A_AND_G, PAST_D, PITCHES, Player, begin, run
+from player import PAST_A_AND_G, PAST_D, PAST_NOTHING, PITCHES, Player, begin, run
 
 
 def muting_or_hiding_the_tab_silences_it(tab):
@@ -74,12 +74,24 @@ def however_the_sound_was_stopped_no_dark_window_is_heard_when_it_comes_back(tab
         expect_no_trace(player, stopped, await_the_song, gone="A3 C4", notes="E3 A4 C5")
 
 
-def the_sound_comes_back_at_the_next_throw_after_the_browser_stopped_it(tab):
+def any_press_brings_back_sound_that_the_browser_stopped_but_not_sound_that_was_muted(tab):
     player = begin(tab)
+    presses = [
+        lambda: tab.click("Stand on mark 2"),
+        lambda: tab.click_at(5, 5),
+        lambda: tab.press("2"),
+        lambda: player.throw(*PAST_NOTHING),
+    ]
+    for press in presses:
+        player.expect_notes("G3 E4 C5")
+        tab.run("tap.context.suspend()")
+        press()
     player.expect_notes("G3 E4 C5")
-    tab.run("tap.context.suspend()")
-    player.throw(*PAST_D)
-    player.expect_notes("G3 D4 E4 C5")
+
+    with muted(tab):
+        for press in presses:
+            press()
+        player.expect_silence()
 
 
 NOTICE = "This browser won't play the sound, but the game works without it."
@@ -95,7 +107,7 @@ REFUSALS = [
 ]
 
 
-def whatever_sound_the_browser_refuses_the_page_says_so_and_plays_on(tab):
+def whatever_sound_the_browser_refuses_the_page_says_so_once_and_plays_on(tab):
     def text():
         return tab.run("document.body.innerText")
 
@@ -105,13 +117,13 @@ def whatever_sound_the_browser_refuses_the_page_says_so_and_plays_on(tab):
         eventually(f"the notice, after {refusal}", lambda: NOTICE in text())
         Player(tab).throw(*PAST_A_AND_G)
         assert tab.each(".goal h2") == ["From Am to F major"], refusal
-        assert "Something went wrong" not in text(), refusal
+        assert "Something went wrong" not in text() and text().count(NOTICE) <= 1, refusal
 
 
 run(
     muting_or_hiding_the_tab_silences_it,
     nothing_from_a_muted_throw_lingers_when_the_sound_comes_back,
     however_the_sound_was_stopped_no_dark_window_is_heard_when_it_comes_back,
-    the_sound_comes_back_at_the_next_throw_after_the_browser_stopped_it,
-    whatever_sound_the_browser_refuses_the_page_says_so_and_plays_on,
+    any_press_brings_back_sound_that_the_browser_stopped_but_not_sound_that_was_muted,
+    whatever_sound_the_browser_refuses_the_page_says_so_once_and_plays_on,
 )
