@@ -36,9 +36,9 @@ rule, and with the right song's block, is only tested. every_song.tests does tha
 beside a plain model.
 
 **The notes sounding are exactly the windows lit.** This holds in the evening song too, whose tune
-is made by lighting windows. Only muting, or hiding the tab, silences a lit window. A note takes a
-moment to fade, and each bounce is a thud that has no pitch. No old fade or thud is heard when
-the sound comes back.
+is made by lighting windows. Only muting, or hiding the tab, silences a lit window. If the browser
+stops the sound, the next press starts it again. A note takes a moment to fade, and each bounce is a
+thud that has no pitch. No old fade or thud is heard when you unmute or come back to the tab.
 - Proved: the notes worked out from the lit windows are theirs and no others. The synthesizer holds
   just the notes that it's given, and reports just those. Chiming, thudding and making samples don't
   change them. It's told to thud exactly when its cue has a new bounce, and to strike a note exactly

@@ -19,6 +19,7 @@ live cue = Cue {
 var audio: AudioContext? = none
 pub var is_muted = false
 var is_hidden = false
+var has_apologized = false
 
 // A chord that hummed on from a hidden tab would be hard to track down.
 live is_paused = @is_muted or @is_hidden
@@ -41,6 +42,8 @@ fn new_context() -> AudioContext? {
 pub fn toggle_mute() { @is_muted = not @is_muted }
 
 fn apologize() {
+  if @has_apologized { return }
+  @has_apologized = true
   toasts.show("This browser won't play the sound, but the game works without it.")
 }
 
@@ -82,7 +85,12 @@ task pause_when_unwanted {
   restart on @is_paused
 
   context = @audio else return
-  set_running(context, not @is_paused)
+  loop {
+    set_running(context, not @is_paused)
+
+    // The browser may stop the sound too, as for a call, and only let it go on after a press.
+    await Window.wait_for(["pointerup", "keydown"])
+  }
 }
 
 action set_running(context: AudioContext, is_running: Bool) {
