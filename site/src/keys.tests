@@ -68,3 +68,10 @@ test "the game's keys do nothing while a dialog is open" {
     and tab.attribute("Sound", "aria-pressed") == "false"
   expect tab.attribute("Hint", "aria-pressed") == "true"
 }
+
+test "someone who mutes before they begin can still begin with Enter" {
+  tab = open_tab("/")
+  tab.press("m")
+  tab.press("enter")
+  expect lit(tab) == "G3 E4 C5"
+}
