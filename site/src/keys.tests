@@ -1,5 +1,5 @@
-import test_tabs { BrowserTab, css, open_tab }
-import ./player { await_landing, begin, is_flying, lit, scene }
+import test_tabs { BrowserTab, css, open_tab, role }
+import ./player { await_landing, begin, finish_first_song, is_flying, lit, scene }
 
 with test_tabs
 
@@ -74,4 +74,18 @@ test "someone who mutes before they begin can still begin with Enter" {
   tab.press("m")
   tab.press("enter")
   expect lit(tab) == "G3 E4 C5"
+}
+
+test "before a song and after it, no shortcut takes the focus from a button" {
+  set_time_limit(120s)
+  is_finished = each(false, true)
+  tab = if is_finished { begin() } else { open_tab("/") }
+  if is_finished { finish_first_song(tab) }
+  for name in ["Songs", if is_finished { "Next song" } else { "Light the first chord" }] {
+    button = role(:button, name)
+    for command in commands {
+      tab.press_in(button, command.keys)
+      expect (command.label, tab.is_focused(button)) == (command.label, true)
+    }
+  }
 }
