@@ -45,7 +45,7 @@ pub fn press(event: KeyEvent) {
     :mute => speaker.toggle_mute()
   }
 
-  focus_scene()
+  if play.is_underway { focus_scene() }
 }
 
 // Space and Enter belong to a button that has the focus, so they only throw from the scene.
