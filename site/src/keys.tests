@@ -89,3 +89,11 @@ test "before a song and after it, no shortcut takes the focus from a button" {
     }
   }
 }
+
+test "holding M a little too long still mutes" {
+  tab = begin()
+  tab.key_down("m")
+  tab.key_repeat("m")
+  tab.key_up("m")
+  expect tab.attribute("Sound", "aria-pressed") == "false"
+}
