@@ -1,4 +1,4 @@
-import test_tabs { BrowserTab, css, open_tab, role }
+import test_tabs { BrowserTab, becomes_true, css, open_tab, role }
 import ./player { await_landing, begin, finish_first_song, is_flying, lit, scene }
 
 with test_tabs
@@ -90,10 +90,19 @@ test "before a song and after it, no shortcut takes the focus from a button" {
   }
 }
 
-test "holding M a little too long still mutes" {
+test "a held arrow goes on aiming, and any other held shortcut acts just once" {
+  set_time_limit(120s)
+  command = each(commands)
+  keys = command.keys.split('+').list()
   tab = begin()
-  tab.key_down("m")
-  tab.key_repeat("m")
-  tab.key_up("m")
-  expect tab.attribute("Sound", "aria-pressed") == "false"
+  for key in keys { tab.key_down(key) }
+
+  expect becomes_true(10s, () => not tab.is_visible("Looking for a way…"))
+  (screen, peak) = (tab.screen(), tab.attribute(css(".peak"), "d"))
+  tab.key_repeat(try keys.last())
+  if command.id is :nudge(_) {
+    expect tab.attribute(css(".peak"), "d") != peak
+  } else {
+    expect tab.screen() == screen
+  }
 }
