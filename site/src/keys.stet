@@ -39,6 +39,7 @@ live available = commands.filter(command => play.is_underway or command.id == :m
 pub fn press(event: KeyEvent) {
   match @listener.press(event, @available) else return {
     :nudge(offset) => aiming.nudge(offset)
+    _ if event.repeat => return
     :stand(spot) => aiming.stand_at(spot)
     :hint => hints.toggle()
     :try_again => play.try_again()
