@@ -106,3 +106,18 @@ test "a held arrow goes on aiming, and any other held shortcut acts just once" {
     expect tab.screen() == screen
   }
 }
+
+test "Space throws while Shift is still down from aiming finely" {
+  tab = begin()
+  tab.key_down("shift")
+  tab.press("left")
+  tab.press("space")
+  expect is_flying(tab)
+}
+
+test "Space throws after a click on some text" {
+  tab = begin()
+  tab.click(css(".verdict"))
+  tab.press("space")
+  expect is_flying(tab)
+}
