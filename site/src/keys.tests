@@ -107,17 +107,17 @@ test "a held arrow goes on aiming, and any other held shortcut acts just once" {
   }
 }
 
-test "Space throws while Shift is still down from aiming finely" {
+test "Space and Enter throw, with Shift or without, wherever the focus is but on a button" {
+  set_time_limit(120s)
+  key = each("space", "enter", "shift+space", "shift+enter")
   tab = begin()
-  tab.key_down("shift")
-  tab.press("left")
-  tab.press("space")
-  expect is_flying(tab)
-}
+  for place in ["Stand on mark 2", css("h1"), css(".verdict"), css(".forecast"), css(".score")] {
+    tab.click(place)
+    tab.press(key)
+    expect (place, is_flying(tab)) == (place, true)
+    tab.press("r")
+  }
 
-test "Space throws after a click on some text" {
-  tab = begin()
-  tab.click(css(".verdict"))
-  tab.press("space")
-  expect is_flying(tab)
+  tab.press_in(role(:button, "Sound"), key)
+  expect not is_flying(tab) and tab.attribute(role(:button, "Sound"), "aria-pressed") == "false"
 }
