@@ -37,6 +37,7 @@ var listener = shortcuts.Listener()
 live available = commands.filter(command => play.is_underway or command.id == :mute)
 
 pub fn press(event: KeyEvent) {
+  if event.target_is_self and play.is_underway { throw(event) }
   match @listener.press(event, @available) else return {
     :nudge(offset) => aiming.nudge(offset)
     _ if event.repeat => return
@@ -49,8 +50,12 @@ pub fn press(event: KeyEvent) {
   if play.is_underway { focus_scene() }
 }
 
-// Space and Enter belong to a button that has the focus, so they only throw from the scene.
+// Space and Enter belong to a button that has the focus, so they only throw from the scene, or when
+// nothing has it. Shift may still be down from aiming finely.
 pub fn throw(event: KeyEvent) {
+  keys = shortcuts.keys_of(event) else return
+  if keys is not "space" | "enter" | "shift+space" | "shift+enter" { return }
+  event.prevent_default()
   if not event.repeat { aiming.throw() }
 }
 

@@ -23,8 +23,7 @@ pub view Scene() {
     tabindex="0"
     aria-label="The courtyard. Lit windows: {if @lit_notes.is_empty() { "none" } else { @lit_notes }}."
     class.ready={play.can_throw}
-    on.keydown.space.prevent={keys.throw(event)}
-    on.keydown.enter={keys.throw(event)}
+    on.keydown={keys.throw(event)}
     on.pointerdown={aiming.press(event)}
     on.pointermove={aiming.move(event)}
     on.pointerup={aiming.release(event)}
