@@ -111,3 +111,11 @@ test "the ball is drawn at the top of its arc when it should be there" {
   (x, y) = (try (try transform.strip_prefix("translate(")).strip_suffix(")")).cut(' ')
   expect (try x.to_float()).is_near(480.0, 25.0) and (try (try y).to_float()).is_near(570.0, 4.0)
 }
+
+test "a double click on the way back from a miss doesn't throw" {
+  tab = begin()
+  for aim in [past_d, past_f] { player.throw(tab, aim) }
+
+  tab.double_click("Missed. Back to C")
+  expect not is_flying(tab) and tab.is_visible("2 throws left")
+}
