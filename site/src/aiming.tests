@@ -119,3 +119,28 @@ test "a double click on the way back from a miss doesn't throw" {
   tab.double_click("Missed. Back to C")
   expect not is_flying(tab) and tab.is_visible("2 throws left")
 }
+
+test "nor does one on any button that closes a dialog over the block" {
+  set_time_limit(120s)
+  (dialog, button) = each(("Songs", "Play Night Bus"), ("Songs", "Close"), ("How to play", "Close"))
+  tab = begin()
+  tab.resize(700, 900)
+  tab.click(dialog)
+  expect tab.bounding_box(button).overlaps(tab.bounding_box(scene()))
+  tab.double_click(button)
+  expect not is_flying(tab) and tab.is_visible("2 throws left")
+}
+
+test "nor does one that begins the game on the dark block" {
+  tab = open_tab("/")
+  tab.double_click(scene())
+  expect not is_flying(tab) and tab.is_visible("2 throws left")
+}
+
+test "a double click on the lit block is one throw" {
+  tab = begin()
+  take_aim(tab, past_d)
+  tab.double_click(scene())
+  await_landing(tab)
+  expect lit(tab) == "G3 D4 E4 C5" and tab.is_visible("1 throw left")
+}
