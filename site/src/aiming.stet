@@ -48,6 +48,12 @@ pub fn release(event: PointerEvent) {
   if is_inside and not event.touch { throw() }
 }
 
+// The first half of a double click may have taken away a button that was over the scene, so the
+// second half is no throw. Only a mouse event says which half it is.
+pub fn count_clicks(event: PointerEvent) {
+  if event.click_count > 1 { cancel_press() }
+}
+
 pub fn cancel_press() { @pressed_pointer = none }
 
 // Anywhere in a hint's ring counts as its very middle.

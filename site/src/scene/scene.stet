@@ -25,6 +25,7 @@ pub view Scene() {
     class.ready={play.can_throw}
     on.keydown={keys.throw(event)}
     on.pointerdown={aiming.press(event)}
+    on.mousedown={aiming.count_clicks(event)}
     on.pointermove={aiming.move(event)}
     on.pointerup={aiming.release(event)}
     on.pointercancel={aiming.cancel_press()}
