@@ -60,3 +60,9 @@ test "even a high lob that dribbles along the lowest balcony ends by itself" {
   flight = Flight(block_with([0]), Aim { spot: :left, x: 283, y: 20 })
   expect flight.bounces.size == last_bounce and flight.last_step() < max_steps
 }
+
+test "a ball that clips a balcony's corner at the top of its arc flies on" {
+  flight = Flight(block_with([11]), Aim { spot: :left, x: 532, y: 232 })
+  expect flight.bounces.size == 1
+  expect (try flight.path.last()).y > ground - 20.0
+}
