@@ -1,4 +1,6 @@
+import ./aim { Spot }
 import ./notes { Note }
+import ./songs { songs }
 
 const scale: [Note; 12] = [48, 50, 52, 53, 55, 57, 59, 60, 62, 64, 65, 67]
 
@@ -65,4 +67,19 @@ test "a ball that clips a balcony's corner at the top of its arc flies on" {
   flight = Flight(block_with([11]), Aim { spot: :left, x: 532, y: 232 })
   expect flight.bounces.size == 1
   expect (try flight.path.last()).y > ground - 20.0
+}
+
+// Few throws hit a corner, so drawn ones would seldom try it.
+test "every bounce but the last sends the ball on its way, in each song's block" {
+  set_time_limit(120s)
+  (song, spot) = (each(songs), each(Spot.all))
+  for x in 20..=780 by 10 {
+    for y in 20..=700 by 10 {
+      flight = Flight(song.block, Aim { spot, x, y })
+      for step in flight.bounces {
+        next = flight.path.get(step + 1) else continue
+        expect (x, y, next) != (x, y, flight.path[step])
+      }
+    }
+  }
 }
