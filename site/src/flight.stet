@@ -10,6 +10,7 @@ pub const ball_radius = 8.0
 const steps_a_second = 120
 pub const step_seconds = 1.0 / F64(steps_a_second)
 const gravity = 640.0
+const pull = Point { y: gravity * step_seconds }
 const springiness = 0.72
 
 // A wide screen shows this much beyond the scene's sides, so the ball is followed that far.
@@ -90,10 +91,11 @@ fn Ball.thrown(aim: Aim) -> Ball {
   Ball { position: hand, velocity: Point { x: offset.x / seconds, y: -gravity * seconds } }
 }
 
+fn Ball.next_position(self) -> Point { @position + (@velocity + pull / 2.0) * step_seconds }
+
 // Moves the ball on by one step, and returns true if it bounced.
 fn Ball.step(edit self, balconies: [Rect]) -> Bool {
-  pull = Point { y: gravity * step_seconds }
-  next = @position + (@velocity + pull / 2.0) * step_seconds
+  next = @next_position()
   if not is_blocked(next, balconies) {
     @position = next
     @velocity += pull
@@ -101,12 +103,15 @@ fn Ball.step(edit self, balconies: [Rect]) -> Bool {
   }
 
   // If moving sideways alone would be blocked, the ball has hit the balcony's end.
+  turned_back = @velocity * -springiness
   if is_blocked(Point { x: next.x, y: @position.y }, balconies) {
-    @velocity.x *= -springiness
+    @velocity.x = turned_back.x
   } else {
-    @velocity.y *= -springiness
+    @velocity.y = turned_back.y
   }
 
+  // At a corner that may not get it clear, and then it goes back the way that it came.
+  if is_blocked(@next_position(), balconies) { @velocity = turned_back }
   true
 }
 
