@@ -67,6 +67,11 @@ pub fn Game.total_throws(self) -> Int {
 
 // A ball in the air is a throw that's been used.
 pub fn Game.throws_left(self) -> Int {
+  // The page and the hints go by this, so it never promises a throw that would be refused.
+  claim 0 <= result <= 2
+  claim if @ball is none and not @is_finished() { (result > 0) == @can_throw() }
+  claim (result == 2) == (@throws == 0 and @ball is none)
+
   max_throws - @throws - (if @ball is none { 0 } else { 1 })
 }
 
@@ -139,6 +144,9 @@ spec fn Game.is_toggled(self, window: WindowId) -> Bool {
 }
 
 pub fn Game.is_ball_down(self) -> Bool {
+  // A ball that has flown its whole path is never left hanging there.
+  claim if @ball is some(flown) and flown.step >= flown.flight.path.size - 1 { result }
+
   // A throw isn't judged until the ball has passed every window that it's going to.
   claim if result {
     @ball is some(down) and @lights() == @settled.toggled_by(down.flight.passed())

@@ -90,12 +90,17 @@ pub fn Choir.knock(edit self) {
 
 // Cuts short whatever is dying away, so that only the held notes are left.
 pub fn Choir.hush(edit self) {
+  claim @is_hushed()
   claim every note: Note { @holds(note) == old @holds(note) }
 
   @thud.level = 0.0
   for edit voice in @voices {
     if not voice.is_held { voice.level = 0.0 }
   }
+}
+
+pub spec fn Choir.is_hushed(self) -> Bool {
+  @thud.level == 0.0 and every note: Note { @holds(note) or @voices[note].level == 0.0 }
 }
 
 // Makes the next samples, with the left and right channels taking turns.

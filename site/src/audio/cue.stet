@@ -18,6 +18,7 @@ pub fn follow(edit choir: Choir, last: Cue, next: Cue) -> List<Note> {
   claim (Choir.knock called) == (next.bounces > last.bounces)
   claim (Choir.strike called) == (next.beat != last.beat and next.struck is not none)
   claim (Choir.hush called) == next.is_paused
+  claim if next.is_paused { choir.is_hushed() }
 
   // Only a note that's held already can chime.
   claim before Choir.strike(singers, note) {
