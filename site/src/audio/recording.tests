@@ -1,6 +1,8 @@
+import ../block { WindowId }
 import ../known_throws { finish_by_easiest_routes }
 import ../serenade { arrange }
 import ../songs { songs }
+import ../window_set { WindowSet }
 import ./ear { expect_sings, strength }
 
 // The left channel for a quarter of a second, from the middle of a bar.
@@ -25,4 +27,20 @@ test "each beat of each song's recording has the lit windows' notes, and its chi
   song = each(songs)
   beats = arrange(finish_by_easiest_routes(song))
   expect_sings(record(song.block, beats), song.block, beats)
+}
+
+// An ear can't tell such a note from the lower one's overtone, so this takes the lower one away.
+test "a note that's an octave above a lit one is in the recording just when its window is lit" {
+  block = each(songs).block
+  for lower, note in block.notes {
+    upper = block.notes.find(note + 12) else continue
+    (alone, doubled) = (held_for_a_bar(block, [lower]), held_for_a_bar(block, [lower, upper]))
+    added = List.filled_by(alone.size, i => doubled[i] - alone[i])
+    expect strength(added, 24_000.0, 440.0 * (F64(note + 12 - 69) / 12.0).exp2()) > 0.04
+  }
+}
+
+fn held_for_a_bar(block: Block, windows: [WindowId]) -> List<F64> {
+  beat = Beat { chord: 0, lights: WindowSet.of(windows), struck: none }
+  excerpt(record(block, List.filled(6, beat)), 0)
 }
