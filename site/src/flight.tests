@@ -1,4 +1,5 @@
 import ./aim { Spot }
+import ./block { window_center }
 import ./notes { Note }
 import ./songs { songs }
 
@@ -21,6 +22,16 @@ test "a low lob passes the first floor's windows, and no others" {
 
 test "a ball that's thrown straight up passes nothing" {
   expect passed(Flight(block_with([]), Aim { spot: :right, x: 495, y: 100 })).is_empty()
+}
+
+// The ball is drawn 8 units in radius, and a pane 58 by 66.
+test "the ball touches a window as soon as its rim is over the pane, at any side or corner" {
+  window = each(0..window_count)
+  (across, down) = (F64(each(-1, 0, 1)), F64(each(-1, 0, 1)))
+  if across == 0.0 and down == 0.0 { return }
+  edge = window_center(window) + Point { x: 29.0 * across, y: 33.0 * down }
+  outward = Point { x: across, y: down } / across.hypot(down)
+  expect touches(edge + outward * 7.9, window) and not touches(edge + outward * 8.1, window)
 }
 
 test "a ball that lands on a balcony bounces back up, though not as high" {
