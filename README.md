@@ -14,18 +14,35 @@ songs, and the page synthesizes all of its sound.
 It's written in Stet, whose pages are experimental, and it has only been tried in Chromium. The
 sound needs https or localhost.
 
+## Open questions for the owner
+
+The spec doesn't settle these, so each says what the page does today.
+
+- **Should a song outlast the visit?** A reload, or choosing any song, drops a half-played one
+  without warning. Those and "Next song" also drop a finished evening song that hasn't been saved as
+  audio. Only the score is kept. The page could keep each song's chords in the browser instead.
+- **Should misses count?** Trying again wipes them out, so a song can be "perfect" after any number
+  of misses and hints.
+- **Should a stray chord be spelled by its own key?** Each black key has one name, as its window
+  does. That's right for every chord that's asked for, but the forecast can say "F♯, B♭ and C♯: F♯
+  major", where a musician would write A♯.
+- **Should the faintest graze count?** The ball is looked at 120 times a second, and its rim can
+  cross a pane's corner unseen in between. That's about 1 throw in 400, and by about a unit of the
+  picture's 800. The dotted line's outlines always show what will be toggled.
+
 ## How to play
 
 Point where the arc should peak, and click. On a touch screen, drag to aim and then tap Throw. Stand
 on another chalk mark for a new angle. The dotted line shows the whole flight, and turns gold if it
 would make the chord. Windows marked − have an extra note, and those marked + have a missing one.
 
-With a keyboard, the arrows aim (finely with Shift), 1 to 4 choose a mark, and Space throws. H gives
-a hint, R tries again, and M mutes.
+With a keyboard, the arrows aim (finely with Shift), 1 to 4 choose a mark, and Space or Enter
+throws, unless a button has the focus. H gives a hint, R tries again, and M mutes.
 
 - A chord is judged when the ball comes down, so one that's only brushed in mid-flight doesn't count.
-- After two misses, you go back to the last chord. Trying again and hints cost nothing.
+- After two misses, the only way on is to try again from the last chord. That and hints cost nothing.
 - The ball goes out at its fifth bounce.
+- The second half of a double click never throws.
 - A chord that's reached in one throw earns a star. The fewest throws for each song are kept in the
   browser, but a song that's half played isn't.
 
@@ -42,7 +59,7 @@ thud that has no pitch. No old fade or thud is heard when you unmute or come bac
 - Proved: the notes worked out from the lit windows are theirs and no others. The synthesizer holds
   just the notes that it's given, and reports just those. Chiming, thudding and making samples don't
   change them. It's told to thud exactly when its cue has a new bounce, and to strike a note exactly
-  when its cue has a new beat with one.
+  when its cue has a new beat with one. A cue to pause cuts off every fade and thud.
 - Only tested: that the page's cues are right, that the samples have those pitches, chimes and thuds,
   that they reach the loudspeaker, and that muting or hiding stops them. The scripts in test/ record
   the built page's output in Chromium for that.
@@ -62,14 +79,15 @@ thud that has no pitch. No old fade or thud is heard when you unmute or come bac
   at the player's hand, and is nowhere else inside a balcony. At each point of it, the windows
   toggled are exactly those touched so far, and one that's been toggled stays so, however the flight
   is cut into frames. A ball whose middle is over a pane touches it, and one that's clear of it
-  doesn't.
-- Only tested: that the path peaks where it's aimed, how it bounces, that it ends, and a touch that
-  only grazes a pane.
+  doesn't. At the end of its flight, the ball is down.
+- Only tested: that the ball moves at all, that it peaks where it's aimed, how it bounces, that it
+  never sticks, that it comes down by itself, and a touch that only grazes a pane.
 
 **Each chord is reached from the last in one or two throws.**
 - Proved: a chord counts exactly when the windows match it as the ball lands. The chords that count
   are the song's, in order, and each try starts from the last of them. A first or second throw is
-  never refused, and there's no third.
+  never refused, and there's no third. Between throws at a chord, the count of those left is 0 just
+  when another would be refused.
 - Only tested: that it can be done. A test plays every chord change from every possible voicing of
   the chord before. Another finds a way through each song with one throw to a chord.
 
@@ -79,7 +97,8 @@ thud that has no pitch. No old fade or thud is heard when you unmute or come bac
   beat drops one of those, spoils its chord or chimes a dark window, and arranging never panics.
 - Only tested: the tune, that the page plays the beats in time, and the WAV file. Each song is saved
   from the page, and every beat of the file is checked for its notes and its chime. That check leaves
-  out a note that's an octave above a lit one, which it can't tell from an overtone.
+  out a note that's an octave above a lit one, which it can't tell from an overtone. Another test
+  looks for those in a recording of each such pair.
 
 **A hint leads to the chord.**
 - Proved: the survey's shots pass the windows that they say. A route is made of the shots that it was
