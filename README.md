@@ -14,22 +14,6 @@ songs, and the page synthesizes all of its sound.
 It's written in Stet, whose pages are experimental, and it has only been tried in Chromium. The
 sound needs https or localhost.
 
-## Open questions for the owner
-
-The spec doesn't settle these, so each says what the page does today.
-
-- **Should a song outlast the visit?** A reload, or choosing any song, drops a half-played one
-  without warning. Those and "Next song" also drop a finished evening song that hasn't been saved as
-  audio. Only the score is kept. The page could keep each song's chords in the browser instead.
-- **Should misses count?** Trying again wipes them out, so a song can be "perfect" after any number
-  of misses and hints.
-- **Should a stray chord be spelled by its own key?** Each black key has one name, as its window
-  does. That's right for every chord that's asked for, but the forecast can say "F♯, B♭ and C♯: F♯
-  major", where a musician would write A♯.
-- **Should the faintest graze count?** The ball is looked at 120 times a second, and its rim can
-  cross a pane's corner unseen in between. That's about 1 throw in 400, and by about a unit of the
-  picture's 800. The dotted line's outlines always show what will be toggled.
-
 ## How to play
 
 Point where the arc should peak, and click. On a touch screen, drag to aim and then tap Throw. Stand
@@ -40,11 +24,44 @@ With a keyboard, the arrows aim (finely with Shift), 1 to 4 choose a mark, and S
 throws, unless a button has the focus. H gives a hint, R tries again, and M mutes.
 
 - A chord is judged when the ball comes down, so one that's only brushed in mid-flight doesn't count.
-- After two misses, the only way on is to try again from the last chord. That and hints cost nothing.
+- After two misses, the only way on is to try again from the last chord.
+- Trying again and hints are free. "Perfect" means that each chord was reached in one throw.
+- Each black key has one name, the one on its window, even in a stray chord that the forecast names.
+- A graze that's too faint to be seen in flight doesn't count. The dotted line's outlines say what
+  will be toggled.
 - The ball goes out at its fifth bounce.
 - The second half of a double click never throws.
 - A chord that's reached in one throw earns a star. The fewest throws for each song are kept in the
-  browser, but a song that's half played isn't.
+  browser.
+
+## Leaving, and coming back
+
+The browser keeps two more things for each song.
+
+- **Its place,** while it's half played: the chords reached, with the windows lit for each and the
+  throws that each took. It's kept as soon as a chord counts. A miss or a ball in the air isn't, so
+  you come back to the last chord with both throws. A song with only its opening chord isn't half
+  played, and finishing a song clears its place.
+- **The evening song** from its latest finish, whether or not that was the best score. Only finishing
+  it again replaces that. A best score from before songs were kept still shows, but has no evening song.
+
+Choosing a half-played song, in Songs or by "Next song", carries on from its place, and choosing any
+other begins it. The page opens on the half-played song in which a chord was most recently reached,
+and offers to carry on with it. With none, it opens on the first song that hasn't been finished.
+Either way, the windows are dark until the first click.
+
+Songs marks the song that's open now. A half-played one says which chord it's at, and "Start over"
+drops its place and begins it. "Listen" opens the final screen of a kept evening song and plays it,
+and changes no place and no best score.
+
+- A place or an evening song is ignored, and harms nothing else, if it can't be read or breaks the
+  song's rules: another opening, windows that don't make their chord, other than one or two throws to
+  a chord, or the wrong number of chords. Whether a ball could pass just those windows isn't checked.
+- If the browser won't store anything, the game still plays, and songs are kept until the page is
+  closed or reloaded.
+- With two tabs, the latest chord reached in a song sets its place, and playing one song never loses
+  another's. A tab's game never jumps because of another tab. One that hasn't begun stays on its song,
+  and its button goes by that song's place as it is when pressed.
 
 ## The rules that it keeps
 
