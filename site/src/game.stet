@@ -48,6 +48,31 @@ pub fn Game.new(take song: Song) -> Game {
   }
 }
 
+// The game at the last of these chords, with both throws to use. It's none if they break the song's
+// rules.
+pub fn Game.resume(song: Song, reached: [Voicing]) -> Game? {
+  spec is_playable = 1 <= reached.size <= song.chords.size
+    and reached[0] == Voicing { lights: song.opening, throws: 0 }
+    and every i in 1..reached.size {
+      1 <= reached[i].throws <= 2 and song.chords[i].matches(reached[i].lights.notes(song.block))
+    }
+
+  claim (result is not none) == is_playable
+  claim if result is some(game) {
+    identical(game.song, song) and identical(game.reached, reached) and game.throws_left() == 2
+  }
+
+  if reached.size > song.chords.size { return none }
+  if try reached.first() != Voicing { lights: song.opening, throws: 0 } { return none }
+  for i in 1..reached.size {
+    if reached[i].throws == 0 { return none }
+    if not song.chords[i].matches(reached[i].lights.notes(song.block)) { return none }
+  }
+
+  settled = reached[reached.size - 1].lights
+  Game { song, reached, throws: 0, ball: none, settled }
+}
+
 // The chord that's asked for, which is none once the song is finished.
 pub fn Game.wanted(self) -> Chord? {
   claim if @is_finished() { result is none } else { result == some(@song.chords[@reached.size]) }
