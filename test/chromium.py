@@ -69,6 +69,10 @@ class Tab:
         return self.run(f"[...document.querySelectorAll({json.dumps(selector)})].map(it => {code})")
 
     def visit(self, first_script=""):
+        """Opens the page as a browser that has kept nothing would."""
+        self.come_back(f"localStorage.clear(); {first_script}")
+
+    def come_back(self, first_script=""):
         """`first_script` runs before the page's own, on this visit alone."""
         added = self.send("Page.addScriptToEvaluateOnNewDocument", source=first_script)
         self.run("delete window.tap")

@@ -5,6 +5,7 @@ import ./audio/speaker
 import ./banner { Banner }
 import ./controls { Controls }
 import ./finale { Finale }
+import ./kept
 import ./keys
 import ./play
 import ./scene/scene { Scene }
@@ -55,7 +56,11 @@ view Welcome() {
     </p>
     <p>"Carry each chord into the next in one or two throws, and the block will sing them back."</p>
     <button class="primary" autofocus on.click={start(play.song_number)}>
-      "Light the first chord"
+      if kept.place(play.game.song) is none {
+        "Light the first chord"
+      } else {
+        "Carry on with {play.game.song.title}"
+      }
     </button>
   </section>
 }

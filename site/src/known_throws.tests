@@ -24,6 +24,9 @@ pub const past_nothing = Aim { spot: :far_left, x: 70, y: 400 }
 // This one passes A3 on its way up, and again on its way down.
 pub const twice_past_a = Aim { spot: :left, x: 395, y: 575 }
 
+// This one is in the second song's block, where it reaches the first chord that's asked for.
+pub const to_b_minor = Aim { spot: :far_left, x: 480, y: 320 }
+
 pub fn finish_by_easiest_routes(song: Song) -> Game { play_easiest_routes(song).0 }
 
 // The finished game, and the throws that it took.

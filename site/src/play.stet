@@ -4,8 +4,10 @@ import ./concert
 import ./flight { step_seconds }
 import ./frames { Frames }
 import ./game { Game, max_throws }
+import ./kept
 import ./records
 import ./serenade
+import ./shelf
 import ./songs { songs }
 import ./window_set { WindowSet }
 
@@ -45,14 +47,17 @@ pub live can_try_again = @game.throws > 0 or @game.ball is not none
 // How much of the song has been reached, from 0 to 1.
 pub live progress = F64(@game.reached.size - 1) / F64(@game.song.changes())
 
-// Someone who comes back finds the first block that they haven't finished.
-task pick_up { choose(records.first_unfinished() else 0) }
+// Someone who comes back finds the song that they left, or else the first that they haven't finished.
+task pick_up { choose(kept.latest_half_played() else records.first_unfinished() else 0) }
 
 fn choose(song_number: Int) {
+  // A tab that was frozen hasn't heard what the others saved meanwhile.
+  shelf.read_again()
   @song_number = song_number
-  @game = Game(songs[song_number])
+  @game = kept.place(songs[song_number]) else Game(songs[song_number])
 }
 
+// Carries on from the song's place if it's half played, and otherwise begins it.
 pub fn start(song_number: Int) {
   cheer.stop()
   concert.stop()
@@ -82,6 +87,7 @@ task fly {
 
   is_first_throw = @game.throws == 0
   if not @game.land() { return }
+  kept.keep(@game)
   if @game.is_finished() { records.add(@game.song, @game.total_throws()) }
   cheer("{@game.last_chord().title()}{if is_first_throw { ", in one throw" } else { "" }}!")
 }

@@ -12,6 +12,11 @@ pub fn begin() -> BrowserTab {
   tab
 }
 
+pub fn choose(tab: BrowserTab, title: Str) {
+  tab.click("Songs")
+  tab.click("Play {title}")
+}
+
 pub fn take_aim(tab: BrowserTab, aim: Aim) {
   tab.click("Stand on mark {aim.spot.number()}")
   tab.point_at(scene(), F64(aim.x), F64(aim.y))
@@ -40,6 +45,9 @@ pub fn is_humming(tab: BrowserTab, notes: Str) -> Bool {
   tab.count(css(".meter i")) == expected.size
     and expected.all(note => tab.count(css(".meter i[data-note='{note}']")) == 1)
 }
+
+// The chords that have a star in the piano roll.
+pub fn starred(tab: BrowserTab) -> List<Text> { tab.texts(css(".bar:has(.star) .symbol")) }
 
 // Plays the first song, in five throws.
 pub fn finish_first_song(tab: BrowserTab) {

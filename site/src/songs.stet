@@ -78,5 +78,5 @@ pub const songs: List<Song> = [
   },
 ]
 
-// Records are kept by title, so two songs with one title would share a best score.
+// Songs are kept by title, so two with one title would share a best score and a place.
 expect Set.of(songs.map(song => song.title)).size == songs.size

@@ -1,0 +1,43 @@
+// What the browser keeps of each song, besides its best score.
+import json { Json }
+import storage
+import ./game { Game }
+import ./keepsake
+import ./shelf
+import ./songs { Song, songs }
+
+// The songs' titles, starting with the one in which a chord was most recently reached. Times
+// wouldn't do, since a device's clock can be put back.
+data Recent { titles: List<Text> = [] }
+Recent is Json
+
+// In mid-song, a notice that this wasn't saved would cover a phone's Throw button.
+live recent = storage.slot("recent", Recent {}, shows_notice: false)
+
+fn place_key(song: Song) -> Text { "place/{song.title}" }
+
+// The game at its last chord, if the song is half played.
+pub fn place(song: Song) -> Game? { keepsake.read_place(song, try shelf.get(place_key(song))) }
+
+// The number of the half-played song in which a chord was most recently reached, if there is one.
+pub fn latest_half_played() -> Int? {
+  titles = @recent.value.titles
+  half_played = songs.filter(song => place(song) is not none)
+  songs.find(try half_played.min_by(song => titles.find(song.title) else titles.size))
+}
+
+// Keeps a game in which a chord has just counted.
+pub fn keep(game: Game) {
+  if game.is_finished() {
+    drop_place(game.song)
+  } else {
+    shelf.set(place_key(game.song), keepsake.write(game))
+    title = copy game.song.title
+    @recent.change(it => {
+      it.titles.retain(other => other != title)
+      it.titles.insert(0, title)
+    })
+  }
+}
+
+fn drop_place(song: Song) { shelf.set(place_key(song), none) }

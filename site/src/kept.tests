@@ -1,0 +1,139 @@
+import test_tabs { BrowserTab, becomes_true, css, open_blank_tab, open_tab, wait }
+import ./aim { Aim }
+import ./known_throws { past_a, past_a_and_g, past_d, past_e_and_f, past_g, to_b_minor }
+import ./player {
+  begin, choose, finish_first_song, is_flying, is_humming, let_fly, lit, scene, starred, throw,
+}
+
+with test_tabs
+
+fn throw_each(tab: BrowserTab, aims: [Aim]) {
+  for aim in aims { throw(tab, aim) }
+}
+
+fn sounds(tab: BrowserTab, notes: Str) -> Bool {
+  lit(tab) == notes and becomes_true(1s, () => is_humming(tab, notes))
+}
+
+test "a reload comes back to the last chord that was reached, and not to the miss after it" {
+  set_time_limit(120s)
+  tab = begin()
+  throw_each(tab, [past_a_and_g, past_e_and_f, past_d])
+  expect sounds(tab, "A3 D4 F4 C5")
+  tab.reload()
+  wait(1s)
+  expect sounds(tab, "")
+  tab.click("Carry on with Lamplighting")
+  expect sounds(tab, "A3 F4 C5") and starred(tab) == ["Am", "F"]
+  expect tab.is_visible("Lamplighting · chord 4 of 5") and tab.is_visible("2 throws left")
+  throw_each(tab, [past_a_and_g, past_e_and_f])
+  expect tab.is_visible("4 chord changes in 4 throws. That's perfect!")
+
+  choose(tab, "Lamplighting")
+  expect sounds(tab, "G3 E4 C5") and tab.is_visible("Lamplighting · chord 2 of 5")
+}
+
+test "a song with only its opening chord isn't half played" {
+  tab = begin()
+  choose(tab, "Blue Hour")
+  throw(tab, past_d)
+  tab.reload()
+  tab.click("Light the first chord")
+  expect tab.is_visible("Lamplighting · chord 2 of 5")
+}
+
+test "a click on the dark block carries on too, and so does Enter" {
+  tab = begin()
+  throw(tab, past_a_and_g)
+  tab.reload()
+  if each(true, false) { tab.click(scene()) } else { tab.press("enter") }
+  expect lit(tab) == "A3 E4 C5" and not is_flying(tab)
+}
+
+test "the page opens on the song with the latest chord, and not on the latest that was chosen" {
+  set_time_limit(120s)
+  tab = begin()
+  throw(tab, past_a_and_g)
+  choose(tab, "Washing Line")
+  throw(tab, to_b_minor)
+  choose(tab, "Lamplighting")
+  tab.reload()
+  expect tab.is_visible("Carry on with Washing Line")
+
+  choose(tab, "Lamplighting")
+  throw(tab, past_e_and_f)
+  tab.reload()
+  tab.click("Carry on with Lamplighting")
+  throw_each(tab, [past_a_and_g, past_e_and_f])
+  tab.click("Next song")
+  expect tab.is_visible("Washing Line · chord 3 of 7") and starred(tab) == ["Bm"]
+  tab.reload()
+  expect tab.is_visible("Carry on with Washing Line")
+}
+
+test "two tabs that reach chords in different songs at the same time keep both" {
+  set_time_limit(120s)
+  (first, second) = (begin(), begin())
+  choose(second, "Washing Line")
+  let_fly(first, past_a_and_g)
+  let_fly(second, to_b_minor)
+  for tab in [first, second] { player.await_landing(tab) }
+
+  choose(first, "Washing Line")
+  choose(second, "Lamplighting")
+  expect first.is_visible("Washing Line · chord 3 of 7")
+  expect second.is_visible("Lamplighting · chord 3 of 5")
+}
+
+test "in one song, the latest chord sets the place, even if another tab is further on" {
+  set_time_limit(120s)
+  (ahead, behind) = (begin(), begin())
+  throw_each(ahead, [past_a_and_g, past_e_and_f])
+  expect lit(behind) == "G3 E4 C5"
+  throw_each(behind, [past_g, past_a])
+  expect lit(ahead) == "A3 F4 C5" and starred(ahead) == ["Am", "F"]
+  choose(ahead, "Lamplighting")
+  expect lit(ahead) == "A3 E4 C5" and starred(ahead).is_empty()
+}
+
+test "a tab that hasn't begun stays on its song, and then carries on from the newest place" {
+  set_time_limit(120s)
+  (waiting, playing) = (open_tab("/"), begin())
+  throw_each(playing, [past_a_and_g, past_e_and_f])
+  choose(playing, "Washing Line")
+  throw(playing, to_b_minor)
+  expect lit(waiting) == ""
+  waiting.click("Carry on with Lamplighting")
+  expect lit(waiting) == "A3 F4 C5"
+}
+
+const first_place = "songs/place/Lamplighting"
+const at_a_minor = `{"reached":[{"windows":[2,8,9],"throws":0},{"windows":[1,8,9],"throws":2}]}`
+
+test "a tab that didn't hear of another's chord carries on from it all the same" {
+  tab = begin()
+  tab.store(:local, first_place, at_a_minor, is_heard: false)
+  choose(tab, "Lamplighting")
+  expect lit(tab) == "A3 E4 C5"
+}
+
+test "a place is found even if the order of the songs can't be read" {
+  tab = open_blank_tab()
+  tab.store(:local, first_place, at_a_minor)
+  tab.store(:local, "recent", "[oops")
+  tab.visit("/")
+  expect tab.is_visible("Carry on with Lamplighting")
+}
+
+test "a place that the browser refused gives way to a later one from another tab" {
+  set_time_limit(120s)
+  tab = begin()
+  tab.set_storage_full(true)
+  throw_each(tab, [past_a_and_g, past_e_and_f])
+  choose(tab, "Lamplighting")
+  expect lit(tab) == "A3 F4 C5"
+  tab.set_storage_full(false)
+  tab.store(:local, first_place, at_a_minor)
+  choose(tab, "Lamplighting")
+  expect lit(tab) == "A3 E4 C5"
+}

@@ -1,0 +1,41 @@
+// Texts that are kept in the browser, each under its own key, so that neither damage to one nor
+// another tab's save can harm the rest. Any that the browser refuses last until the page is closed.
+import storage
+
+const prefix = "songs/"
+
+var stored = read_all()
+
+// The changes that the browser refused, where none is a removal.
+var unsaved = Map<Text, Text?>()
+
+live other_tabs = storage.watch(prefix, on.outside_change: read_again())
+
+pub fn get(key: Str) -> Text? {
+  if @unsaved.get(key) is some(text) { text } else { @stored.get(key) }
+}
+
+// Removes the key if `text` is none.
+pub fn set(key: Str, text: Text?) {
+  is_saved = Storage.set(:local, "{prefix}{key}", text)
+  read_again()
+  if is_saved { _ = @unsaved.swap_remove(key) } else { @unsaved[key] = text }
+}
+
+pub fn read_again() {
+  newest = read_all()
+
+  // What another tab has saved since is later than the change that was refused.
+  @unsaved.retain((key, _) => newest.get(key) == @stored.get(key))
+  @stored = newest
+}
+
+fn read_all() -> Map<Text, Text> {
+  var texts = Map<Text, Text>()
+  for full_key in Storage.keys(:local) {
+    key = full_key.strip_prefix(prefix) else continue
+    texts[key] = Storage.get(:local, full_key) else continue
+  }
+
+  texts
+}
