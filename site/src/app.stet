@@ -10,13 +10,14 @@ import ./keys
 import ./play
 import ./scene/scene { Scene }
 import ./score { Score }
+import ./songbook { Choice }
 import ./toolbar { Toolbar }
 
 view Page() {
   <main class="dark" on.keydown={keys.press(event)}>
     <header>
       <h1>"Chords Across the Courtyard"</h1>
-      <Toolbar on.choose={start(value)}/>
+      <Toolbar on.choose={choose(value)}/>
     </header>
     <div class="ask">
       if not play.has_begun {
@@ -42,9 +43,15 @@ view Page() {
   </main>
 }
 
-fn start(song_number: Int) {
+fn start(song_number: Int) { choose(:play(song_number)) }
+
+fn choose(choice: Choice) {
   speaker.switch_on()
-  play.start(song_number)
+  match choice {
+    :play(song_number) => play.start(song_number)
+    :start_over(song_number) => play.start_over(song_number)
+  }
+
   keys.focus_scene()
 }
 

@@ -40,4 +40,4 @@ pub fn keep(game: Game) {
   }
 }
 
-fn drop_place(song: Song) { shelf.set(place_key(song), none) }
+pub fn drop_place(song: Song) { shelf.set(place_key(song), none) }

@@ -2,10 +2,15 @@ import test_tabs { BrowserTab, becomes_true, css, open_blank_tab, open_tab, wait
 import ./aim { Aim }
 import ./known_throws { past_a, past_a_and_g, past_d, past_e_and_f, past_g, to_b_minor }
 import ./player {
-  begin, choose, finish_first_song, is_flying, is_humming, let_fly, lit, scene, starred, throw,
+  begin, choose, finish_first_song, is_flying, is_humming, let_fly, lit, scene, songbook, starred,
+  throw,
 }
 
 with test_tabs
+
+const first_place = "songs/place/Lamplighting"
+const at_a_minor = `{"reached":[{"windows":[2,8,9],"throws":0},{"windows":[1,8,9],"throws":2}]}`
+const at_b_minor = `{"reached":[{"windows":[2,8,11],"throws":0},{"windows":[2,7,11],"throws":1}]}`
 
 fn throw_each(tab: BrowserTab, aims: [Aim]) {
   for aim in aims { throw(tab, aim) }
@@ -71,6 +76,70 @@ test "the page opens on the song with the latest chord, and not on the latest th
   expect tab.is_visible("Carry on with Washing Line")
 }
 
+test "a song that's left with a ball in the air keeps its place, and the throws that it took" {
+  set_time_limit(120s)
+  tab = begin()
+  expect songbook(tab) == ["Lamplighting, Open now"]
+  throw_each(tab, [past_g, past_a])
+  let_fly(tab, past_e_and_f)
+  choose(tab, "Washing Line")
+  wait(3s)
+  expect songbook(tab) == ["Lamplighting, At chord 3 of 5, Start over", "Washing Line, Open now"]
+  choose(tab, "Lamplighting")
+  expect sounds(tab, "A3 E4 C5") and starred(tab).is_empty()
+  throw_each(tab, [past_e_and_f, past_a_and_g, past_e_and_f])
+  expect tab.is_visible("4 chord changes in 5 throws. It can be done in 4.")
+}
+
+test "starting over a song that isn't open begins it, and leaves the open one's place" {
+  set_time_limit(120s)
+  tab = begin()
+  throw(tab, past_a_and_g)
+  choose(tab, "Washing Line")
+  throw(tab, to_b_minor)
+  tab.click("Songs")
+  tab.click("Start over in Lamplighting")
+  expect sounds(tab, "G3 E4 C5") and tab.is_visible("Lamplighting · chord 2 of 5")
+  tab.reload()
+  expect songbook(tab) == ["Washing Line, Open now, At chord 3 of 7, Start over"]
+}
+
+test "a place that couldn't have been played is ignored, and harms nothing else" {
+  tab = open_blank_tab()
+  tab.store(:local, "records", `{"fewest_throws":{"Blue Hour":9}}`)
+  tab.store(:local, "songs/place/Washing Line", at_b_minor)
+  tab.store(:local, first_place, each(at_a_minor.replace("[1,8,9]", "[2,8,9]"), "[oops"))
+  tab.store(:local, "recent", `{"titles":["Lamplighting","Washing Line"]}`)
+  tab.visit("/")
+  expect songbook(tab)
+    == ["Washing Line, Open now, At chord 3 of 7, Start over", "Blue Hour, Best: 9 throws"]
+  tab.click("Carry on with Washing Line")
+  expect sounds(tab, "B3 F♯4 D5") and tab.is_visible("Washing Line · chord 3 of 7")
+  choose(tab, "Lamplighting")
+  expect sounds(tab, "G3 E4 C5") and tab.is_visible("Lamplighting · chord 2 of 5")
+}
+
+test "two tabs keep each other's songs, and a third opens on the latest chord" {
+  set_time_limit(120s)
+  (first, second) = (begin(), open_tab("/"))
+  throw(first, past_a_and_g)
+  choose(second, "Washing Line")
+  throw(second, to_b_minor)
+  throw(first, past_e_and_f)
+
+  third = open_tab("/")
+  expect third.is_visible("Carry on with Lamplighting")
+  for tab in [first, third] {
+    expect songbook(tab) == [
+      "Lamplighting, Open now, At chord 4 of 5, Start over",
+      "Washing Line, At chord 3 of 7, Start over",
+    ]
+  }
+
+  expect second.is_visible("Washing Line · chord 3 of 7")
+  expect second.texts(css(".goal h2")) == ["From Bm to E minor"]
+}
+
 test "two tabs that reach chords in different songs at the same time keep both" {
   set_time_limit(120s)
   (first, second) = (begin(), begin())
@@ -106,9 +175,6 @@ test "a tab that hasn't begun stays on its song, and then carries on from the ne
   waiting.click("Carry on with Lamplighting")
   expect lit(waiting) == "A3 F4 C5"
 }
-
-const first_place = "songs/place/Lamplighting"
-const at_a_minor = `{"reached":[{"windows":[2,8,9],"throws":0},{"windows":[1,8,9],"throws":2}]}`
 
 test "a tab that didn't hear of another's chord carries on from it all the same" {
   tab = begin()

@@ -66,6 +66,11 @@ pub fn start(song_number: Int) {
   @phase = :playing
 }
 
+pub fn start_over(song_number: Int) {
+  kept.drop_place(songs[song_number])
+  start(song_number)
+}
+
 pub fn throw(aim: Aim) {
   if not @can_throw { return }
   @game.throw(aim)

@@ -17,6 +17,20 @@ pub fn choose(tab: BrowserTab, title: Str) {
   tab.click("Play {title}")
 }
 
+// All that Songs says of each song that has something to say, apart from its chords.
+pub fn songbook(tab: BrowserTab) -> List<Text> {
+  tab.click("Songs")
+  var lines = List<Text>()
+  for row in 1..=tab.count(css("dialog li")) {
+    parts = tab.texts(css("dialog li:nth-child({row}) :is(b, .now, .best, .kept > *)"))
+    said = parts.filter(part => not part.is_empty())
+    if said.size > 1 { lines.push(said.join(", ")) }
+  }
+
+  tab.click("Close")
+  lines
+}
+
 pub fn take_aim(tab: BrowserTab, aim: Aim) {
   tab.click("Stand on mark {aim.spot.number()}")
   tab.point_at(scene(), F64(aim.x), F64(aim.y))

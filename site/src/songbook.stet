@@ -1,24 +1,57 @@
 // The dialog in which a song is chosen.
+import icons { Icon }
 import widgets/dialog
+import ./kept
+import ./play
 import ./records
 import ./songs { Song, songs }
 
-pub view Songbook(on.choose: Int, on.close) {
+// Each case holds the song's number.
+pub type Choice = play(Int) | start_over(Int)
+
+pub view Songbook(on.choose: Choice, on.close) {
   <dialog.Dialog aria-label="Songs" on.close={on.close()}>
     <h2>"Songs"</h2>
     <ol>
       for number, song in songs key number {
-        <li>
-          <button class="plain" aria-label="Play {song.title}" on.click={on.choose(number)}>
-            <b>{song.title}</b>
-            <span class="best">{describe_best(song)}</span>
-            <small>{song.chords.map(chord => chord.symbol()).join(" · ")}</small>
-          </button>
-        </li>
+        <Entry number={number} song={song} on.choose={on.choose(value)}/>
       }
     </ol>
     <footer><button on.click={on.close()}>"Close"</button></footer>
   </dialog.Dialog>
+}
+
+view Entry(number: Int, song: Song, on.choose: Choice) {
+  live is_open = number == play.song_number
+  live place = kept.place(song)
+
+  <li class.open={@is_open}>
+    <button
+      class="plain song"
+      aria-label="Play {song.title}"
+      aria-current={@is_open}
+      on.click={on.choose(:play(number))}
+    >
+      <span class="title">
+        <b>{song.title}</b>
+        if @is_open { <span class="now">"Open now"</span> }
+      </span>
+      <span class="best">{describe_best(song)}</span>
+      <small>{song.chords.map(chord => chord.symbol()).join(" · ")}</small>
+    </button>
+    if @place is some(place) {
+      <div class="kept">
+        <span class="place">"At chord {place.reached.size + 1} of {song.chords.size}"</span>
+        <button
+          class="small"
+          aria-label="Start over in {song.title}"
+          on.click={on.choose(:start_over(number))}
+        >
+          <Icon name={icons.rotate_ccw}/>"Start over"
+        </button>
+      </div>
+    }
+  </li>
 }
 
 fn describe_best(song: Song) -> Text {

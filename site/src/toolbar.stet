@@ -2,9 +2,9 @@
 import icons { Icon }
 import ./audio/sound_button { SoundButton }
 import ./help { Help }
-import ./songbook { Songbook }
+import ./songbook { Choice, Songbook }
 
-pub view Toolbar(on.choose: Int) {
+pub view Toolbar(on.choose: Choice) {
   var shows_songs = false
   var shows_help = false
 
