@@ -50,6 +50,7 @@ fn choose(choice: Choice) {
   match choice {
     :play(song_number) => play.start(song_number)
     :start_over(song_number) => play.start_over(song_number)
+    :listen(song_number) => play.listen(song_number)
   }
 
   keys.focus_scene()

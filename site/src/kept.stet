@@ -15,9 +15,21 @@ Recent is Json
 live recent = storage.slot("recent", Recent {}, shows_notice: false)
 
 fn place_key(song: Song) -> Text { "place/{song.title}" }
+fn evening_key(song: Song) -> Text { "evening/{song.title}" }
 
 // The game at its last chord, if the song is half played.
 pub fn place(song: Song) -> Game? { keepsake.read_place(song, try shelf.get(place_key(song))) }
+
+pub fn place_or_opening(song: Song) -> Game {
+  // A tab that was frozen hasn't heard what the others saved meanwhile.
+  shelf.read_again()
+  place(song) else Game(song)
+}
+
+// The game as it was most recently finished.
+pub fn evening_song(song: Song) -> Game? {
+  keepsake.read_evening_song(song, try shelf.get(evening_key(song)))
+}
 
 // The number of the half-played song in which a chord was most recently reached, if there is one.
 pub fn latest_half_played() -> Int? {
@@ -30,6 +42,7 @@ pub fn latest_half_played() -> Int? {
 pub fn keep(game: Game) {
   if game.is_finished() {
     drop_place(game.song)
+    shelf.set(evening_key(game.song), keepsake.write(game))
   } else {
     shelf.set(place_key(game.song), keepsake.write(game))
     title = copy game.song.title

@@ -16,6 +16,26 @@ fn throw_each(tab: BrowserTab, aims: [Aim]) {
   for aim in aims { throw(tab, aim) }
 }
 
+fn finish_perfectly(tab: BrowserTab) {
+  throw_each(tab, [past_a_and_g, past_e_and_f, past_a_and_g, past_e_and_f])
+}
+
+fn listen(tab: BrowserTab, title: Str) {
+  tab.click("Songs")
+  tab.click("Listen to {title}")
+}
+
+fn save_audio(tab: BrowserTab) -> List<u8> {
+  before = tab.downloads().size
+  tab.click("Save as audio")
+  expect becomes_true(10s, () => tab.downloads().size == before + 1)
+  tab.downloads()[before].body
+}
+
+fn all_stored(tab: BrowserTab) -> List<(Text, Text?)> {
+  tab.stored_keys(:local).map(key => (key, tab.stored(:local, key)))
+}
+
 fn sounds(tab: BrowserTab, notes: Str) -> Bool {
   lit(tab) == notes and becomes_true(1s, () => is_humming(tab, notes))
 }
@@ -202,4 +222,119 @@ test "a place that the browser refused gives way to a later one from another tab
   tab.store(:local, first_place, at_a_minor)
   choose(tab, "Lamplighting")
   expect lit(tab) == "A3 E4 C5"
+}
+
+test "an evening song outlasts a reload, and plays and saves as it did at the finish" {
+  set_time_limit(120s)
+  tab = begin()
+  finish_first_song(tab)
+  audio = save_audio(tab)
+  tab.click("Next song")
+  tab.reload()
+  expect tab.is_visible("Light the first chord")
+  expect songbook(tab) == ["Lamplighting, Best: 5 throws, Listen", "Washing Line, Open now"]
+
+  listen(tab, "Lamplighting")
+  expect tab.texts(css("h2")) == ["Your evening song Lamplighting"]
+  expect tab.is_visible("4 chord changes in 5 throws. It can be done in 4.")
+  expect starred(tab) == ["F", "Csus4", "C"]
+
+  // A bar lasts 1.92 seconds, and this looks in the middle of each.
+  wait(960ms)
+  for chord in ["G3 E4 C5", "A3 E4 C5", "A3 F4 C5", "G3 F4 C5", "G3 E4 C5"] {
+    expect sounds(tab, chord)
+    wait(1920ms)
+  }
+
+  expect save_audio(tab) == audio
+}
+
+test "only finishing again replaces an evening song, and a worse score does too" {
+  set_time_limit(120s)
+  tab = begin()
+  finish_perfectly(tab)
+  choose(tab, "Lamplighting")
+  expect lit(tab) == "G3 E4 C5"
+  throw_each(tab, [past_g, past_a])
+  expect songbook(tab) == ["Lamplighting, Open now, ★ Perfect, At chord 3 of 5, Start over, Listen"]
+
+  before = all_stored(tab)
+  listen(tab, "Lamplighting")
+  expect tab.is_visible("4 chord changes in 4 throws. That's perfect!")
+  expect becomes_true(30s, () => not tab.is_visible("Stop")) and all_stored(tab) == before
+
+  choose(tab, "Lamplighting")
+  expect sounds(tab, "A3 E4 C5")
+  throw_each(tab, [past_e_and_f, past_a_and_g, past_e_and_f])
+  listen(tab, "Lamplighting")
+  expect tab.is_visible("4 chord changes in 5 throws. Your best is 4.")
+  expect songbook(tab) == ["Lamplighting, Open now, ★ Perfect, Listen"]
+}
+
+test "starting over drops the place, and keeps the best score and the evening song" {
+  set_time_limit(120s)
+  tab = begin()
+  finish_perfectly(tab)
+  choose(tab, "Lamplighting")
+  throw(tab, past_a_and_g)
+  tab.click("Songs")
+  tab.click("Start over in Lamplighting")
+  expect sounds(tab, "G3 E4 C5") and tab.is_visible("Lamplighting · chord 2 of 5")
+  tab.reload()
+  expect songbook(tab) == ["Lamplighting, ★ Perfect, Listen", "Washing Line, Open now"]
+}
+
+test "listening leaves behind a ball in the air or a cheer, and the other song's place stays" {
+  set_time_limit(120s)
+  tab = begin()
+  finish_perfectly(tab)
+  tab.click("Next song")
+  throw(tab, to_b_minor)
+  expect sounds(tab, "B3 D4 F♯4 D5")
+  if each(true, false) { let_fly(tab, past_d) }
+  listen(tab, "Lamplighting")
+  expect not is_flying(tab) and tab.count(css(".cheer p")) == 0
+  wait(3s)
+  expect sounds(tab, "A3 E4 C5")
+  tab.click("Next song")
+  expect sounds(tab, "B3 D4 F♯4 D5") and tab.is_visible("Washing Line · chord 3 of 7")
+}
+
+test "an evening song that isn't whole or can't be read is ignored, and its place and score stay" {
+  tab = open_blank_tab()
+  tab.store(:local, "records", `{"fewest_throws":{"Lamplighting":6}}`)
+  tab.store(:local, first_place, at_a_minor)
+  tab.store(:local, "songs/evening/Lamplighting", each(at_a_minor, "[oops"))
+  tab.visit("/")
+  expect songbook(tab) == ["Lamplighting, Open now, Best: 6 throws, At chord 3 of 5, Start over"]
+}
+
+test "another tab's finish doesn't change the evening song that's on the screen" {
+  set_time_limit(120s)
+  (first, second) = (begin(), begin())
+  finish_perfectly(first)
+  expect second.is_visible("Lamplighting · chord 2 of 5")
+  finish_first_song(second)
+  expect first.is_visible("4 chord changes in 4 throws. That's perfect!")
+  listen(first, "Lamplighting")
+  expect first.is_visible("4 chord changes in 5 throws. Your best is 4.")
+}
+
+test "if the browser won't store anything, songs are kept until the page is reloaded" {
+  set_time_limit(120s)
+  tab = begin()
+  tab.set_storage_full(true)
+  finish_first_song(tab)
+  tab.click("Next song")
+  throw(tab, to_b_minor)
+  listen(tab, "Lamplighting")
+  expect tab.is_visible("4 chord changes in 5 throws. It can be done in 4.")
+  expect songbook(tab) == [
+    "Lamplighting, Open now, Best: 5 throws, Listen",
+    "Washing Line, At chord 3 of 7, Start over",
+  ]
+  choose(tab, "Washing Line")
+  expect sounds(tab, "B3 D4 F♯4 D5")
+  tab.reload()
+  expect songbook(tab) == ["Lamplighting, Open now"]
 }

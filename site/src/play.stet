@@ -7,7 +7,6 @@ import ./game { Game, max_throws }
 import ./kept
 import ./records
 import ./serenade
-import ./shelf
 import ./songs { songs }
 import ./window_set { WindowSet }
 
@@ -48,27 +47,34 @@ pub live can_try_again = @game.throws > 0 or @game.ball is not none
 pub live progress = F64(@game.reached.size - 1) / F64(@game.song.changes())
 
 // Someone who comes back finds the song that they left, or else the first that they haven't finished.
-task pick_up { choose(kept.latest_half_played() else records.first_unfinished() else 0) }
+task pick_up {
+  number = kept.latest_half_played() else records.first_unfinished() else 0
+  open(number, kept.place_or_opening(songs[number]))
+}
 
-fn choose(song_number: Int) {
-  // A tab that was frozen hasn't heard what the others saved meanwhile.
-  shelf.read_again()
+fn open(song_number: Int, take game: Game) {
+  cheer.stop()
+  concert.stop()
+  @cheering = none
   @song_number = song_number
-  @game = kept.place(songs[song_number]) else Game(songs[song_number])
+  @game = game
 }
 
 // Carries on from the song's place if it's half played, and otherwise begins it.
 pub fn start(song_number: Int) {
-  cheer.stop()
-  concert.stop()
-  choose(song_number)
-  @cheering = none
+  open(song_number, kept.place_or_opening(songs[song_number]))
   @phase = :playing
 }
 
 pub fn start_over(song_number: Int) {
   kept.drop_place(songs[song_number])
   start(song_number)
+}
+
+// Opens the final screen of a song's latest finish, and plays it.
+pub fn listen(song_number: Int) {
+  open(song_number, kept.evening_song(songs[song_number]) else return)
+  play_back()
 }
 
 pub fn throw(aim: Aim) {

@@ -22,7 +22,7 @@ pub fn songbook(tab: BrowserTab) -> List<Text> {
   tab.click("Songs")
   var lines = List<Text>()
   for row in 1..=tab.count(css("dialog li")) {
-    parts = tab.texts(css("dialog li:nth-child({row}) :is(b, .now, .best, .kept > *)"))
+    parts = tab.texts(css("dialog li:nth-child({row}) :is(b, .now, .best, .place, .kept button)"))
     said = parts.filter(part => not part.is_empty())
     if said.size > 1 { lines.push(said.join(", ")) }
   }

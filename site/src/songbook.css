@@ -22,5 +22,8 @@ small { grid-column: 1 / -1; color: var(--faded) }
 .now { color: var(--faded); font-size: 0.8rem }
 .best { color: var(--lamp); font-size: 0.9rem }
 
-.kept { display: flex; flex-wrap: wrap; align-items: center; gap: 0.4rem; padding: 0 0.9rem 0.6rem }
-.place { margin-inline-end: auto; font-size: 0.9rem }
+.kept { display: flex; flex-wrap: wrap; align-items: center; gap: 0.3rem; padding: 0 0.9rem 0.6rem }
+.place { font-size: 0.85rem }
+.actions { display: flex; gap: 0.4rem; margin-inline-start: auto }
+.actions button { background: var(--accent) }
+.actions button:hover { filter: brightness(1.2) }

@@ -1,5 +1,4 @@
 // The dialog in which a song is chosen.
-import icons { Icon }
 import widgets/dialog
 import ./kept
 import ./play
@@ -7,7 +6,7 @@ import ./records
 import ./songs { Song, songs }
 
 // Each case holds the song's number.
-pub type Choice = play(Int) | start_over(Int)
+pub type Choice = play(Int) | start_over(Int) | listen(Int)
 
 pub view Songbook(on.choose: Choice, on.close) {
   <dialog.Dialog aria-label="Songs" on.close={on.close()}>
@@ -24,6 +23,7 @@ pub view Songbook(on.choose: Choice, on.close) {
 view Entry(number: Int, song: Song, on.choose: Choice) {
   live is_open = number == play.song_number
   live place = kept.place(song)
+  live can_listen = kept.evening_song(song) is not none
 
   <li class.open={@is_open}>
     <button
@@ -39,16 +39,31 @@ view Entry(number: Int, song: Song, on.choose: Choice) {
       <span class="best">{describe_best(song)}</span>
       <small>{song.chords.map(chord => chord.symbol()).join(" · ")}</small>
     </button>
-    if @place is some(place) {
+    if @place is not none or @can_listen {
       <div class="kept">
-        <span class="place">"At chord {place.reached.size + 1} of {song.chords.size}"</span>
-        <button
-          class="small"
-          aria-label="Start over in {song.title}"
-          on.click={on.choose(:start_over(number))}
-        >
-          <Icon name={icons.rotate_ccw}/>"Start over"
-        </button>
+        if @place is some(place) {
+          <span class="place">"At chord {place.reached.size + 1} of {song.chords.size}"</span>
+        }
+        <div class="actions">
+          if @place is not none {
+            <button
+              class="small"
+              aria-label="Start over in {song.title}"
+              on.click={on.choose(:start_over(number))}
+            >
+              "Start over"
+            </button>
+          }
+          if @can_listen {
+            <button
+              class="small"
+              aria-label="Listen to {song.title}"
+              on.click={on.choose(:listen(number))}
+            >
+              "Listen"
+            </button>
+          }
+        </div>
       </div>
     }
   </li>

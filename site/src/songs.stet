@@ -78,5 +78,5 @@ pub const songs: List<Song> = [
   },
 ]
 
-// Songs are kept by title, so two with one title would share a best score and a place.
+// Songs are kept by title, so two with one title would share all that the browser keeps.
 expect Set.of(songs.map(song => song.title)).size == songs.size
