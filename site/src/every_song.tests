@@ -83,7 +83,7 @@ const wild_throws = [
   Aim { spot: :far_right, x: 380, y: 190 },
 ]
 
-test "each song can be missed, tried again, finished and saved" {
+test "each song can be missed, tried again, left, finished, saved and heard again" {
   set_time_limit(240s)
   song = each(songs)
   tab = open_tab("/")
@@ -109,7 +109,15 @@ test "each song can be missed, tried again, finished and saved" {
   model.expect_shown(tab)
 
   (game, aims) = play_easiest_routes(song)
-  for aim in aims { model.throw(tab, aim) }
+  for aim in aims {
+    was_at = copy model.chord
+    model.throw(tab, aim)
+    if was_at == 3 and model.chord == 4 {
+      tab.reload()
+      tab.click("Carry on with {song.title}")
+      model.expect_shown(tab)
+    }
+  }
 
   expect model.chord == song.chords.size
   tab.click("Save as audio")
@@ -117,4 +125,15 @@ test "each song can be missed, tried again, finished and saved" {
   file = tab.downloads()[0]
   expect file.name == "{song.title}.wav"
   expect_sings(file.body, song.block, arrange(game))
+
+  roll = tab.texts(css(".score text"))
+  tab.reload()
+  tab.click("Songs")
+  tab.click("Listen to {song.title}")
+  expect tab.texts(css(".window .name")) == model.notes(model.windows(_ => true))
+  expect tab.texts(css(".score text")) == roll
+  expect becomes_true(1s, () => is_humming(tab, model.notes(Model(song).lit).join(" ")))
+  tab.click("Save as audio")
+  expect becomes_true(10s, () => tab.downloads().size == 2)
+  expect tab.downloads()[1] == file
 }

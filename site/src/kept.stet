@@ -21,7 +21,7 @@ fn evening_key(song: Song) -> Text { "evening/{song.title}" }
 pub fn place(song: Song) -> Game? { keepsake.read_place(song, try shelf.get(place_key(song))) }
 
 pub fn place_or_opening(song: Song) -> Game {
-  // A tab that was frozen hasn't heard what the others saved meanwhile.
+  // Playing on from an old place would replace a newer one, so this doesn't wait to hear of it.
   shelf.read_again()
   place(song) else Game(song)
 }

@@ -11,6 +11,14 @@ var unsaved = Map<Text, Text?>()
 
 live other_tabs = storage.watch(prefix, on.outside_change: read_again())
 
+// A tab that was frozen hasn't heard what the others saved meanwhile.
+task catch_up {
+  loop {
+    await Window.wait_for(["visibilitychange"])
+    read_again()
+  }
+}
+
 pub fn get(key: Str) -> Text? {
   if @unsaved.get(key) is some(text) { text } else { @stored.get(key) }
 }
