@@ -40,17 +40,38 @@ pub fn latest_half_played() -> Int? {
 
 // Keeps a game in which a chord has just counted.
 pub fn keep(game: Game) {
+  shelve(game)
+  title = copy game.song.title
+  @recent.change(it => {
+    it.titles.retain(other => other != title)
+    it.titles.insert(0, title)
+  })
+}
+
+fn shelve(game: Game) {
+  // No other song is touched, and only a finish replaces the evening song.
+  claim before shelf.set(key, text) {
+    key == place_key(game.song)
+      or (key == evening_key(game.song) and game.is_finished() and text is not none)
+  }
+
   if game.is_finished() {
     drop_place(game.song)
     shelf.set(evening_key(game.song), keepsake.write(game))
   } else {
     shelf.set(place_key(game.song), keepsake.write(game))
-    title = copy game.song.title
-    @recent.change(it => {
-      it.titles.retain(other => other != title)
-      it.titles.insert(0, title)
-    })
   }
 }
 
-pub fn drop_place(song: Song) { shelf.set(place_key(song), none) }
+pub fn drop_place(song: Song) {
+  claim before shelf.set(key, _) { key == place_key(song) }
+
+  shelf.set(place_key(song), none)
+}
+
+pub proof fn nothing_shares_a_key(song: Song, other: Song) {
+  claim place_key(song) != evening_key(other)
+  claim if song.title != other.title {
+    place_key(song) != place_key(other) and evening_key(song) != evening_key(other)
+  }
+}

@@ -46,7 +46,8 @@ pub live can_try_again = @game.throws > 0 or @game.ball is not none
 // How much of the song has been reached, from 0 to 1.
 pub live progress = F64(@game.reached.size - 1) / F64(@game.song.changes())
 
-// Someone who comes back finds the song that they left, or else the first that they haven't finished.
+// Someone who comes back finds the song that they left, or else the first that they haven't
+// finished.
 task pick_up {
   number = kept.latest_half_played() else records.first_unfinished() else 0
   open(number, kept.place_or_opening(songs[number]))
@@ -62,17 +63,23 @@ fn open(song_number: Int, take game: Game) {
 
 // Carries on from the song's place if it's half played, and otherwise begins it.
 pub fn start(song_number: Int) {
+  claim never uses Storage.set
+
   open(song_number, kept.place_or_opening(songs[song_number]))
   @phase = :playing
 }
 
 pub fn start_over(song_number: Int) {
+  claim never uses Storage.set except [kept.drop_place]
+
   kept.drop_place(songs[song_number])
   start(song_number)
 }
 
 // Opens the final screen of a song's latest finish, and plays it.
 pub fn listen(song_number: Int) {
+  claim never uses Storage.set
+
   open(song_number, kept.evening_song(songs[song_number]) else return)
   play_back()
 }
