@@ -4,7 +4,7 @@ import sys
 
 sys.dont_write_bytecode = True
 from chromium import eventually
-from player import DRIBBLE, PAST_A_AND_G, PAST_D, begin, run
+from player import DRIBBLE, PAST_A_AND_G, PAST_D, begin, connect, run
 
 
 def the_loudspeaker_plays_the_lit_windows(tab):
@@ -48,8 +48,46 @@ def each_beat_of_the_evening_song_chimes_its_window(tab):
         eventually("the chimes", lambda: player.since(start).chimes(["E3", "A4", "C5"]), [note])
 
 
+def a_kept_song_is_heard_from_the_first_click_of_the_next_visit(tab):
+    player = begin(tab, "Blue Hour")
+    player.follow_hints(6)
+    tab.click("Songs")
+    tab.click("Play Lamplighting")
+    player.throw(*PAST_A_AND_G)
+
+    for clicks, notes in [
+        (["Carry on with Lamplighting"], "A3 E4 C5"),
+        (["Songs", "Listen to Blue Hour"], "E3 A4 C5"),
+    ]:
+        tab.come_back()
+        assert not tab.each(".window.lit") and not tab.run("!!tap.context")
+        for label in clicks:
+            tab.click(label)
+        connect(tab).expect_notes(notes)
+
+
+def a_browser_that_forbids_storage_keeps_a_place_until_the_reload(tab):
+    forbid = """for (const name of ["localStorage", "sessionStorage"]) {
+      Object.defineProperty(window, name, { get() { throw new DOMException("Denied", "SecurityError") } })
+    }"""
+    tab.visit(forbid)
+    tab.click("Light the first chord")
+    player = connect(tab)
+    player.throw(*PAST_A_AND_G)
+    for song, notes in [("Washing Line", "B3 G4 D5"), ("Lamplighting", "A3 E4 C5")]:
+        tab.click("Songs")
+        tab.click(f"Play {song}")
+        player.expect_notes(notes)
+
+    tab.come_back(forbid)
+    tab.click("Light the first chord")
+    connect(tab).expect_notes("G3 E4 C5")
+
+
 run(
     the_loudspeaker_plays_the_lit_windows,
     each_bounce_is_a_thud,
     each_beat_of_the_evening_song_chimes_its_window,
+    a_kept_song_is_heard_from_the_first_click_of_the_next_visit,
+    a_browser_that_forbids_storage_keeps_a_place_until_the_reload,
 )

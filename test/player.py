@@ -114,6 +114,10 @@ def begin(tab, song="Lamplighting"):
     tab.visit()
     tab.click("Songs")
     tab.click(f"Play {song}")
+    return connect(tab)
+
+
+def connect(tab):
     eventually("the page is wired to the loudspeaker", lambda: tab.run("!!tap.context"))
     return Player(tab)
 
