@@ -58,16 +58,16 @@ and changes no place and no best score.
   song's rules: another opening, windows that don't make their chord, other than one or two throws to
   a chord, or the wrong number of chords. Whether a ball could pass just those windows isn't checked.
 - If the browser won't store anything, the game still plays, and songs are kept until the page is
-  closed or reloaded.
+  closed or reloaded. It only says so at a finish, when a best score can't be saved.
 - With two tabs, the latest chord reached in a song sets its place, and playing one song never loses
   another's. A tab's game never jumps because of another tab. One that hasn't begun stays on its song,
   and its button goes by that song's place as it is when pressed.
 
 ## The rules that it keeps
 
-No claim covers the views, or the files that hold the page's state. So that the page uses each proved
-rule, and with the right song's block, is only tested. every_song.tests does that for all five songs,
-beside a plain model.
+No claim covers the views, and those on the page's state only say what may be stored. So that the page
+uses each proved rule, and with the right song's block, is only tested. every_song.tests does that for
+all five songs, beside a plain model.
 
 **The notes sounding are exactly the windows lit.** This holds in the evening song too, whose tune
 is made by lighting windows. Only muting, or hiding the tab, silences a lit window. If the browser
@@ -117,6 +117,26 @@ thud that has no pitch. No old fade or thud is heard when you unmute or come bac
   out a note that's an octave above a lit one, which it can't tell from an overtone. Another test
   looks for those in a recording of each such pair.
 
+**A song that you come back to is exactly as you left it at its last chord,** and finishes with the
+same score and evening song as if you'd never left.
+- Proved: the text that's written for a half-played or finished song reads back with the same chords,
+  windows and throws, and with the last chord lit, no ball in the air and no throw spent.
+- Only tested: that the page stores that text as each chord counts and finds it again, which song it
+  opens on, two tabs, a browser that stores nothing, and that the score and the audio come out the same.
+
+**Whatever the browser has kept, every chord that counts or is played back is that song's own,** in
+order, and took one throw or two.
+- Proved: any text at all is either ignored or read as a game of that song, which keeps those rules,
+  and reading never panics. A place has a chord past the opening and is short of the end, and an
+  evening song is whole.
+
+**Leaving, listening or starting over never loses a best score or a finished evening song.**
+- Proved: choosing a song and listening store nothing, and starting over asks to change just that
+  song's place. Keeping a chord asks to change no other song's place or evening song, and its own
+  evening song only at a finish. No place shares a key with an evening song or with another title's.
+- Only tested: that each button calls the right one of those, that a change goes to the key that it
+  names, and that a finish is stored and a best score only ever improves.
+
 **A hint leads to the chord.**
 - Proved: the survey's shots pass the windows that they say. A route is made of the shots that it was
   given, fits the throws that are left, and makes the chord. A shot lands in a game as its route
@@ -136,14 +156,15 @@ It's all in site/src, apart from the scripts in test/ that listen to the built p
 
 | Part | Files |
 |-|-|
-| The rules, with no vars or views | notes, chords, geometry, block, window_set, aim, flight, game, songs |
+| The rules, with no vars or views | notes, chords, geometry, block, window_set, aim, flight, game, songs, keepsake |
 | Finding a way to a chord | survey, routes |
 | The music | serenade, audio/choir, audio/cue, audio/recording |
-| The state | play, aiming, keys, hints, concert, frames, records, audio/speaker |
+| The state | play, aiming, keys, hints, concert, frames, records, kept, shelf, audio/speaker |
 | The views | app, scene/, and the rest |
 
-To add a song, add it to songs.stet. The tests in routes.tests say whether it can be won, and if it
-can't, move its balconies or reorder the notes along a floor.
+The browser keeps each song by its title, so renaming one loses what players have of it. To add a
+song, add it to songs.stet. The tests in routes.tests say whether it can be won, and if it can't,
+move its balconies or reorder the notes along a floor.
 
 The page uses Stet's look, icons, dialogs, toasts, tooltips and shortcuts. It leaves extra/gestures,
 which pans and zooms, since aiming needs only one pointer's position. It leaves the shortcuts' own
