@@ -4,7 +4,7 @@ A musical puzzle in a web page. Each window in an apartment block holds one note
 ball past them, off the balconies, and every window that it touches lights up and hums, or goes dark
 and falls silent. The page asks for a series of chords, each within two throws of the last. At the
 end, the block sings them back as an evening song, which you can save as a WAV file. There are five
-songs, and the page synthesizes all of its sound.
+songs, you can write more, and the page synthesizes all of its sound.
 
     stet run --watch    # serves it at http://127.0.0.1:8080
     stet test           # needs Node 22.15 or later, and Chromium
@@ -26,13 +26,17 @@ throws, unless a button has the focus. H gives a hint, R tries again, and M mute
 - A chord is judged when the ball comes down, so one that's only brushed in mid-flight doesn't count.
 - After two misses, the only way on is to try again from the last chord.
 - Trying again and hints are free. "Perfect" means that each chord was reached in one throw.
-- Each black key has one name, the one on its window, even in a stray chord that the forecast names.
+- Each black key has one name throughout a song, even in a stray chord that the forecast names. It's
+  the one that a musician would give it in the first chord that has it, as typed. One that's in no
+  chord is C♯, E♭, F♯, G♯ or B♭, and a white key is always its plain letter.
 - A graze that's too faint to be seen in flight doesn't count. The dotted line's outlines say what
   will be toggled.
 - The ball goes out at its fifth bounce.
 - The second half of a double click never throws.
 - A chord that's reached in one throw earns a star. The fewest throws for each song are kept in the
   browser.
+- "It can be done in N" gives the fewest throws for the whole song, of those easy enough for a hint.
+  It's left out unless that beats your count, and "Your best is N" takes its place if that does.
 
 ## Leaving, and coming back
 
@@ -62,6 +66,32 @@ and changes no place and no best score.
 - With two tabs, the latest chord reached in a song sets its place, and playing one song never loses
   another's. A tab's game never jumps because of another tab. One that hasn't begun stays on its song,
   and its button goes by that song's place as it is when pressed.
+
+## Songs of your own
+
+"Write a song", in Songs, asks for a title and chords. Saving keeps the song in the browser, and
+begins it. Your songs follow the five, oldest first, and have all that the five have.
+
+- A title has 1 to 30 characters once trimmed, and differs from every other song's, ignoring case. A
+  letter with its accents, or an emoji, is one character.
+- Chords are separated by spaces, commas, | or ·. Each is a capital A to G, then perhaps #, ♯, b or ♭
+  to name a black key, then nothing, m, sus4, 7, maj7 or m7. One that's repeated straight away counts
+  once, as it was first spelled, and that must leave 2 to 12.
+- The page builds the block: twelve different notes from C3 to E5, and at least three balconies. The
+  opening lights one window for each of its notes. The same chords give the same block, however they're
+  spelled. If no block lets hints reach each chord from every voicing of the one before, nothing is saved.
+- Changing the title keeps everything else, and so does respelling the same chords. Changing the chords
+  builds a new block, and drops the place, best score and evening song, after asking if there are any.
+  After either, the song keeps its position and opens as if chosen.
+- Remove asks first, and drops all that's kept of the song. If it's open, Lamplighting opens.
+- A kept song that can't be read, or breaks these rules, is ignored. Of two with one title, that's the
+  newer. Its block is kept with it, and is checked against the rules but not built again.
+- If the browser won't store a song or an edit, the page says so, and it lasts until a reload. After
+  that an edited song is back as it was stored, with all that was kept of it.
+- If another tab removes the song that you're playing, or changes its chords, you play on, and nothing
+  more of that game is kept. A tab that hasn't begun takes the new chords, or opens on another song.
+- A field that you didn't change in Edit doesn't undo another tab's change to it. If another tab has
+  removed the song meanwhile, saving keeps it as a new one.
 
 ## The rules that it keeps
 
