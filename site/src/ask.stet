@@ -1,7 +1,7 @@
 // The chord that's asked for, and how the lit windows differ from it.
 import ./chords { Chord, Difference }
 import ./game { max_throws }
-import ./notes { in_words }
+import ./notes { NoteName, in_words }
 import ./play
 
 pub view Ask(chord: Chord) {
@@ -23,14 +23,21 @@ pub view Ask(chord: Chord) {
       </span>
     </div>
     <div class="goal" key={play.game.reached.size}>
-      <h2><small>"From {play.game.last_chord().symbol()} to "</small>{chord.title()}</h2>
+      <h2>
+        <small>"From {play.game.last_chord().symbol(play.spelling)} to "</small>
+        {chord.title(play.spelling)}
+      </h2>
       <ul class="chips" aria-label="Notes">
         for name in chord.names() {
           state: HtmlName = if @difference.missing.has(name) { "missing" } else { "held" }
-          <li class={state} aria-label="{name.label}, {state}">{name.label}</li>
+          <li class={state} aria-label="{name.label(play.spelling)}, {state}">
+            {name.label(play.spelling)}
+          </li>
         }
         for name in @difference.extra {
-          <li class="extra" aria-label="{name.label}, extra">{name.label}</li>
+          <li class="extra" aria-label="{name.label(play.spelling)}, extra">
+            {name.label(play.spelling)}
+          </li>
         }
       </ul>
     </div>
@@ -46,21 +53,19 @@ pub view Ask(chord: Chord) {
 view Verdict(chord: Chord, difference: Difference, throws: Int) {
   <p class="verdict" role="status">
     match throws {
-      0 => "To reach {chord.symbol()}: "
-      1 => "Not {chord.symbol()} yet. "
-      else => "That isn't {chord.symbol()}. "
+      0 => "To reach {chord.symbol(play.spelling)}: "
+      1 => "Not {chord.symbol(play.spelling)} yet. "
+      else => "That isn't {chord.symbol(play.spelling)}. "
     }
     if not difference.extra.is_empty() {
-      <b class="extra">"{in_words(difference.extra)} {is_or_are(difference.extra.size)} extra. "</b>
+      <b class="extra">"{with_verb(difference.extra)} extra. "</b>
     }
     if not difference.missing.is_empty() {
-      <b class="missing">
-        "{in_words(difference.missing)} {is_or_are(difference.missing.size)} missing. "
-      </b>
+      <b class="missing">"{with_verb(difference.missing)} missing. "</b>
     }
   </p>
 }
 
-fn is_or_are(count: Int) -> Str {
-  if count == 1 { "is" } else { "are" }
+fn with_verb(names: [NoteName]) -> Text {
+  "{in_words(names, play.spelling)} {if names.size == 1 { "is" } else { "are" }}"
 }

@@ -10,7 +10,7 @@ pub view Banner() {
     </div>
     if play.is_out_of_throws {
       <button class="retry" on.click={go_back()}>
-        <Icon name={icons.undo_2}/>"Missed. Back to {play.game.last_chord().symbol()}"
+        <Icon name={icons.undo_2}/>"Missed. Back to {play.game.last_chord().symbol(play.spelling)}"
       </button>
     }
   </div>

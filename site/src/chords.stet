@@ -1,5 +1,5 @@
 // Chords, and how the notes that are sounding differ from one.
-import ./notes { Note, NoteName, name_of, octave }
+import ./notes { Note, NoteName, Spelling, name_of, octave }
 
 pub table Quality | suffix: Str | words: Str {
   major           | ""          | "major"
@@ -23,8 +23,8 @@ table has_interval(quality: Quality, semitones: Int) -> Bool {
 
 pub data Chord { root: NoteName, quality: Quality }
 
-pub fn Chord.symbol(self) -> Text { "{@root.label}{@quality.suffix}" }
-pub fn Chord.title(self) -> Text { "{@root.label} {@quality.words}" }
+pub fn Chord.symbol(self, spelling: Spelling) -> Text { "{@root.label(spelling)}{@quality.suffix}" }
+pub fn Chord.title(self, spelling: Spelling) -> Text { "{@root.label(spelling)} {@quality.words}" }
 
 fn Chord.interval_to(self, name: NoteName) -> Int { (Int(name) - Int(@root) + octave) % octave }
 

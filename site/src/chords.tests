@@ -1,8 +1,10 @@
-import ./notes { in_words }
+import ./notes { in_words, usual }
 
 const c_major = Chord { root: :c, quality: :major }
 
-fn spelled(root: NoteName, quality: Quality) -> Text { in_words(Chord { root, quality }.names()) }
+fn spelled(root: NoteName, quality: Quality) -> Text {
+  in_words(Chord { root, quality }.names(), usual)
+}
 
 test "each kind of chord has the notes that a musician would give it" {
   expect spelled(:a, :major) == "A, C♯ and E"
@@ -34,4 +36,4 @@ test "every chord is recognized as itself" (chord: Chord) {
 }
 
 expect recognize([60, 61, 62]) is none
-expect Chord { root: :f_sharp, quality: :minor }.symbol() == "F♯m"
+expect Chord { root: :f_sharp, quality: :minor }.symbol(usual) == "F♯m"

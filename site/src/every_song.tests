@@ -21,8 +21,14 @@ fn Model.windows(self, keeps: fn(Int) -> Bool) -> List<Int> {
   List.filled_by(12, window => window).filter(window => keeps(window))
 }
 
-fn Model.name(self, window: Int) -> Text { name_of(@song.block.notes[window]).label }
-fn Model.wanted(self) -> List<Text> { @song.chords[@chord].names().map(name => name.label) }
+fn Model.name(self, window: Int) -> Text {
+  name_of(@song.block.notes[window]).label(@song.spelling)
+}
+
+fn Model.wanted(self) -> List<Text> {
+  @song.chords[@chord].names().map(name => name.label(@song.spelling))
+}
+
 fn Model.heard(self) -> List<Text> { @lit.map(window => @name(window)) }
 fn Model.missing(self) -> List<Text> { @wanted().filter(name => not @heard().has(name)) }
 
@@ -31,7 +37,7 @@ fn Model.extra(self) -> List<Text> {
 }
 
 fn Model.notes(self, windows: [Int]) -> List<Text> {
-  windows.map(window => full_name(@song.block.notes[window]))
+  windows.map(window => full_name(@song.block.notes[window], @song.spelling))
 }
 
 fn Model.toggle(edit self, aim: Aim) {
@@ -55,7 +61,7 @@ fn Model.expect_shown(self, tab: BrowserTab) {
   expect lit(tab) == notes and becomes_true(1s, () => is_humming(tab, notes))
   chord = @song.chords.get(@chord) else return
   expect tab.texts(css(".goal h2"))
-    == ["From {@song.chords[@chord - 1].symbol()} to {chord.title()}"]
+    == ["From {@song.chords[@chord - 1].symbol(@song.spelling)} to {chord.title(@song.spelling)}"]
   for part in [".verdict", ".chips"] {
     expect names_in(tab, "{part} .extra") == @extra().sorted()
     expect names_in(tab, "{part} .missing") == @missing().sorted()

@@ -2,11 +2,11 @@ import ./flight { touches }
 import ./known_throws {
   past_a, past_a_and_g, past_d, past_e_and_f, past_g, past_nothing, twice_past_a,
 }
-import ./notes { full_name }
+import ./notes { full_name, usual }
 import ./songs { songs }
 
 fn sounding(game: Game) -> Text {
-  game.lights().notes(game.song.block).sorted().map(note => full_name(note)).join(" ")
+  game.lights().notes(game.song.block).sorted().map(note => full_name(note, usual)).join(" ")
 }
 
 fn play(edit game: Game, aim: Aim) -> Bool {
@@ -17,9 +17,9 @@ fn play(edit game: Game, aim: Aim) -> Bool {
 
 test "one throw can reach a chord" {
   var game = Game(songs[0])
-  expect sounding(game) == "G3 E4 C5" and game.wanted()?.symbol() == "Am"
+  expect sounding(game) == "G3 E4 C5" and game.wanted()?.symbol(usual) == "Am"
   expect play(edit game, past_a_and_g)
-  expect sounding(game) == "A3 E4 C5" and game.wanted()?.symbol() == "F"
+  expect sounding(game) == "A3 E4 C5" and game.wanted()?.symbol(usual) == "F"
   expect game.total_throws() == 1
 }
 

@@ -28,7 +28,7 @@ test "the chords are kept with their windows and throws, but a miss or a ball in
 
   place = try read_place(songs[0], write(game))
   expect place.lights().list() == [1, 7, 9] and place.throws_left() == 2
-  expect place.total_throws() == 3 and place.wanted()?.symbol() == "Csus4"
+  expect place.total_throws() == 3 and place.wanted()?.symbol(place.song.spelling) == "Csus4"
 }
 
 test "a place is short of the end, an evening song is whole, and the opening alone is neither" {

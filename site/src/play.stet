@@ -27,6 +27,7 @@ pub var bounces = 0
 pub var cheering: Text? = none
 
 pub live block = songs[@song_number].block
+pub live spelling = songs[@song_number].spelling
 
 // The picture and the sound both follow this, and nothing else says what's lit.
 pub live lights = match @phase {
@@ -107,7 +108,9 @@ task fly {
   if not @game.land() { return }
   kept.keep(@game)
   if @game.is_finished() { records.add(@game.song, @game.total_throws()) }
-  cheer("{@game.last_chord().title()}{if is_first_throw { ", in one throw" } else { "" }}!")
+  cheer(
+    "{@game.last_chord().title(@spelling)}{if is_first_throw { ", in one throw" } else { "" }}!"
+  )
 }
 
 action cheer(words: Text) {

@@ -47,7 +47,9 @@ pub view Score() {
           transform="translate({F64(i) * @column} 0)"
         >
           <rect x="1" width={@column - 2.0} height={bottom + 24.0} rx="6"/>
-          <text class="symbol" x={@column / 2.0} y={bottom + 17.0}>{chord.symbol()}</text>
+          <text class="symbol" x={@column / 2.0} y={bottom + 17.0}>
+            {chord.symbol(play.spelling)}
+          </text>
           if play.game.reached.get(i)?.throws == 1 {
             <text class="star" x={@column / 2.0} y="15">
               <title>"Reached in one throw"</title>"★"
@@ -62,8 +64,9 @@ pub view Score() {
   </section>
 }
 
-live summary =
-  play.game.song.chords[..play.game.reached.size].map(chord => chord.title()).join(", ")
+live summary = play.game.song.chords[..play.game.reached.size]
+  .map(chord => chord.title(play.spelling))
+  .join(", ")
 
 view HeldNote(held: Held) {
   live note = play.block.notes[held.window]
@@ -71,10 +74,10 @@ view HeldNote(held: Held) {
 
   <g
     class="note"
-    data-note={full_name(@note)}
+    data-note={full_name(@note, play.spelling)}
     transform="translate({F64(held.from) * @column + 4.0} {top + F64(@notes_above) * row_height})"
   >
     <rect width={F64(held.length) * @column - 8.0} height={row_height - 0.5} rx="4.5"/>
-    <text x="5" y="7.6">{name_of(@note).label}</text>
+    <text x="5" y="7.6">{name_of(@note).label(play.spelling)}</text>
   </g>
 }

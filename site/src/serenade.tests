@@ -1,5 +1,5 @@
 import ./known_throws { finish_by_easiest_routes }
-import ./notes { full_name }
+import ./notes { full_name, usual }
 import ./songs { songs }
 
 test "the song has each chord in order, twice, and only lit windows chime" {
@@ -19,7 +19,8 @@ test "the song has each chord in order, twice, and only lit windows chime" {
 test "the first song's opening chord is rippled, given a tune, and swelled" {
   block = songs[0].block
   beats = arrange(Game(songs[0]))
-  chimes = beats.filter_map(beat => beat.struck).map(window => full_name(block.notes[window]))
+  chimes =
+    beats.filter_map(beat => beat.struck).map(window => full_name(block.notes[window], usual))
   expect chimes[..6].join(" ") == "G3 E4 C5 G3 C5 E4"
   expect chimes[6..12].join(" ") == "C5 G3 G4 E4 G3 G4"
   expect chimes[12..].join(" ") == "G3 C4 E4 G4 C5"

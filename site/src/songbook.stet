@@ -37,7 +37,7 @@ view Entry(number: Int, song: Song, on.choose: Choice) {
         if @is_open { <span class="now">"Open now"</span> }
       </span>
       <span class="best">{describe_best(song)}</span>
-      <small>{song.chords.map(chord => chord.symbol()).join(" · ")}</small>
+      <small>{song.chords.map(chord => chord.symbol(song.spelling)).join(" · ")}</small>
     </button>
     if @place is not none or @can_listen {
       <div class="kept">

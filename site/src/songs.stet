@@ -2,12 +2,17 @@
 // it.
 import ./block { Block }
 import ./chords { Chord, Quality }
-import ./notes { NoteName }
+import ./notes { NoteName, Spelling, usual }
 import ./window_set { WindowSet }
 
 // The first chord is given: it's the one that the `opening` windows make.
-pub data Song { title: Text, block: Block, opening: WindowSet, chords: List<Chord> }
-  where chords.size >= 2 and chords[0].matches(opening.notes(block))
+pub data Song {
+  title: Text,
+  block: Block,
+  opening: WindowSet,
+  chords: List<Chord>,
+  spelling: Spelling = usual,
+} where chords.size >= 2 and chords[0].matches(opening.notes(block))
 
 pub fn Song.changes(self) -> Int { @chords.size - 1 }
 

@@ -1,6 +1,7 @@
 // The button that mutes the sound. It has a bar for each note that's humming.
 import icons { Icon }
 import ../notes { full_name }
+import ../play
 import ./speaker
 
 pub view SoundButton() {
@@ -15,7 +16,7 @@ pub view SoundButton() {
     if not speaker.is_muted {
       <span class="meter">
         for note in speaker.humming {
-          <i data-note={full_name(note)} style.height="{(note - 44) * 3}%"></i>
+          <i data-note={full_name(note, play.spelling)} style.height="{(note - 44) * 3}%"></i>
         }
       </span>
     }

@@ -1,6 +1,6 @@
 // One window, with its note and whoever lives there.
 import ../block { WindowId, window_center, window_height, window_width }
-import ../notes { Note, full_name, name_of, octave }
+import ../notes { Note, Spelling, full_name, name_of, octave }
 
 const left = -window_width / 2.0
 const top = -window_height / 2.0
@@ -30,13 +30,13 @@ pub view Lamplight() {
   </defs>
 }
 
-pub view Apartment(window: WindowId, note: Note, is_lit: Bool) {
+pub view Apartment(window: WindowId, note: Note, spelling: Spelling, is_lit: Bool) {
   live center = window_center(window)
 
   <g
     class="window"
     class.lit={is_lit}
-    data-note={full_name(note)}
+    data-note={full_name(note, spelling)}
     transform="translate({@center.x} {@center.y})"
   >
     <circle class="light" r="112" fill="url(#halo)"/>
@@ -68,7 +68,7 @@ pub view Apartment(window: WindowId, note: Note, is_lit: Bool) {
       d={residents[(window * 5 + note) % residents.size]}
     />
     <text class="name" y="-2">
-      {name_of(note).label}<tspan class="octave">{note / octave - 1}</tspan>
+      {name_of(note).label(spelling)}<tspan class="octave">{note / octave - 1}</tspan>
     </text>
     if is_lit {
       <text class="hum" x="34" y="-24" style.animation-delay="{F64(window % 5) * 0.5}s">"♪"</text>

@@ -2,12 +2,12 @@
 import ../block { Block, window_center, window_count, window_height, window_width }
 import ../chords { Chord }
 import ../geometry { Point }
-import ../notes { full_name, name_of }
+import ../notes { Spelling, full_name, name_of }
 import ../window_set { WindowSet }
 
 const to_corner = Point { x: -window_width / 2.0 - 2.0, y: -window_height / 2.0 - 2.0 }
 
-pub view Badges(block: Block, lights: WindowSet, chord: Chord) {
+pub view Badges(block: Block, lights: WindowSet, chord: Chord, spelling: Spelling) {
   live difference = chord.difference(lights.notes(block))
 
   for window in 0..window_count {
@@ -17,7 +17,7 @@ pub view Badges(block: Block, lights: WindowSet, chord: Chord) {
       corner = window_center(window) + to_corner
       <g
         class={if is_extra { "mark extra" } else { "mark missing" }}
-        data-note={full_name(note)}
+        data-note={full_name(note, spelling)}
         transform="translate({corner.x} {corner.y})"
       >
         <circle r="14"/>

@@ -13,7 +13,7 @@ import ./badges { Badges }
 import ./facade { Balcony, Facade }
 import ./throwing { AimLine, ChalkMarks, FlyingBall, HintRing, Player }
 
-live lit_notes = play.sounding.sorted().map(note => full_name(note)).join(", ")
+live lit_notes = play.sounding.sorted().map(note => full_name(note, play.spelling)).join(", ")
 
 pub view Scene() {
   <svg
@@ -34,7 +34,12 @@ pub view Scene() {
     <Facade song_number={play.song_number}/>
     <Lamplight/>
     for window in 0..window_count {
-      <Apartment window={window} note={play.block.notes[window]} is_lit={play.lights.has(window)}/>
+      <Apartment
+        window={window}
+        note={play.block.notes[window]}
+        spelling={play.spelling}
+        is_lit={play.lights.has(window)}
+      />
     }
     for window in play.block.balconies { <Balcony window={window}/> }
     if concert.beat?.struck is some(window) { <Chime key={concert.position} window={window}/> }
@@ -43,7 +48,7 @@ pub view Scene() {
       <AimLine aim={aiming.aim} flight={aiming.preview} would_match={forecast.would_match}/>
     }
     if play.has_begun and play.game.wanted() is some(chord) {
-      <Badges block={play.block} lights={play.lights} chord={chord}/>
+      <Badges block={play.block} lights={play.lights} chord={chord} spelling={play.spelling}/>
     }
     if hints.aim is some(hint) {
       <HintRing peak={hint.peak()} radius={aiming.ring_radius}/>
