@@ -26,7 +26,7 @@ pub data Chord { root: NoteName, quality: Quality }
 pub fn Chord.symbol(self, spelling: Spelling) -> Text { "{@root.label(spelling)}{@quality.suffix}" }
 pub fn Chord.title(self, spelling: Spelling) -> Text { "{@root.label(spelling)} {@quality.words}" }
 
-fn Chord.interval_to(self, name: NoteName) -> Int { (Int(name) - Int(@root) + octave) % octave }
+pub fn Chord.interval_to(self, name: NoteName) -> Int { (Int(name) - Int(@root) + octave) % octave }
 
 pub fn Chord.has(self, name: NoteName) -> Bool {
   claim result

@@ -1,0 +1,68 @@
+import ./notes { in_words }
+import ./songs { songs }
+
+fn listed(text: Str) -> Text {
+  chart = Chart.read(text)
+  chart.chords.map(chord => chord.symbol(chart.spelling)).join(" ")
+}
+
+fn tiles(text: Str, position: Int) -> Text {
+  chart = Chart.read(text)
+  in_words(chart.chords[position].names(), chart.spelling)
+}
+
+test "chords are separated by spaces, commas, bars or dots" {
+  expect listed("C G | Am, Am F") == "C G Am F"
+  expect listed("|Csus4·B♭maj7,,F♯m7|\tBb7\u{a0}Bm\nAb ") == "Csus4 B♭maj7 F♯m7 B♭7 Bm A♭"
+}
+
+test "a chord that's repeated straight away counts once, as it was first spelled" {
+  expect listed("A7 A7 A7 A7 D7 D7 A7 A7 E7 D7 A7 A7 A7") == "A7 D7 A7 E7 D7 A7"
+  expect listed("Db C# D♭ G") == "D♭ G"
+}
+
+test "the first word that isn't a chord is refused, however many chords there are" {
+  word =
+    each("Hm", "G/B", "am", "Cb", "E#", "F♭", "B♯", "C##", "Bbb", "CM7", "Csus", "C7m", "♭", "é")
+  expect Chart.read("C {word} Cdim") fails BadChart.not_a_chord(found) and found == word
+  expect Chart.read("{"C G ".repeat(7)}{word}") fails BadChart.not_a_chord(_)
+}
+
+test "there are 2 to 12 chords" {
+  expect Chart.read(" , | ") fails BadChart.too_few(0)
+  expect Chart.read("C# Db") fails BadChart.too_few(1)
+  expect Chart.read("C G ".repeat(6)).chords.size == 12
+  expect Chart.read("C G C G C G C G C G C G C") fails BadChart.too_many(13)
+}
+
+test "a black key is named by the first chord that has it, as that was typed" {
+  expect listed("Ab Fm Db Eb7") == "A♭ Fm D♭ E♭7" and tiles("Ab Fm Db Eb7", 0) == "A♭, C and E♭"
+  expect tiles("E B C#m A", 1) == "B, D♯ and F♯"
+  expect listed("E Fm Ab") == "E Fm G♯"
+  expect tiles("E Fm Ab", 1) == "F, G♯ and C" and tiles("E Fm Ab", 2) == "G♯, C and E♭"
+}
+
+test "a white key keeps its plain letter, and a black key in no chord its usual name" {
+  expect tiles("Cmaj7 F#maj7", 1) == "F♯, A♯, C♯ and F" and tiles("Gbm7 C", 0) == "G♭, A, D♭ and E"
+  expect Chart.read("C G").spelling == usual
+}
+
+// A chord's black keys are all flats or all sharps, and these are the plain letters that have
+// flats.
+const with_flats = "Cm C7 Cm7 Fm Fsus4 F7 Fm7 Gm Gm7"
+
+test "every chord that can be typed is spelled as a musician would" {
+  root = each("A B C D E F G A# C# D# F# G# Ab Bb Db Eb Gb".words().list())
+  for quality in Quality.all {
+    word = "{root}{quality.suffix}"
+    has_flats = root.ends_with("b") or with_flats.words().list().has(word)
+    expect not tiles("{word} E B", 0).contains(if has_flats { "♯" } else { "♭" })
+    expect listed("{word} E B").starts_with("{word.replace("#", "♯").replace("b", "♭")} ")
+  }
+}
+
+test "each of the five songs reads back from its listing, with the names that it's always had" {
+  song = each(songs)
+  chart = Chart.read(song.chords.map(chord => chord.symbol(usual)).join(" · "))
+  expect chart.chords == song.chords and chart.spelling == song.spelling
+}
