@@ -47,6 +47,15 @@ pub fn balcony_rect(window: WindowId) -> Rect {
 pub data Block { notes: [Note; window_count], balconies: List<WindowId> }
   where sings_higher_upstairs(notes)
 
+// It's none unless there's a note for each window, and the higher floors sing higher.
+pub fn Block.checked(listed: [Note], balconies: [WindowId]) -> Block? {
+  if listed.size != window_count { return none }
+  var notes: [Note; window_count] = [0; window_count]
+  for window in 0..window_count { notes[window] = listed[window] }
+
+  if sings_higher_upstairs(notes) { Block { notes, balconies } } else { none }
+}
+
 fn sings_higher_upstairs(notes: [Note; window_count]) -> Bool {
   every upper in 0..window_count {
     every lower in 0..window_count {

@@ -69,10 +69,8 @@ fn draw_block(chords: [Chord], edit rng: Rng) -> Block {
     rng.shuffle(edit drawn[floor * column_count..(floor + 1) * column_count])
   }
 
-  var notes: [Note; window_count] = [0; window_count]
-  for window in 0..window_count { notes[window] = drawn[window] }
-
-  Block { notes, balconies: layouts[rng.below(layouts.size)].balconies }
+  layout = layouts[rng.below(layouts.size)]
+  Block.checked(drawn, layout.balconies) else panic("different notes were sorted into floors")
 }
 
 // Every name in the chords gets a window. Most of the rest double those names, for a choice of

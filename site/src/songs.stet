@@ -5,6 +5,13 @@ import ./chords { Chord, Quality }
 import ./notes { NoteName, Spelling, usual }
 import ./window_set { WindowSet }
 
+// What only a song of the player's own has. Its `id` and its `position` among the others never
+// change. It gets a new `edition` whenever its chords do, and `typed` has those as the player wrote
+// them.
+pub data Own { id: Uuid, position: u32, edition: Uuid, typed: Text }
+
+pub type Uuid = Text where it.size == 36
+
 // The first chord is given: it's the one that the `opening` windows make.
 pub data Song {
   title: Text,
@@ -12,9 +19,20 @@ pub data Song {
   opening: WindowSet,
   chords: List<Chord>,
   spelling: Spelling = usual,
+  own: Own? = none,
 } where chords.size >= 2 and chords[0].matches(opening.notes(block))
 
 pub fn Song.changes(self) -> Int { @chords.size - 1 }
+
+// What tells a song from the others, however it's edited.
+pub fn Song.id(self) -> Text { @own?.id else @title }
+
+// What a song's place, best score and evening song are kept under. It has the chords themselves, so
+// that not even a change to them by hand inherits a score.
+pub fn Song.key(self) -> Text {
+  own = @own else return @title
+  "{own.id}/{own.edition}/{@chords.map(chord => chord.symbol(usual)).join(" ")}"
+}
 
 fn chord(root: NoteName, quality: Quality) -> Chord { Chord { root, quality } }
 
@@ -83,5 +101,5 @@ pub const songs: List<Song> = [
   },
 ]
 
-// Songs are kept by title, so two with one title would share all that the browser keeps.
+// These are kept by title, so two with one title would share all that the browser keeps.
 expect Set.of(songs.map(song => song.title)).size == songs.size

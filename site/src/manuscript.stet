@@ -1,0 +1,84 @@
+// A player's song as the browser keeps it. What comes back may have been damaged or written by
+// hand, so it only becomes a song by passing the rules that a new one has to.
+import json { Json }
+import unicode
+import ./block { Block, WindowId }
+import ./builder { checked_song }
+import ./chart { Chart }
+import ./notes { Note }
+import ./songs { Own, Song, Uuid, songs }
+
+pub const longest_title = 30
+
+pub type BadTitle = blank | too_long(Int) | taken(Text)
+
+// Returns the title trimmed. `others` are the songs that it has to differ from.
+pub fn checked_title(typed: Str, others: [Song]) -> Text {
+  title = unicode.trim(typed)
+  length = unicode.grapheme_count(title)
+  if length == 0 { fail BadTitle.blank }
+  if length > longest_title { fail BadTitle.too_long(length) }
+  key = unicode.name_key(title)
+  if others.first_where(other => unicode.name_key(other.title) == key) is some(namesake) {
+    fail BadTitle.taken(namesake.title)
+  }
+
+  title
+}
+
+data Manuscript {
+  title: Text,
+  chords: Text,
+  position: u32,
+  edition: Uuid,
+  notes: List<Note>,
+  balconies: List<WindowId>,
+}
+
+Manuscript is Json { is_saved = true }
+
+pub fn write(song: Song, own: Own) -> Text {
+  json.encode(Manuscript {
+    title: song.title,
+    chords: own.typed,
+    position: own.position,
+    edition: own.edition,
+    notes: song.block.notes,
+    balconies: song.block.balconies,
+  })
+}
+
+fn read(id: Str, text: Str) -> Song? {
+  kept = try json.try_decode<Manuscript>(text)
+  title = checked_title(kept.title, []) catch _ { return none }
+  chart = Chart.read(kept.chords) catch _ { return none }
+  song = try checked_song(title, chart, try Block.checked(kept.notes, kept.balconies))
+  own = Own {
+    id: try Uuid.of(id),
+    position: kept.position,
+    edition: kept.edition,
+    typed: kept.chords,
+  }
+
+  Song { ..song, own }
+}
+
+// Tabs that write at the same moment may give two songs one position, and all agree on their order.
+pub fn age(song: Song) -> (Int, Text) {
+  own = song.own else return (-1, "")
+  (own.position, own.id)
+}
+
+// The five, and then the songs in these texts, oldest first. Each text is under its song's id.
+pub fn all_songs(texts: Map<Text, Text>) -> List<Song> {
+  var written = List<Song>()
+  for id, text in texts { written.push(read(id, text) else continue) }
+
+  var all = copy songs
+  var titles = Set.of(songs.map(song => unicode.name_key(song.title)))
+  for song in take written.sorted_by(song => age(song)) {
+    if titles.add(unicode.name_key(song.title)) { all.push(song) }
+  }
+
+  all
+}
