@@ -11,6 +11,7 @@ import ./play
 import ./scene/scene { Scene }
 import ./score { Score }
 import ./songbook { Choice }
+import ./songs { Song }
 import ./toolbar { Toolbar }
 
 view Page() {
@@ -28,11 +29,7 @@ view Page() {
         <Finale on.next={start(value)}/>
       }
     </div>
-    <div
-      class="stage"
-      role="presentation"
-      on.click={if not play.has_begun { start(play.song_number) }}
-    >
+    <div class="stage" role="presentation" on.click={if not play.has_begun { start(play.song) }}>
       <Scene/>
       <Banner/>
     </div>
@@ -43,14 +40,14 @@ view Page() {
   </main>
 }
 
-fn start(song_number: Int) { choose(:play(song_number)) }
+fn start(song: Song) { choose(:play(song)) }
 
 fn choose(choice: Choice) {
   speaker.switch_on()
   match choice {
-    :play(song_number) => play.start(song_number)
-    :start_over(song_number) => play.start_over(song_number)
-    :listen(song_number) => play.listen(song_number)
+    :play(song) => play.start(song)
+    :start_over(song) => play.start_over(song)
+    :listen(song) => play.listen(song)
   }
 
   keys.focus_scene()
@@ -63,11 +60,11 @@ view Welcome() {
       "dark window and it begins to hum. Pass a lit one and it falls silent."
     </p>
     <p>"Carry each chord into the next in one or two throws, and the block will sing them back."</p>
-    <button class="primary" autofocus on.click={start(play.song_number)}>
-      if kept.place(play.game.song) is none {
+    <button class="primary" autofocus on.click={start(play.song)}>
+      if kept.place(play.song) is none {
         "Light the first chord"
       } else {
-        "Carry on with {play.game.song.title}"
+        "Carry on with {play.song.title}"
       }
     </button>
   </section>

@@ -15,7 +15,7 @@ pub view Ask(chord: Chord) {
   >
     <div class="eyebrow">
       <span class="place">
-        "{play.game.song.title} · chord {play.game.reached.size + 1} of {play.game.song.chords.size}"
+        "{play.song.title} · chord {play.game.reached.size + 1} of {play.song.chords.size}"
       </span>
       <span class="throws">
         for i in 0..max_throws { <i class.spent={i >= @throws_left}></i> }

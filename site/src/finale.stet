@@ -4,19 +4,25 @@ import icons { Icon }
 import worker
 import ./audio/recording { record }
 import ./concert
+import ./library
+import ./par { fewest_throws }
 import ./play
 import ./records
 import ./serenade
-import ./songs { songs }
+import ./songs { Song, songs }
 
-live song = play.game.song
+live song = play.song
 live throws = play.game.total_throws()
-live next_number = (play.song_number + 1) % songs.size
+live fewest = fewest_throws(@song)
+live next = library.after(@song)
+
+live tally = "{@song.changes().with_noun("chord change", "chord changes")} in {@throws.with_noun("throw", "throws")}."
 
 live remark = match records.best(@song) {
-  _ if @throws == @song.changes() => "That's perfect!"
-  some(best) if best < @throws => "Your best is {best}."
-  else => "It can be done in {@song.changes()}."
+  _ if @throws == @song.changes() => " That's perfect!"
+  some(best) if best < @throws => " Your best is {best}."
+  _ if @fewest is some(fewest) and fewest < @throws => " It can be done in {fewest}."
+  else => ""
 }
 
 action save() {
@@ -29,10 +35,10 @@ action save() {
   Files.download(File([Uint8Array(bytes)], name, type: "audio/wav"))
 }
 
-pub view Finale(on.next: Int) {
+pub view Finale(on.next: Song) {
   <section class="panel">
     <h2><small>"Your evening song "</small>{@song.title}</h2>
-    <p role="status">"{@song.changes()} chord changes in {@throws} throws. {@remark}"</p>
+    <p role="status">"{@tally}{@remark}"</p>
     <div class="buttons">
       <button on.click={if concert.perform.running { concert.stop() } else { play.play_back() }}>
         if concert.perform.running {
@@ -44,8 +50,8 @@ pub view Finale(on.next: Int) {
       <button aria-busy={save.running} on.click={save()}>
         <Icon name={icons.download}/>"Save as audio"
       </button>
-      <button class="primary" on.click={on.next(@next_number)}>
-        if @next_number == 0 { "Back to the first song" } else { "Next song" }
+      <button class="primary" on.click={on.next(@next else songs[0])}>
+        if @next is none { "Back to the first song" } else { "Next song" }
       </button>
     </div>
   </section>

@@ -1,6 +1,7 @@
 // Shows the player a way to the chord that's asked for.
 import worker
 import ./aim { Aim }
+import ./block { WindowId }
 import ./play
 import ./routes { Puzzle, Route }
 import ./survey { Shot, survey }
@@ -8,10 +9,11 @@ import ./survey { Shot, survey }
 // A hint stays on until its chord is reached, so that it can lead through both throws.
 pub var is_on = false
 
-// The surveys that have been made so far, by the song's number.
-var surveys = Map<Int, List<Shot>>()
+// The surveys that have been made so far, by the block's balconies, which are all that a flight
+// depends on.
+var surveys = Map<List<WindowId>, List<Shot>>()
 
-live is_surveyed = @surveys.has(play.song_number)
+live is_surveyed = @surveys.has(play.block.balconies)
 live route = if @is_on and play.can_throw { find_route() } else { none }
 
 pub live aim: Aim? = @route.map(route => route.first().aim)
@@ -29,11 +31,11 @@ pub fn toggle() { @is_on = not @is_on }
 
 fn find_route() -> Route? {
   puzzle = Puzzle { block: play.block, lights: play.lights, chord: try play.game.wanted() }
-  puzzle.find_route(try @surveys.get(play.song_number), play.game.throws_left())
+  puzzle.find_route(try @surveys.get(play.block.balconies), play.game.throws_left())
 }
 
 task end_with_the_chord {
-  restart on play.song_number, play.game.reached.size
+  restart on play.song.key(), play.game.reached.size
 
   @is_on = false
 }
@@ -41,10 +43,9 @@ task end_with_the_chord {
 // A survey tries some twenty thousand throws, so it's made on another core if there is one.
 task survey_the_block {
   run while @is_on and not @is_surveyed
-  restart on play.song_number
+  restart on play.block.balconies
 
-  song_number = copy play.song_number
   block = copy play.block
   shots = await worker.run(() => survey(block)) else survey(block)
-  @surveys[song_number] = shots
+  @surveys[block.balconies] = shots
 }

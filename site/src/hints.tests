@@ -1,21 +1,9 @@
-import test_tabs { BrowserTab, becomes_true, css, wait }
+import test_tabs { css, wait }
 import ./aim { Aim }
 import ./known_throws { past_a_and_g, past_e_and_f, past_high_a }
-import ./player { await_landing, begin, scene, throw }
+import ./player { ask_for_a_hint, begin, has_ring, scene, throw, throw_as_aimed }
 
 with test_tabs
-
-fn ask_for_a_hint(tab: BrowserTab) {
-  tab.click("Hint")
-  expect becomes_true(10s, () => not tab.is_visible("Looking for a way…"))
-}
-
-fn throw_as_aimed(tab: BrowserTab) {
-  tab.click("Throw")
-  await_landing(tab)
-}
-
-fn has_ring(tab: BrowserTab) -> Bool { tab.count(css(".ring")) == 1 }
 
 test "following the hints finishes a song" {
   set_time_limit(120s)

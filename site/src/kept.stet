@@ -3,19 +3,21 @@ import json { Json }
 import storage
 import ./game { Game }
 import ./keepsake
+import ./library
+import ./records
 import ./shelf
-import ./songs { Song, songs }
+import ./songs { Song }
 
-// The songs' titles, starting with the one in which a chord was most recently reached. Times
+// The songs' keys, starting with the one in which a chord was most recently reached. Times
 // wouldn't do, since a device's clock can be put back.
-data Recent { titles: List<Text> = [] }
-Recent is Json
+data Recent { keys: List<Text> = [] }
+Recent is Json { keys as "titles" }
 
 // In mid-song, a notice that this wasn't saved would cover a phone's Throw button.
 live recent = storage.slot("recent", Recent {}, shows_notice: false)
 
-fn place_key(song: Song) -> Text { "place/{song.title}" }
-fn evening_key(song: Song) -> Text { "evening/{song.title}" }
+fn place_key(song: Song) -> Text { "place/{song.key()}" }
+fn evening_key(song: Song) -> Text { "evening/{song.key()}" }
 
 // The game at its last chord, if the song is half played.
 pub fn place(song: Song) -> Game? { keepsake.read_place(song, try shelf.get(place_key(song))) }
@@ -31,20 +33,24 @@ pub fn evening_song(song: Song) -> Game? {
   keepsake.read_evening_song(song, try shelf.get(evening_key(song)))
 }
 
-// The number of the half-played song in which a chord was most recently reached, if there is one.
-pub fn latest_half_played() -> Int? {
-  titles = @recent.value.titles
-  half_played = songs.filter(song => place(song) is not none)
-  songs.find(try half_played.min_by(song => titles.find(song.title) else titles.size))
+// The half-played song in which a chord was most recently reached, if there is one.
+pub fn latest_half_played() -> Song? {
+  keys = @recent.value.keys
+  half_played = library.all.filter(song => place(song) is not none)
+  half_played.min_by(song => keys.find(song.key()) else keys.size)
 }
 
-// Keeps a game in which a chord has just counted.
+// Keeps a game in which a chord has just counted, unless another tab has removed its song or
+// changed its chords.
 pub fn keep(game: Game) {
+  shelf.read_again()
+  if library.same_edition(game.song) is none { return }
   shelve(game)
-  title = copy game.song.title
+  if game.is_finished() { records.add(game.song, game.total_throws()) }
+  key = game.song.key()
   @recent.change(it => {
-    it.titles.retain(other => other != title)
-    it.titles.insert(0, title)
+    it.keys.retain(other => other != key)
+    it.keys.insert(0, key)
   })
 }
 
@@ -71,7 +77,7 @@ pub fn drop_place(song: Song) {
 
 pub proof fn nothing_shares_a_key(song: Song, other: Song) {
   claim place_key(song) != evening_key(other)
-  claim if song.title != other.title {
+  claim if song.key() != other.key() {
     place_key(song) != place_key(other) and evening_key(song) != evening_key(other)
   }
 }

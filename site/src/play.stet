@@ -5,16 +5,19 @@ import ./flight { step_seconds }
 import ./frames { Frames }
 import ./game { Game, max_throws }
 import ./kept
+import ./library
 import ./records
 import ./serenade
-import ./songs { songs }
+import ./songs { Song, songs }
 import ./window_set { WindowSet }
 
 // A browser allows no sound until the first click, so the windows wait in the dark until then.
 pub type Phase = waiting | playing | listening
 
-pub var song_number = 0
 pub var game = Game(songs[0])
+
+// This is the game's song, kept apart since the game changes at every frame of a flight.
+var opened = songs[0]
 
 pub var phase = Phase.waiting
 pub var has_thrown = false
@@ -26,8 +29,11 @@ pub var bounces = 0
 // The words that greet a chord, for a moment after it's reached.
 pub var cheering: Text? = none
 
-pub live block = songs[@song_number].block
-pub live spelling = songs[@song_number].spelling
+// Another tab may have renamed or respelled the song since it was opened.
+pub live song: Song = library.same_edition(@opened) else @opened
+
+pub live block = @opened.block
+pub live spelling = @song.spelling
 
 // The picture and the sound both follow this, and nothing else says what's lit.
 pub live lights = match @phase {
@@ -47,41 +53,50 @@ pub live can_try_again = @game.throws > 0 or @game.ball is not none
 // How much of the song has been reached, from 0 to 1.
 pub live progress = F64(@game.reached.size - 1) / F64(@game.song.changes())
 
-// Someone who comes back finds the song that they left, or else the first that they haven't
-// finished.
 task pick_up {
-  number = kept.latest_half_played() else records.first_unfinished() else 0
-  open(number, kept.place_or_opening(songs[number]))
+  run while not @has_begun
+
+  open(kept.place_or_opening(song_to_pick_up()))
+  loop {
+    await until library.same_edition(@opened) is none
+    open(kept.place_or_opening(library.latest(@opened) else song_to_pick_up()))
+  }
 }
 
-fn open(song_number: Int, take game: Game) {
+// Someone who comes back finds the song that they left, or else the first that they haven't
+// finished.
+fn song_to_pick_up() -> Song {
+  kept.latest_half_played() else records.first_unfinished() else songs[0]
+}
+
+fn open(take game: Game) {
   cheer.stop()
   concert.stop()
   @cheering = none
-  @song_number = song_number
+  @opened = game.song
   @game = game
 }
 
 // Carries on from the song's place if it's half played, and otherwise begins it.
-pub fn start(song_number: Int) {
+pub fn start(song: Song) {
   claim never uses Storage.set
 
-  open(song_number, kept.place_or_opening(songs[song_number]))
+  open(kept.place_or_opening(song))
   @phase = :playing
 }
 
-pub fn start_over(song_number: Int) {
+pub fn start_over(song: Song) {
   claim never uses Storage.set except [kept.drop_place]
 
-  kept.drop_place(songs[song_number])
-  start(song_number)
+  kept.drop_place(song)
+  start(song)
 }
 
 // Opens the final screen of a song's latest finish, and plays it.
-pub fn listen(song_number: Int) {
+pub fn listen(song: Song) {
   claim never uses Storage.set
 
-  open(song_number, kept.evening_song(songs[song_number]) else return)
+  open(kept.evening_song(song) else return)
   play_back()
 }
 
@@ -107,7 +122,6 @@ task fly {
   is_first_throw = @game.throws == 0
   if not @game.land() { return }
   kept.keep(@game)
-  if @game.is_finished() { records.add(@game.song, @game.total_throws()) }
   cheer(
     "{@game.last_chord().title(@spelling)}{if is_first_throw { ", in one throw" } else { "" }}!"
   )

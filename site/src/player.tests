@@ -67,3 +67,30 @@ pub fn starred(tab: BrowserTab) -> List<Text> { tab.texts(css(".bar:has(.star) .
 pub fn finish_first_song(tab: BrowserTab) {
   for aim in [past_g, past_a, past_e_and_f, past_a_and_g, past_e_and_f] { throw(tab, aim) }
 }
+
+pub fn ask_for_a_hint(tab: BrowserTab) {
+  tab.click("Hint")
+  expect becomes_true(10s, () => not tab.is_visible("Looking for a way…"))
+}
+
+pub fn throw_as_aimed(tab: BrowserTab) {
+  tab.click("Throw")
+  await_landing(tab)
+}
+
+pub fn has_ring(tab: BrowserTab) -> Bool { tab.count(css(".ring")) == 1 }
+
+pub fn follow_hints(tab: BrowserTab, chords: Int) {
+  for _ in 0..chords {
+    ask_for_a_hint(tab)
+    throw_as_aimed(tab)
+    if has_ring(tab) { throw_as_aimed(tab) }
+  }
+}
+
+pub fn titles(tab: BrowserTab) -> List<Text> {
+  tab.click("Songs")
+  listed = tab.texts(css("dialog li b"))
+  tab.click("Close")
+  listed
+}

@@ -1,20 +1,22 @@
 // The fewest throws in which each song has been finished, kept in the browser.
 import json { Json }
 import storage
-import ./songs { Song, songs }
+import ./library
+import ./songs { Song }
 
 data Records { fewest_throws: Map<Text, Int> = Map() }
 Records is Json
 
 live saved = storage.slot("records", Records {})
 
-pub fn best(song: Song) -> Int? { @saved.value.fewest_throws.get(song.title) }
+pub fn best(song: Song) -> Int? { @saved.value.fewest_throws.get(song.key()) }
 
-// The number of the first song that hasn't been finished, if there is one.
-pub fn first_unfinished() -> Int? { songs.find_where(song => best(song) is none) }
+// The first song that hasn't been finished, if there is one.
+pub fn first_unfinished() -> Song? { library.all.first_where(song => best(song) is none) }
 
 pub fn add(song: Song, throws: Int) {
+  key = song.key()
   @saved.change(it => {
-    it.fewest_throws[song.title] = min(throws, it.fewest_throws.get(song.title) else throws)
+    it.fewest_throws[key] = min(throws, it.fewest_throws.get(key) else throws)
   })
 }

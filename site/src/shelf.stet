@@ -23,6 +23,17 @@ pub fn get(key: Str) -> Text? {
   if @unsaved.get(key) is some(text) { text } else { @stored.get(key) }
 }
 
+// The texts whose keys start with `folder`, by the rest of their keys.
+pub fn all_in(folder: Str) -> Map<Text, Text> {
+  var texts = Map<Text, Text>()
+  for key in @stored.keys() + @unsaved.keys() {
+    name = key.strip_prefix(folder) else continue
+    texts[name] = get(key) else continue
+  }
+
+  texts
+}
+
 // Removes the key if `text` is none.
 pub fn set(key: Str, text: Text?) {
   is_saved = Storage.set(:local, "{prefix}{key}", text)

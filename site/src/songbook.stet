@@ -1,27 +1,27 @@
 // The dialog in which a song is chosen.
 import widgets/dialog
 import ./kept
+import ./library
 import ./play
 import ./records
-import ./songs { Song, songs }
+import ./songs { Song }
 
-// Each case holds the song's number.
-pub type Choice = play(Int) | start_over(Int) | listen(Int)
+pub type Choice = play(Song) | start_over(Song) | listen(Song)
 
 pub view Songbook(on.choose: Choice, on.close) {
   <dialog.Dialog aria-label="Songs" on.close={on.close()}>
     <h2>"Songs"</h2>
     <ol>
-      for number, song in songs key number {
-        <Entry number={number} song={song} on.choose={on.choose(value)}/>
+      for song in library.all key song.id() {
+        <Entry song={song} on.choose={on.choose(value)}/>
       }
     </ol>
     <footer><button on.click={on.close()}>"Close"</button></footer>
   </dialog.Dialog>
 }
 
-view Entry(number: Int, song: Song, on.choose: Choice) {
-  live is_open = number == play.song_number
+view Entry(song: Song, on.choose: Choice) {
+  live is_open = song.id() == play.song.id()
   live place = kept.place(song)
   live can_listen = kept.evening_song(song) is not none
 
@@ -30,7 +30,7 @@ view Entry(number: Int, song: Song, on.choose: Choice) {
       class="plain song"
       aria-label="Play {song.title}"
       aria-current={@is_open}
-      on.click={on.choose(:play(number))}
+      on.click={on.choose(:play(song))}
     >
       <span class="title">
         <b>{song.title}</b>
@@ -49,7 +49,7 @@ view Entry(number: Int, song: Song, on.choose: Choice) {
             <button
               class="small"
               aria-label="Start over in {song.title}"
-              on.click={on.choose(:start_over(number))}
+              on.click={on.choose(:start_over(song))}
             >
               "Start over"
             </button>
@@ -58,7 +58,7 @@ view Entry(number: Int, song: Song, on.choose: Choice) {
             <button
               class="small"
               aria-label="Listen to {song.title}"
-              on.click={on.choose(:listen(number))}
+              on.click={on.choose(:listen(song))}
             >
               "Listen"
             </button>

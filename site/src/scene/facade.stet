@@ -1,5 +1,6 @@
 // The block itself, apart from its windows. Only the balconies are in the ball's way.
 import ../block { WindowId, balcony_rect, floor_count, ground, window_center, column_count }
+import ../songs { Song, songs }
 
 const wall_left = 112.0
 const wall_width = 576.0
@@ -8,13 +9,19 @@ const roof = 128.0
 // Each song's block is painted its own color.
 const wall_hues = [348, 190, 226, 24, 280]
 
-pub view Facade(song_number: Int) {
+// A built block's color goes by its notes, so that it stays as other songs come and go.
+fn wall_hue(song: Song) -> Int {
+  number = songs.find(song) else song.block.notes.sum(note => Int(note))
+  wall_hues[number % wall_hues.size]
+}
+
+pub view Facade(song: Song) {
   <defs>
     <pattern id="bricks" width="44" height="24" patternUnits="userSpaceOnUse">
       <path class="mortar" d="M 0 0.5 H 44 M 0 12.5 H 44 M 11 0 v 12 M 33 12 v 12"/>
     </pattern>
   </defs>
-  <g class="facade" style.--hue={wall_hues[song_number % wall_hues.size]}>
+  <g class="facade" style.--hue={wall_hue(song)}>
     <Rooftop/>
     <rect class="wall" x={wall_left} y={roof} width={wall_width} height={ground - 8.0 - roof}/>
     <rect fill="url(#bricks)" x={wall_left} y={roof} width={wall_width} height="570"/>

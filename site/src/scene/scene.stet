@@ -31,7 +31,7 @@ pub view Scene() {
     on.pointercancel={aiming.cancel_press()}
   >
     <Backdrop lateness={play.progress}/>
-    <Facade song_number={play.song_number}/>
+    <Facade song={play.song}/>
     <Lamplight/>
     for window in 0..window_count {
       <Apartment

@@ -1,0 +1,106 @@
+import test_tabs { BrowserTab, css, open_blank_tab }
+import ./known_throws { past_nothing }
+import ./manuscript { text_of, written }
+import ./player { ask_for_a_hint, choose, follow_hints, lit, songbook, starred, throw, titles }
+
+with test_tabs
+
+// A browser that has kept these titles and chords from an earlier visit.
+pub fn open_with(charts: [(Str, Str)]) -> BrowserTab {
+  tab = open_blank_tab()
+  for i, (title, chords) in charts {
+    song = written(title, chords, u32(i + 1))
+    tab.store(:local, "songs/own/{song.id()}", text_of(song))
+  }
+
+  tab.visit("/")
+  tab.set_frame_rate(10)
+  tab
+}
+
+fn verdict(tab: BrowserTab) -> Text { tab.texts(css(".verdict")).join("") }
+
+test "a player's songs follow the five, in Songs and for Next song" {
+  set_time_limit(120s)
+  tab = open_with([("Yard", "C Am"), ("Attic", "Am G F E")])
+  expect titles(tab)[4..] == ["Last One Up", "Yard", "Attic"]
+  choose(tab, "Last One Up")
+  follow_hints(tab, 8)
+  tab.click("Next song")
+  expect tab.is_visible("Yard · chord 2 of 2")
+  follow_hints(tab, 1)
+  expect tab.is_visible("1 chord change in 1 throw. That's perfect!") and starred(tab) == ["Am"]
+  tab.click("Next song")
+  follow_hints(tab, 3)
+  tab.click("Back to the first song")
+  expect tab.is_visible("Lamplighting · chord 2 of 5")
+}
+
+test "the page opens on a player's song if it's the first unfinished, or the latest half played" {
+  set_time_limit(120s)
+  tab = open_with([("Yard", "C Am"), ("Attic", "Am G F E")])
+  scores = songs.map(song => "\"{song.title}\":20").join(",")
+  tab.store(:local, "records", `{"fewest_throws":{` + scores + "}}")
+  tab.reload()
+  tab.click("Light the first chord")
+  expect tab.is_visible("Yard · chord 2 of 2")
+  choose(tab, "Attic")
+  follow_hints(tab, 1)
+  left = lit(tab)
+  tab.reload()
+  tab.click("Carry on with Attic")
+  expect tab.is_visible("Attic · chord 3 of 4") and lit(tab) == left
+}
+
+test "each song has its own names for the black keys, wherever they're shown" {
+  set_time_limit(120s)
+  tab = open_with([("Flats", "Ab Fm Db Eb7"), ("Sharps", "E B C#m A"), ("Both", "E Fm Ab")])
+  tiles = css(".chips li:not(.extra)")
+  tab.click("Songs")
+  expect tab.texts(css("dialog li small"))[5..]
+    == ["A♭ · Fm · D♭ · E♭7", "E · B · C♯m · A", "E · Fm · G♯"]
+  tab.click("Play Flats")
+  expect tab.texts(css(".score .note text")).sorted() == ["A♭", "C", "E♭"]
+  expect verdict(tab) == "To reach Fm: E♭ is extra. F is missing."
+  follow_hints(tab, 2)
+  expect tab.has_text(css(".cheer"), "D♭ major") and not tab.screen().contains("♯")
+
+  choose(tab, "Sharps")
+  expect tab.texts(tiles) == ["B", "D♯", "F♯"]
+  windows = tab.texts(css(".window .name")).join(" ")
+  expect windows.contains("D♯") and not windows.contains("E♭")
+
+  choose(tab, "Both")
+  expect tab.texts(tiles) == ["F", "G♯", "C"]
+  follow_hints(tab, 1)
+  expect tab.texts(tiles) == ["G♯", "C", "E♭"]
+  choose(tab, "Blue Hour")
+  expect tab.texts(css(".window .name")).has("G♯4")
+}
+
+test "the page says what a song can be done in only if that's fewer" {
+  set_time_limit(120s)
+  tab = open_with([("Leap", "Cmaj7 F#maj7"), ("Step", "C Am")])
+  choose(tab, "Leap")
+  ask_for_a_hint(tab)
+  expect tab.has_text(css(".advice"), "Take two throws.")
+  tab.click("Hint")
+  follow_hints(tab, 1)
+  expect tab.is_visible("1 chord change in 2 throws.")
+
+  choose(tab, "Step")
+  throw(tab, past_nothing)
+  follow_hints(tab, 1)
+  expect tab.is_visible("1 chord change in 2 throws. It can be done in 1.")
+  expect songbook(tab) == ["Leap, Best: 2 throws, Listen", "Step, Open now, Best: 2 throws, Listen"]
+}
+
+test "what a song can be done in counts two throws for a chord that needs them" {
+  set_time_limit(120s)
+  tab = open_with([("Leap", "Cmaj7 F#maj7 F#")])
+  choose(tab, "Leap")
+  follow_hints(tab, 1)
+  throw(tab, past_nothing)
+  follow_hints(tab, 1)
+  expect tab.is_visible("2 chord changes in 4 throws. It can be done in 3.")
+}
