@@ -2,8 +2,8 @@ import test_tabs { BrowserTab, becomes_true, css, open_blank_tab, open_tab, wait
 import ./aim { Aim }
 import ./known_throws { past_a, past_a_and_g, past_d, past_e_and_f, past_g, to_b_minor }
 import ./player {
-  begin, choose, finish_first_song, is_flying, is_humming, let_fly, lit, scene, songbook, starred,
-  throw,
+  all_stored, begin, choose, finish_first_song, is_flying, is_humming, let_fly, lit, scene,
+  songbook, starred, throw,
 }
 
 with test_tabs
@@ -30,10 +30,6 @@ fn save_audio(tab: BrowserTab) -> List<u8> {
   tab.click("Save as audio")
   expect becomes_true(10s, () => tab.downloads().size == before + 1)
   tab.downloads()[before].body
-}
-
-fn all_stored(tab: BrowserTab) -> List<(Text, Text?)> {
-  tab.stored_keys(:local).map(key => (key, tab.stored(:local, key)))
 }
 
 fn sounds(tab: BrowserTab, notes: Str) -> Bool {

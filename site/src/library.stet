@@ -1,7 +1,9 @@
 // All the songs that can be played: the five, and then the player's own.
+import page
+import widgets/toasts
 import ./manuscript { age, all_songs }
 import ./shelf
-import ./songs { Song, songs }
+import ./songs { Own, Song, Uuid, songs }
 
 const folder = "own/"
 
@@ -25,3 +27,26 @@ pub fn after(song: Song) -> Song? {
   if songs.find(song) is some(number) { return @all.get(number + 1) }
   @all.first_where(other => age(other) > age(song))
 }
+
+// Keeps a song that's just been built, after all the others.
+pub fn add(song: Song, typed: Str) -> Song {
+  shelf.read_again()
+  last: u32 = @all.last()?.own?.position else 0
+
+  // Only a position that was written by hand could have none after it, and songs can share one.
+  position = last.checked_add(1) else last
+  store(song, Own { id: new_uuid(), position, edition: new_uuid(), typed })
+}
+
+fn store(song: Song, own: Own) -> Song {
+  if not shelf.set("{folder}{own.id}", manuscript.write(song, own)) {
+    toasts.show(
+      "This browser won't store your song, so it only lasts until you reload.",
+      kind: :warning,
+    )
+  }
+
+  Song { ..song, own }
+}
+
+fn new_uuid() -> Uuid { Uuid.of(page.uuid()) else panic("a UUID has 36 characters") }

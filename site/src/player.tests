@@ -94,3 +94,24 @@ pub fn titles(tab: BrowserTab) -> List<Text> {
   tab.click("Close")
   listed
 }
+
+pub fn start_writing(tab: BrowserTab, title: Str, chords: Str) {
+  tab.click("Songs")
+  tab.click("Write a song")
+  tab.type("Title", title)
+  tab.type("Chords", chords)
+}
+
+pub fn await_saving(tab: BrowserTab) {
+  expect becomes_true(10s, () => tab.count(css("dialog")) == 0)
+}
+
+pub fn write_song(tab: BrowserTab, title: Str, chords: Str) {
+  start_writing(tab, title, chords)
+  tab.click("Save")
+  await_saving(tab)
+}
+
+pub fn all_stored(tab: BrowserTab) -> List<(Text, Text?)> {
+  tab.stored_keys(:local).map(key => (key, tab.stored(:local, key)))
+}

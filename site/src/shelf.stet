@@ -34,11 +34,12 @@ pub fn all_in(folder: Str) -> Map<Text, Text> {
   texts
 }
 
-// Removes the key if `text` is none.
-pub fn set(key: Str, text: Text?) {
+// Removes the key if `text` is none. Returns false if the browser refused.
+pub fn set(key: Str, text: Text?) -> ignorable Bool {
   is_saved = Storage.set(:local, "{prefix}{key}", text)
   read_again()
   if is_saved { _ = @unsaved.swap_remove(key) } else { @unsaved[key] = text }
+  is_saved
 }
 
 pub fn read_again() {

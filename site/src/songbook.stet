@@ -1,14 +1,18 @@
 // The dialog in which a song is chosen.
+import icons { Icon }
 import widgets/dialog
 import ./kept
 import ./library
 import ./play
 import ./records
 import ./songs { Song }
+import ./writer { Writer }
 
 pub type Choice = play(Song) | start_over(Song) | listen(Song)
 
 pub view Songbook(on.choose: Choice, on.close) {
+  var is_writing = false
+
   <dialog.Dialog aria-label="Songs" on.close={on.close()}>
     <h2>"Songs"</h2>
     <ol>
@@ -16,8 +20,16 @@ pub view Songbook(on.choose: Choice, on.close) {
         <Entry song={song} on.choose={on.choose(value)}/>
       }
     </ol>
-    <footer><button on.click={on.close()}>"Close"</button></footer>
+    <footer>
+      <button id="write" on.click={@is_writing = true}>
+        <Icon name={icons.pencil}/>"Write a song"
+      </button>
+      <button on.click={on.close()}>"Close"</button>
+    </footer>
   </dialog.Dialog>
+  if @is_writing {
+    <Writer on.save={on.choose(:play(value))} on.close={@is_writing = false}/>
+  }
 }
 
 view Entry(song: Song, on.choose: Choice) {

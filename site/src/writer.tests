@@ -1,0 +1,133 @@
+import test_tabs { BrowserTab, becomes_true, css, open_tab, role, wait }
+import ./player {
+  all_stored, await_saving, begin, choose, follow_hints, is_flying, is_humming, lit, scene,
+  start_writing, titles, write_song,
+}
+
+with test_tabs
+
+fn problems(tab: BrowserTab) -> List<Text> { tab.texts(css("form [role=alert]")) }
+
+test "a song that's written begins at once, and can be finished, heard and saved" {
+  set_time_limit(240s)
+  tab = open_tab("/")
+  tab.set_frame_rate(10)
+  write_song(tab, "Porch Light", "C G | Am, Am F")
+  expect tab.is_visible("Porch Light · chord 2 of 4")
+  expect lit(tab) == "C3 G4 E5" and becomes_true(1s, () => is_humming(tab, "C3 G4 E5"))
+  expect tab.texts(css(".verdict")) == ["To reach G: C and E are extra. B and D are missing."]
+  follow_hints(tab, 3)
+  expect tab.is_visible("Back to the first song")
+
+  // A bar lasts 1.92 seconds, and this looks in the middle of each.
+  tab.click("Listen")
+  wait(960ms)
+  for names in ["CEG", "BDG", "ACE", "ACF"] {
+    letters = Set.of(lit(tab).words().list().map(note => Text(note[..1])))
+    expect letters.keys().sorted().join("") == names and is_humming(tab, lit(tab))
+    wait(1920ms)
+  }
+
+  tab.click("Save as audio")
+  expect becomes_true(10s, () => tab.downloads().size == 1)
+  expect tab.downloads()[0].name == "Porch Light.wav"
+  tab.reload()
+  tab.click("Songs")
+  expect tab.texts(css("dialog li:nth-child(6) :is(b, small)")) == ["Porch Light", "C · G · Am · F"]
+}
+
+test "a refusal says what's wrong, keeps what was typed and saves nothing" {
+  tab = open_tab("/")
+  start_writing(tab, "", "")
+  tab.click("Save")
+  expect problems(tab) == ["Give the song a title.", "Write at least 2 chords."]
+    and tab.is_focused("Title")
+  for (title, chords, problem) in [
+    ("Mine", "C Hm G", "“Hm” isn't a chord that the block can play."),
+    ("Mine", "C G/B Cdim", "“G/B” isn't a chord that the block can play."),
+    ("Mine", "C am", "“am” isn't a chord that the block can play."),
+    ("Mine", "C Cb", "“Cb” isn't a chord that the block can play."),
+    (
+      "Mine",
+      "C# Db",
+      "That's only one chord, and a song needs at least 2. A repeat doesn't count.",
+    ),
+    ("Mine", "C G C G C G C G C G C G C", "That's 13 chords, and the most is 12."),
+    (" blue hour ", "C G", "There's already a song called “Blue Hour”."),
+    ("   ", "C G", "Give the song a title."),
+    ("abcdefghijklmnopqrstuvwxyzabcde", "C G", "That title has 31 characters, and the most is 30."),
+  ] {
+    tab.type("Title", title)
+    tab.type("Chords", chords)
+    tab.click("Save")
+    expect problems(tab) == [problem]
+      and tab.is_focused(if title == "Mine" { "Chords" } else { "Title" })
+    expect tab.value("Title") == title and tab.value("Chords") == chords
+  }
+
+  expect all_stored(tab).is_empty()
+}
+
+test "typing never aims, throws or mutes, and cancelling changes nothing" {
+  set_time_limit(120s)
+  tab = begin()
+  expect becomes_true(1s, () => is_humming(tab, "G3 E4 C5"))
+  line = tab.attribute(css(".aim polyline"), "points")
+  start_writing(tab, "", "C G")
+  tab.focus("Title")
+  for key in "shift+m r space shift+h space 1 2 3 4 m h left up".words() { tab.press(key) }
+
+  expect tab.value("Title") == "Mr H 1234mh"
+  if each(true, false) { tab.click("Cancel") } else { tab.press("escape") }
+  expect tab.is_focused("Write a song")
+  tab.click("Close")
+  expect tab.attribute("Sound", "aria-pressed") == "true"
+    and tab.attribute("Hint", "aria-pressed") == "false"
+  expect tab.texts(css(".chalk.chosen")) == ["1"]
+    and tab.attribute(css(".aim polyline"), "points") == line
+  expect tab.is_visible("2 throws left") and all_stored(tab).is_empty()
+}
+
+test "a song can be written with the keyboard alone" {
+  set_time_limit(120s)
+  tab = open_tab("/")
+  tab.press_in(role(:button, "Songs"), "enter")
+  for key in "tab tab tab tab tab enter x tab shift+c space shift+g enter".words() {
+    tab.press(key)
+  }
+
+  await_saving(tab)
+  expect tab.is_visible("x · chord 2 of 2") and tab.is_focused(scene()) and not is_flying(tab)
+}
+
+test "if the browser won't store a song, the page says so, and it lasts until a reload" {
+  set_time_limit(120s)
+  tab = begin()
+  tab.set_storage_full(true)
+  write_song(tab, "Porch Light", "C G Am F")
+  expect tab.is_visible("This browser won't store your song, so it only lasts until you reload.")
+  follow_hints(tab, 1)
+  choose(tab, "Blue Hour")
+  choose(tab, "Porch Light")
+  expect tab.is_visible("Porch Light · chord 3 of 4")
+  tab.reload()
+  expect titles(tab).size == 5
+}
+
+test "two tabs that write at the same time keep both songs, but not under one title" {
+  set_time_limit(120s)
+  (first, second) = (open_tab("/"), open_tab("/"))
+  start_writing(first, "Porch Light", "C G Am F")
+  start_writing(second, "porch light", "Am G F E")
+  for tab in [first, second] { tab.click("Save") }
+
+  await_saving(first)
+  expect becomes_true(
+    10s,
+    () => problems(second) == ["There's already a song called “Porch Light”."],
+  )
+  second.type("Title", "Attic")
+  second.click("Save")
+  await_saving(second)
+  for tab in [first, second] { expect titles(tab)[5..] == ["Porch Light", "Attic"] }
+}
