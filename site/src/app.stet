@@ -1,3 +1,4 @@
+import widgets/dialog
 import widgets/toasts
 import widgets/tooltips
 import ./ask { Ask }
@@ -7,12 +8,16 @@ import ./controls { Controls }
 import ./finale { Finale }
 import ./kept
 import ./keys
+import ./library
 import ./play
 import ./scene/scene { Scene }
 import ./score { Score }
 import ./songbook { Choice }
 import ./songs { Song }
 import ./toolbar { Toolbar }
+
+// A song is only ever removed once the player has agreed.
+claim before library.remove(_) { dialog.confirm returned true }
 
 view Page() {
   <main class="dark" on.keydown={keys.press(event)}>
@@ -35,6 +40,7 @@ view Page() {
     </div>
     if play.is_underway { <div class="controls"><Controls/></div> }
     if play.has_begun { <div class="score"><Score/></div> }
+    <dialog.ConfirmDialog/>
     <toasts.ToastList/>
     <tooltips.Tooltips/>
   </main>

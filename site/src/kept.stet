@@ -75,6 +75,20 @@ pub fn drop_place(song: Song) {
   shelf.set(place_key(song), none)
 }
 
+pub fn has_anything(song: Song) -> Bool {
+  place(song) is not none or evening_song(song) is not none or records.best(song) is not none
+}
+
+pub fn drop_everything(song: Song) {
+  claim before shelf.set(dropped, _) { dropped == place_key(song) or dropped == evening_key(song) }
+
+  drop_place(song)
+  shelf.set(evening_key(song), none)
+  records.drop(song)
+  key = song.key()
+  if @recent.value.keys.has(key) { @recent.change(it => it.keys.retain(other => other != key)) }
+}
+
 pub proof fn nothing_shares_a_key(song: Song, other: Song) {
   claim place_key(song) != evening_key(other)
   claim if song.key() != other.key() {

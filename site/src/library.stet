@@ -1,11 +1,13 @@
 // All the songs that can be played: the five, and then the player's own.
 import page
 import widgets/toasts
+import ./kept
 import ./manuscript { age, all_songs }
 import ./shelf
 import ./songs { Own, Song, Uuid, songs }
 
 const folder = "own/"
+const not_stored = "This browser won't store your song, so it only lasts until you reload."
 
 live texts = shelf.all_in(folder)
 pub live all = all_songs(@texts)
@@ -35,18 +37,35 @@ pub fn add(song: Song, typed: Str) -> Song {
 
   // Only a position that was written by hand could have none after it, and songs can share one.
   position = last.checked_add(1) else last
-  store(song, Own { id: new_uuid(), position, edition: new_uuid(), typed })
+  own = Own { id: new_uuid(), position, edition: new_uuid(), typed }
+  _ = store(song, own)
+  Song { ..song, own }
 }
 
-fn store(song: Song, own: Own) -> Song {
-  if not shelf.set("{folder}{own.id}", manuscript.write(song, own)) {
-    toasts.show(
-      "This browser won't store your song, so it only lasts until you reload.",
-      kind: :warning,
-    )
-  }
+// Puts an edited song in the place of the one that it was. Only the same chords inherit what was
+// kept.
+pub fn revise(earlier: Song, edited: Song, typed: Str) -> Song {
+  var own = earlier.own else panic("the five can't be edited")
+  own.typed = typed
+  is_new_edition = edited.chords != earlier.chords
+  if is_new_edition { own.edition = new_uuid() }
 
-  Song { ..song, own }
+  // If the browser refuses the edit, a reload brings back the earlier song, which should be whole.
+  if store(edited, own) and is_new_edition { kept.drop_everything(earlier) }
+  Song { ..edited, own }
+}
+
+pub fn remove(song: Song) {
+  shelf.read_again()
+  now = latest(song) else return
+  shelf.set("{folder}{now.id()}", none)
+  kept.drop_everything(now)
+}
+
+fn store(song: Song, own: Own) -> Bool {
+  is_stored = shelf.set("{folder}{own.id}", manuscript.write(song, own))
+  if not is_stored { toasts.show(not_stored, kind: :warning) }
+  is_stored
 }
 
 fn new_uuid() -> Uuid { Uuid.of(page.uuid()) else panic("a UUID has 36 characters") }

@@ -14,6 +14,12 @@ pub fn best(song: Song) -> Int? { @saved.value.fewest_throws.get(song.key()) }
 // The first song that hasn't been finished, if there is one.
 pub fn first_unfinished() -> Song? { library.all.first_where(song => best(song) is none) }
 
+pub fn drop(song: Song) {
+  if best(song) is none { return }
+  key = song.key()
+  @saved.change(it => it.fewest_throws.retain((other, _) => other != key))
+}
+
 pub fn add(song: Song, throws: Int) {
   key = song.key()
   @saved.change(it => {

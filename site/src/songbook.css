@@ -24,6 +24,6 @@ small { grid-column: 1 / -1; color: var(--faded) }
 
 .kept { display: flex; flex-wrap: wrap; align-items: center; gap: 0.3rem; padding: 0 0.9rem 0.6rem }
 .place { font-size: 0.85rem }
-.actions { display: flex; gap: 0.4rem; margin-inline-start: auto }
+.actions { display: flex; flex-wrap: wrap; justify-content: end; gap: 0.4rem; margin-inline-start: auto }
 .actions button { background: var(--accent) }
 .actions button:hover { filter: brightness(1.2) }

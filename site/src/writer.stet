@@ -1,4 +1,4 @@
-// The dialog in which a player writes a song.
+// The dialog in which a player writes a song, or edits one.
 import worker
 import widgets/dialog
 import ./audio/speaker
@@ -8,35 +8,67 @@ import ./library
 import ./manuscript { BadTitle, checked_title, longest_title }
 import ./shelf
 import ./songs { Song }
+import ./kept
 
 const no_block =
   "No block could be found that keeps each of these chords within two throws. Try changing one."
 
-pub view Writer(on.save: Song, on.close) {
-  var title = ""
-  var chords = ""
+// `editing` is the song as it was when the dialog opened, or none for a new one.
+pub view Writer(editing: Song?, on.save: Song, on.close) {
+  var title: Text = editing?.title else ""
+  var chords: Text = editing?.own?.typed else ""
   var title_problem = ""
   var chords_problem = ""
+
+  // Another tab may edit or remove the song meanwhile. A field that's left alone doesn't undo its
+  // edit.
+  live earlier: Song? = if editing is some(song) { library.latest(song) } else { none }
+  live new_title: Text = if @title == editing?.title { @earlier?.title else @title } else { @title }
+  live new_chords: Text = if @chords == editing?.own?.typed {
+    @earlier?.own?.typed else @chords
+  } else {
+    @chords
+  }
 
   action save() {
     skip if running
 
-    typed = copy @chords
+    shelf.read_again()
+    typed = copy @new_chords
     (some(chart), some(_)) = (read_chart(), read_title()) else return
     speaker.switch_on()
-    built = (await worker.run(() => build("", chart)) else build("", chart)) else {
-      @chords_problem = no_block
-      return
+    var song = await song_for(chart) else return
+
+    // Another tab may have taken the title during that wait.
+    shelf.read_again()
+    song.title = read_title() else return
+    saved = match copy @earlier {
+      some(earlier) => library.revise(earlier, song, typed)
+      none => library.add(song, typed)
     }
 
-    // Another tab may have taken the title meanwhile.
-    song = library.add(Song { ..built, title: read_title() else return }, typed)
-    await on.save(song)
+    await on.save(saved)
+  }
+
+  // It's none if there's no block for these chords, or the player would rather keep the old ones.
+  fn song_for(chart: Chart) -> Song? {
+    if @earlier is some(earlier) and earlier.chords == chart.chords {
+      return Song { ..earlier, spelling: chart.spelling }
+    }
+
+    built = await worker.run(() => build("", chart)) else build("", chart)
+    if built is none {
+      @chords_problem = no_block
+    } else if @earlier is some(earlier) and kept.has_anything(earlier) {
+      if not await agrees_to_start_afresh(earlier) { return none }
+    }
+
+    built
   }
 
   fn read_chart() -> Chart? {
     @chords_problem = ""
-    Chart.read(@chords) catch problem {
+    Chart.read(@new_chords) catch problem {
       @chords_problem = explain_chart(problem)
       Window.focus("song-chords")
       return none
@@ -45,8 +77,8 @@ pub view Writer(on.save: Song, on.close) {
 
   fn read_title() -> Text? {
     @title_problem = ""
-    shelf.read_again()
-    checked_title(@title, library.all) catch problem {
+    others = library.all.filter(other => other.id() != editing?.id())
+    checked_title(@new_title, others) catch problem {
       @title_problem = explain_title(problem)
       Window.focus("song-title")
       return none
@@ -60,7 +92,9 @@ pub view Writer(on.save: Song, on.close) {
 
   // A stray tap outside this kind of dialog doesn't throw away what's been typed.
   <dialog.AlertDialog aria-label="Your song" on.close={cancel()}>
-    <h2>"Write a song"</h2>
+    <h2>
+      if editing is none { "Write a song" } else { "Edit your song" }
+    </h2>
     <form on.submit={save()}>
       <label>
         "Title"
@@ -101,6 +135,16 @@ pub view Writer(on.save: Song, on.close) {
       </footer>
     </form>
   </dialog.AlertDialog>
+}
+
+fn agrees_to_start_afresh(song: Song) -> Bool {
+  await dialog.confirm(
+    "Change the chords of {song.title}?",
+    detail: "It gets a new block, and loses its place, its best score and its evening song.",
+    accept: "Change the chords",
+    decline: "Keep them",
+    is_destructive: true,
+  )
 }
 
 fn explain_title(problem: BadTitle) -> Text {
