@@ -5,9 +5,9 @@ svg { display: block; width: 100% }
 .bar.current rect { fill: #8f88ff3d }
 .bar text { text-anchor: middle }
 
-.symbol { fill: var(--faded); font-size: 11px }
+.symbol { fill: var(--faded); font-size: 12px }
 .reached .symbol, .current .symbol { fill: var(--paper); font-weight: 700 }
 .star { fill: var(--ball); font-size: 13px }
 
 .note rect { fill: var(--lamp); transition: width 0.6s }
-.note text { fill: #48220f; font-size: 8.5px; font-weight: 700 }
+.note text { fill: #48220f; font-size: 12px; font-weight: 700 }

@@ -7,9 +7,11 @@ import ./notes { full_name, name_of }
 import ./play
 
 const width = 340.0
-const row_height = 9.5
+const row_height = 15.0
 const top = 22.0
 const bottom = top + row_height * F64(window_count)
+const line_height = bottom + 24.0
+const line_gap = 6.0
 
 // A window that stayed lit for `length` chords, starting with the one at `from`.
 data Held { window: WindowId, from: Int, length: Int }
@@ -31,37 +33,59 @@ fn held_notes(reached: [Voicing]) -> List<Held> {
   all
 }
 
-live column = width / F64(play.game.song.chords.size)
+live symbols = play.song.chords.map(chord => chord.symbol(play.spelling))
+
+// A song that's too long for its symbols to fit across is shared evenly between several lines.
+live most_to_a_line = if @symbols.any(symbol => symbol.char_count() > 5) { 5 } else { 7 }
+live line_count = @symbols.size.ceil_div(@most_to_a_line)
+live chords_a_line = @symbols.size.ceil_div(@line_count)
+live column = width / F64(@chords_a_line)
 
 // The chord that's being played back, or else the one that's asked for.
 live current = concert.beat?.chord else play.game.reached.size
 
 pub view Score() {
   <section class="panel">
-    <svg viewBox="0 0 {width} {bottom + 24.0}" role="img" aria-label="The song so far: {@summary}">
-      for i, chord in play.game.song.chords key i {
-        <g
-          class="bar"
-          class.reached={i < play.game.reached.size}
-          class.current={i == @current}
-          transform="translate({F64(i) * @column} 0)"
-        >
-          <rect x="1" width={@column - 2.0} height={bottom + 24.0} rx="6"/>
-          <text class="symbol" x={@column / 2.0} y={bottom + 17.0}>
-            {chord.symbol(play.spelling)}
-          </text>
-          if play.game.reached.get(i)?.throws == 1 {
-            <text class="star" x={@column / 2.0} y="15">
-              <title>"Reached in one throw"</title>"★"
-            </text>
-          }
+    <svg
+      viewBox="0 0 {width} {line_top(@line_count) - line_gap}"
+      role="img"
+      aria-label="The song so far: {@summary}"
+    >
+      for line in 0..@line_count {
+        from = line * @chords_a_line
+        <g transform="translate(0 {line_top(line)})">
+          <Line from={from} to={min(from + @chords_a_line, @symbols.size)}/>
         </g>
-      }
-      for held in held_notes(play.game.reached) key (held.window, held.from) {
-        <HeldNote held={held}/>
       }
     </svg>
   </section>
+}
+
+fn line_top(line: Int) -> F64 { F64(line) * (line_height + line_gap) }
+
+view Line(from: Int, to: Int) {
+  live count = play.game.reached.size
+  live reached: List<Voicing> = play.game.reached[min(from, @count)..min(to, @count)]
+
+  for i in from..to {
+    <g
+      class="bar"
+      class.reached={i < @count}
+      class.current={i == @current}
+      transform="translate({F64(i - from) * @column} 0)"
+    >
+      <rect x="1" width={@column - 2.0} height={line_height} rx="6"/>
+      <text class="symbol" x={@column / 2.0} y={bottom + 17.0}>{@symbols[i]}</text>
+      if play.game.reached.get(i)?.throws == 1 {
+        <text class="star" x={@column / 2.0} y="15">
+          <title>"Reached in one throw"</title>"★"
+        </text>
+      }
+    </g>
+  }
+  for held in held_notes(@reached) key (held.window, held.from) {
+    <HeldNote held={held}/>
+  }
 }
 
 live summary = play.game.song.chords[..play.game.reached.size]
@@ -77,7 +101,7 @@ view HeldNote(held: Held) {
     data-note={full_name(@note, play.spelling)}
     transform="translate({F64(held.from) * @column + 4.0} {top + F64(@notes_above) * row_height})"
   >
-    <rect width={F64(held.length) * @column - 8.0} height={row_height - 0.5} rx="4.5"/>
-    <text x="5" y="7.6">{name_of(@note).label(play.spelling)}</text>
+    <rect width={F64(held.length) * @column - 8.0} height={row_height - 1.0} rx="7"/>
+    <text x="6" y="11.3">{name_of(@note).label(play.spelling)}</text>
   </g>
 }

@@ -1,4 +1,8 @@
 import test_tabs { BrowserTab, css, wait }
+import ./keepsake
+import ./known_throws { finish_by_easiest_routes }
+import ./library { open_with }
+import ./manuscript { written }
 import ./player { begin, finish_first_song }
 
 with test_tabs
@@ -22,13 +26,39 @@ test "the score joins up held notes, stars single throws, and follows the song" 
   tab = begin()
   finish_first_song(tab)
   expect tab.count(css(".note")) == 7
-  expect is_drawn(tab, "G3", 4, 117.0, 60) and is_drawn(tab, "G3", 208, 117.0, 128)
-  expect is_drawn(tab, "A3", 72, 107.5, 128) and is_drawn(tab, "F4", 140, 60.0, 128)
-  expect is_drawn(tab, "E4", 4, 69.5, 128) and is_drawn(tab, "E4", 276, 69.5, 60)
+  expect is_drawn(tab, "G3", 4, 172.0, 60) and is_drawn(tab, "G3", 208, 172.0, 128)
+  expect is_drawn(tab, "A3", 72, 157.0, 128) and is_drawn(tab, "F4", 140, 82.0, 128)
+  expect is_drawn(tab, "E4", 4, 97.0, 128) and is_drawn(tab, "E4", 276, 97.0, 60)
   expect is_drawn(tab, "C5", 4, 22.0, 332)
   expect tab.texts(css(".bar:has(.star) .symbol")) == ["F", "Csus4", "C"]
 
   tab.click("Listen")
   wait(4500ms)
   expect tab.texts(css(".current .symbol")) == ["F"]
+}
+
+test "on a phone, every label of a long song can be read, and none is over another" {
+  set_time_limit(240s)
+  chords = each(
+    "Bmaj7 D7 Gmaj7 Bb7 Ebmaj7 Am7 D7 Gmaj7 Bb7 Ebmaj7 F#7 Bmaj7",
+    "G#maj7 D#maj7 G#sus4 D#sus4 G#maj7 D#maj7 G#sus4 D#sus4 G#maj7 D#maj7",
+    "Gmaj7 Dmaj7 Gsus4 Dsus4 Gmaj7 Dmaj7 Gmaj7",
+  )
+  game = finish_by_easiest_routes(written("Steps", chords, 1))
+  tab = open_with([("Steps", chords)])
+  tab.store(:local, "songs/evening/{game.song.key()}", keepsake.write(game))
+  tab.resize(390, 844)
+  tab.click("Songs")
+  tab.click("Listen to Steps")
+  expect tab.texts(css(".symbol"))
+    == game.song.chords.map(chord => chord.symbol(game.song.spelling))
+  expect not tab.overflows_horizontally(css("html"))
+  labels = tab.bounding_boxes(css(".score text"))
+  expect labels.all(box => box.height >= 13.0 and labels.count(other => box.overlaps(other)) == 1)
+
+  // On whichever line it is, each chord's column has a bar for each window that was lit.
+  notes = tab.bounding_boxes(css(".score .note rect"))
+  expect tab.bounding_boxes(css(".score .bar rect"))
+      .map(bar => notes.count(note => note.overlaps(bar)))
+    == game.reached.map(voicing => voicing.lights.list().size)
 }
