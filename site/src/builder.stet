@@ -1,12 +1,12 @@
 // Builds a block for a player's chords, by drawing blocks at random until some are fit to play.
 import random { Rng }
-import ./block { Block, column_count, floor_count, window_count }
+import ./block { Block, WindowId, column_count, floor_count, window_count }
 import ./chart { Chart }
 import ./chords { Chord, is_heard }
 import ./layouts { easy_passes, layouts }
 import ./notes { Note, NoteName, name_of }
 import ./par { fewest_throws }
-import ./reach { is_always_in_reach }
+import ./reach { has_two_throws_from_any_voicing, is_always_in_reach }
 import ./songs { Song }
 import ./window_set { WindowSet }
 
@@ -22,19 +22,35 @@ const most_draws = 2000
 // Of this many blocks that are fit, the one with the most stars to be had is chosen.
 const shortlist = 12
 
+pub spec fn is_fit(song: Song) -> Bool {
+  has_twelve_notes = every window: WindowId {
+    48 <= song.block.notes[window] <= 76
+      and every other in 0..window { song.block.notes[other] != song.block.notes[window] }
+  }
+
+  has_twelve_notes
+    and 2 <= song.chords.size <= 12
+    and easy_passes(song.block.balconies) is some(passes)
+    and every i in 1..song.chords.size {
+      has_two_throws_from_any_voicing(song.block, song.chords[i - 1], song.chords[i], passes)
+    }
+}
+
 // The song with this block, if the block keeps the rules for a player's song.
 pub fn checked_song(title: Str, chart: Chart, block: Block) -> Song? {
-  if not block.notes.all(note => lowest_note <= note <= highest_note) { return none }
-  if not are_different(block.notes) { return none }
+  claim if result is some(song) { is_fit(song) and song.chords == chart.chords }
+
+  if not has_different_notes_in_compass(block) { return none }
   if not is_always_in_reach(block, chart.chords, try easy_passes(block.balconies)) { return none }
   opening = opening_for(block, chart.chords[0])
   if not chart.chords[0].matches(opening.notes(block)) { return none }
   Song { title, block, opening, chords: chart.chords, spelling: chart.spelling }
 }
 
-fn are_different(notes: [Note]) -> Bool {
-  every later in 0..notes.size {
-    every earlier in 0..later { notes[earlier] != notes[later] }
+fn has_different_notes_in_compass(block: Block) -> Bool {
+  every window in 0..window_count {
+    lowest_note <= block.notes[window] <= highest_note
+      and every other in 0..window { block.notes[other] != block.notes[window] }
   }
 }
 
@@ -50,8 +66,12 @@ fn opening_for(block: Block, chord: Chord) -> WindowSet {
 
 // The block depends on the chords alone, and not on the title or the spelling.
 pub fn build(title: Str, chart: Chart, draws: Int = most_draws) -> Song? {
+  claim if result is some(built) { is_fit(built) and built.chords == chart.chords }
+
   var rng = random.new(seed(chart.chords)), fit = List<Song>()
   for _ in 0..draws {
+    invariant every found in fit { is_fit(found) and found.chords == chart.chords }
+
     fit.push(checked_song(title, chart, draw_block(chart.chords, edit rng)) else continue)
     if fit.size == shortlist { break }
   }

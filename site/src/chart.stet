@@ -21,6 +21,8 @@ const accidentals: List<(Text, Int)> = [("#", 1), ("♯", 1), ("b", -1), ("♭",
 pub fn Chart.read(text: Str) -> Chart {
   var typed = List<Typed>()
   for word in unicode.words(text.replace(",", " ").replace("|", " ").replace("·", " ")) {
+    invariant every i in 1..typed.size { typed[i].chord != typed[i - 1].chord }
+
     next = read_chord(word) else fail BadChart.not_a_chord(word)
     if typed.last()?.chord != next.chord { typed.push(next) }
   }

@@ -79,11 +79,15 @@ pub fn has_anything(song: Song) -> Bool {
   place(song) is not none or evening_song(song) is not none or records.best(song) is not none
 }
 
-pub fn drop_everything(song: Song) {
+fn unshelve(song: Song) {
   claim before shelf.set(dropped, _) { dropped == place_key(song) or dropped == evening_key(song) }
 
   drop_place(song)
   shelf.set(evening_key(song), none)
+}
+
+pub fn drop_everything(song: Song) {
+  unshelve(song)
   records.drop(song)
   key = song.key()
   if @recent.value.keys.has(key) { @recent.change(it => it.keys.retain(other => other != key)) }

@@ -45,6 +45,9 @@ pub fn add(song: Song, typed: Str) -> Song {
 // Puts an edited song in the place of the one that it was. Only the same chords inherit what was
 // kept.
 pub fn revise(earlier: Song, edited: Song, typed: Str) -> Song {
+  claim result.id() == earlier.id() and result.own?.position == earlier.own?.position
+  claim if edited.chords == earlier.chords { result.key() == earlier.key() }
+
   var own = earlier.own else panic("the five can't be edited")
   own.typed = typed
   is_new_edition = edited.chords != earlier.chords

@@ -3,7 +3,7 @@
 import json { Json }
 import unicode
 import ./block { Block, WindowId }
-import ./builder { checked_song }
+import ./builder { checked_song, is_fit }
 import ./chart { Chart }
 import ./notes { Note }
 import ./songs { Own, Song, Uuid, songs }
@@ -49,6 +49,8 @@ pub fn write(song: Song, own: Own) -> Text {
 }
 
 fn read(id: Str, text: Str) -> Song? {
+  claim if result is some(found) { is_fit(found) and found.id() == id }
+
   kept = try json.try_decode<Manuscript>(text)
   title = checked_title(kept.title, []) catch _ { return none }
   chart = Chart.read(kept.chords) catch _ { return none }
@@ -71,12 +73,23 @@ pub fn age(song: Song) -> (Int, Text) {
 
 // The five, and then the songs in these texts, oldest first. Each text is under its song's id.
 pub fn all_songs(texts: Map<Text, Text>) -> List<Song> {
+  // Whatever has been stored, the five come first as they are, and every other song is fit to play.
+  claim result.size >= songs.size and every i, listed in result {
+    if i < songs.size { identical(listed, songs[i]) } else { is_fit(listed) }
+  }
+
   var written = List<Song>()
-  for id, text in texts { written.push(read(id, text) else continue) }
+  for id, text in texts {
+    invariant every found in written { is_fit(found) }
+
+    written.push(read(id, text) else continue)
+  }
 
   var all = copy songs
   var titles = Set.of(songs.map(song => unicode.name_key(song.title)))
   for song in take written.sorted_by(song => age(song)) {
+    invariant every i in songs.size..all.size { is_fit(all[i]) }
+
     if titles.add(unicode.name_key(song.title)) { all.push(song) }
   }
 

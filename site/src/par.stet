@@ -8,35 +8,78 @@ import ./window_set { WindowSet }
 pub fn fewest_throws(song: Song) -> Int? {
   // The five were arranged for one throw to each chord, as routes.tests checks.
   if songs.has(song) { return song.changes() }
-  shortest_way(song, try easy_passes(song.block.balconies))?.size
+  count_throws(try shortest_way(song, try easy_passes(song.block.balconies)))
 }
 
-// The windows that each throw passed on the way to these lights.
-data Way { lights: WindowSet, throws: List<WindowSet> }
+// The throws at one chord, as the windows that each passes, and the lights that they leave.
+pub data Leg { throws: List<WindowSet>, lights: WindowSet }
+
+// A way has a leg for each chord. The first is the opening, which takes no throws.
+spec fn is_way(way: [Leg], song: Song, passes: Set<WindowSet>) -> Bool {
+  1 <= way.size <= song.chords.size
+    and way[0].lights == song.opening
+    and way[0].throws.is_empty()
+    and every i in 1..way.size {
+      way[i].leads_from(way[i - 1].lights, voicings(song.block, song.chords[i]), passes)
+    }
+}
+
+// The last of one or two throws makes one of the goals, and an earlier one doesn't.
+spec fn Leg.leads_from(self, start: WindowSet, goals: [WindowSet], passes: Set<WindowSet>) -> Bool {
+  goals.has(@lights) and match @throws {
+    [only] => passes.has(only) and start.toggled_by(only) == @lights
+    [first, second] => passes.has(first)
+      and passes.has(second)
+      and not goals.has(start.toggled_by(first))
+      and start.toggled_by(first).toggled_by(second) == @lights
+    else => false
+  }
+}
 
 // The voicing that's nearest now may cost more later, so this keeps the shortest way to each.
-pub fn shortest_way(song: Song, passes: Set<WindowSet>) -> List<WindowSet>? {
-  var ways: List<Way> = [Way { lights: song.opening, throws: [] }]
-  for chord in song.chords[1..] {
-    goals = voicings(song.block, chord)
-    ways =
-      goals.filter_map(goal => shortest(ways.filter_map(way => way.on_to(goal, goals, passes))))
+pub fn shortest_way(song: Song, passes: Set<WindowSet>) -> List<Leg>? {
+  claim if result is some(whole) {
+    whole.size == song.chords.size and is_way(whole, song, passes)
   }
 
-  shortest(ways)?.throws
+  var ways: List<List<Leg>> = [[Leg { throws: [], lights: song.opening }]]
+  for i in 1..song.chords.size {
+    invariant every way in ways { way.size == i and is_way(way, song, passes) }
+
+    goals = voicings(song.block, song.chords[i])
+    var onward = List<List<Leg>>()
+    for goal in goals {
+      invariant every way in onward { way.size == i + 1 and is_way(way, song, passes) }
+
+      var choices = List<List<Leg>>()
+      for way in ways {
+        invariant every choice in choices { choice.size == i + 1 and is_way(choice, song, passes) }
+
+        choices.push(way + [find_leg(way[i - 1].lights, goal, goals, passes) else continue])
+      }
+
+      onward.push(choices.min_by(way => count_throws(way)) else continue)
+    }
+
+    ways = onward
+  }
+
+  ways.min_by(way => count_throws(way))
 }
 
-fn shortest(ways: [Way]) -> Way? { ways.min_by(way => way.throws.size) }
+fn count_throws(way: [Leg]) -> Int { way.sum(leg => leg.throws.size) }
 
-fn Way.on_to(self, goal: WindowSet, goals: [WindowSet], passes: Set<WindowSet>) -> Way? {
-  change = @lights.toggled_by(goal)
-  if passes.has(change) { return Way { lights: goal, throws: @throws + [change] } }
+fn find_leg(start: WindowSet, goal: WindowSet, goals: [WindowSet], passes: Set<WindowSet>) -> Leg? {
+  claim if result is some(leg) and goals.has(goal) { leg.leads_from(start, goals, passes) }
+
+  change = start.toggled_by(goal)
+  if passes.has(change) { return Leg { throws: [change], lights: goal } }
   for first in passes {
     second = change.toggled_by(first)
 
     // A first throw that makes the chord counts at once, and leaves no second to revoice it.
-    if passes.has(second) and not goals.has(@lights.toggled_by(first)) {
-      return Way { lights: goal, throws: @throws + [first, second] }
+    if passes.has(second) and not goals.has(start.toggled_by(first)) {
+      return Leg { throws: [first, second], lights: goal }
     }
   }
 

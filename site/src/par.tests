@@ -1,4 +1,5 @@
 import random
+import ./builder { build }
 import ./chart { Chart }
 import ./game { Game }
 import ./survey { Shot, survey }
@@ -28,10 +29,10 @@ fn fewest_by_trying_all(song: Song, shots: [Shot]) -> Int? {
 }
 
 // Checks that no way is shorter, and then throws this one in a real game.
-pub fn expect_shortest(song: Song, shots: [Shot]) -> Int? {
+fn expect_shortest(song: Song, shots: [Shot]) -> Int? {
   way = shortest_way(song, Set.of(shots.map(shot => shot.passed)))
-  expect way?.size == fewest_by_trying_all(song, shots)
-  throws = way else return none
+  expect way.map(legs => count_throws(legs)) == fewest_by_trying_all(song, shots)
+  throws = (way else return none).flat_map(leg => leg.throws)
   var game = Game(song)
   for passed in throws {
     shot = shots.first_where(shot => shot.passed == passed) else panic("no shot passes those")
@@ -53,6 +54,13 @@ test "the shortest way can be thrown and can't be beaten, whichever shots there 
   for count in 0..80 by 4 { _ = expect_shortest(song, rng.sample(shots, count)) }
 }
 
+test "a built song can be done in the throws that are given for it, and in no fewer" {
+  set_time_limit(120s)
+  chords = each("C G Am F", "Cmaj7 F#maj7", "F F7 F Fmaj7 B7", "Bm F#7 A E G D Em F#7")
+  song = try build("A song", Chart.read(chords))
+  expect expect_shortest(song, survey(song.block)) == try fewest_throws(song)
+}
+
 test "a throw that makes the chord can't be the first of two" {
   song = Song {
     ..songs[0],
@@ -65,5 +73,5 @@ test "a throw that makes the chord can't be the first of two" {
     Set.of([WindowSet.of([2]), WindowSet.of([6]), WindowSet.of([2, 4, 6]), WindowSet.of([4, 7, 8])])
   expect shortest_way(song, passes) is none
   _ = passes.add(WindowSet.of([2, 6]))
-  expect shortest_way(song, passes)?.size == 3
+  expect shortest_way(song, passes).map(way => count_throws(way)) == 3
 }

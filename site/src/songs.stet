@@ -103,3 +103,14 @@ pub const songs: List<Song> = [
 
 // These are kept by title, so two with one title would share all that the browser keeps.
 expect Set.of(songs.map(song => song.title)).size == songs.size
+
+pub proof fn different_songs_have_different_keys(song: Song, other: Song) {
+  claim if song.own is some(own) and other.own is some(others) and song.key() == other.key() {
+    own.id == others.id and own.edition == others.edition
+  }
+
+  // The five are kept under their titles, which are too short to be any other song's key.
+  claim if song.own is none { song.key() == song.title } else { song.key().size > 72 }
+}
+
+expect songs.all(song => song.own is none and song.title.size < 36)

@@ -40,6 +40,40 @@ pub fn WindowSet.toggled_by(self, passed: WindowSet) -> WindowSet {
   WindowSet.matching(window => @has(window) != passed.has(window))
 }
 
+pub fn WindowSet.subsets(self) -> List<WindowSet> {
+  claim every part: WindowSet {
+    if part.is_within(self, window_count) { result.has(part) }
+  }
+
+  var found: List<WindowSet> = [WindowSet.empty()]
+  for window in 0..window_count {
+    invariant every part: WindowSet {
+      if part.is_within(self, window) { found.has(part) }
+    }
+
+    if not @has(window) { continue }
+    alone = WindowSet.of([window])
+
+    // A set that has this window is one that's been found, with the window added.
+    prove every part: WindowSet {
+      if part.is_within(self, window + 1) and part.has(window) {
+        found.has(part.toggled_by(alone)) and part.toggled_by(alone).toggled_by(alone) == part
+      }
+    }
+
+    found += found.map(part => part.toggled_by(alone))
+  }
+
+  found
+}
+
+// Whether all of these windows are in `whole`, and numbered below `end`.
+pub spec fn WindowSet.is_within(self, whole: WindowSet, end: Int) -> Bool {
+  every window: WindowId {
+    if @has(window) { whole.has(window) and window < end }
+  }
+}
+
 // The notes that sound when these windows are lit: theirs, and no others.
 pub fn WindowSet.notes(self, block: Block) -> List<Note> {
   claim every window: WindowId {
