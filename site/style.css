@@ -40,6 +40,9 @@ main.dark {
   box-shadow: 0 10px 30px #0a091f55;
 }
 
+/* A player's title may be one long word. */
+.ask, dialog { overflow-wrap: anywhere }
+
 .panel p { margin: 0 }
 .panel h2 { margin: 0; font: 600 1.5rem / 1.1 var(--font-heading) }
 .panel h2 small { color: var(--faded); font: 1rem var(--font-sans); letter-spacing: 0 }

@@ -22,6 +22,7 @@ header {
 h1 { margin: 0; font-size: 1rem; font-weight: 600; line-height: 1.1 }
 
 .ask { grid-area: ask }
+.ask button { white-space: normal }
 .controls { grid-area: controls; padding-top: 0.6rem }
 .score { grid-area: score; padding-block: 0.6rem }
 .stage {

@@ -1,8 +1,8 @@
 section { transition: border-color 0.3s }
 section.failed { border-color: var(--extra) }
 
-.eyebrow { display: flex; justify-content: space-between; color: var(--faded); font-size: 0.85rem }
-.throws { display: flex; align-items: center; gap: 0.4rem }
+.eyebrow { display: flex; justify-content: space-between; gap: 0.5rem; color: var(--faded); font-size: 0.85rem }
+.throws { display: flex; flex: none; align-items: center; gap: 0.4rem }
 
 .throws i {
   width: 0.6rem;

@@ -214,3 +214,31 @@ test "after an edit that the browser refused, a reload brings back the song with
   tab.click("Carry on with Porch Light")
   expect tab.is_visible("Porch Light · chord 3 of 4")
 }
+
+// The page clips what spills over its edge, so this goes by where each part is.
+fn expect_fits(tab: BrowserTab, width: F64) {
+  for box in tab.bounding_boxes(css(":is(.ask, dialog) :is(button, h2, p, input, span, b)")) {
+    expect box.x >= 0.0 and box.x + box.width <= width
+  }
+}
+
+test "the widest title fits a small phone, wherever it's shown" {
+  set_time_limit(120s)
+  title = "W".repeat(30)
+  tab = open_with([(title[..], "C Am F")])
+  tab.resize(320, 568)
+  for chords in [2, 1] {
+    choose(tab, title)
+    follow_hints(tab, chords)
+    expect_fits(tab, 320.0)
+  }
+
+  tab.reload()
+  expect not tab.overflows_horizontally("Carry on with {title}")
+  for button in ["Songs", "Edit {title}", "Cancel", "Remove {title}"] {
+    tab.tap(button)
+    expect_fits(tab, 320.0)
+  }
+
+  expect not tab.overflows_horizontally(css("dialog.confirm"))
+}
