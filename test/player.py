@@ -6,7 +6,7 @@ import time
 from chromium import eventually, open_tab
 
 NAMES = "C C♯ D E♭ E F F♯ G G♯ A B♭ B".split()
-PITCHES = {f"{NAMES[n % 12]}{n // 12 - 1}": 440 * 2 ** ((n - 69) / 12) for n in range(50, 75)}
+PITCHES = {f"{NAMES[n % 12]}{n // 12 - 1}": 440 * 2 ** ((n - 69) / 12) for n in range(48, 77)}
 
 # A held note's amplitude wavers from 0.045 to 0.095, and its overtones stay under 0.03.
 HUMMING = 0.037
@@ -115,6 +115,15 @@ def begin(tab, song="Lamplighting"):
     tab.click("Songs")
     tab.click(f"Play {song}")
     return connect(tab)
+
+
+def fill_in_song(tab, title, chords):
+    tab.click("Songs")
+    tab.each("#write", "it.scrollIntoView()")
+    tab.click("Write a song")
+    for field, text in [("#song-title", title), ("#song-chords", chords)]:
+        eventually("the field is there", lambda: bool(tab.each(field, "it.focus()")))
+        tab.send("Input.insertText", text=text)
 
 
 def connect(tab):

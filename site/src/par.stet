@@ -51,14 +51,16 @@ pub fn shortest_way(song: Song, passes: Set<WindowSet>) -> List<Leg>? {
     for goal in goals {
       invariant every way in onward { way.size == i + 1 and is_way(way, song, passes) }
 
-      var choices = List<List<Leg>>()
+      var best: List<Leg>? = none
       for way in ways {
-        invariant every choice in choices { choice.size == i + 1 and is_way(choice, song, passes) }
+        invariant if best is some(choice) { choice.size == i + 1 and is_way(choice, song, passes) }
 
-        choices.push(way + [find_leg(way[i - 1].lights, goal, goals, passes) else continue])
+        // Looking for a pair of throws is slow, so that's only done if it would beat the best.
+        most = if best is some(rival) { count_throws(rival) - count_throws(way) - 1 } else { 2 }
+        best = way + [find_leg(way[i - 1].lights, goal, goals, passes, most) else continue]
       }
 
-      onward.push(choices.min_by(way => count_throws(way)) else continue)
+      onward.push(best else continue)
     }
 
     ways = onward
@@ -69,11 +71,19 @@ pub fn shortest_way(song: Song, passes: Set<WindowSet>) -> List<Leg>? {
 
 fn count_throws(way: [Leg]) -> Int { way.sum(leg => leg.throws.size) }
 
-fn find_leg(start: WindowSet, goal: WindowSet, goals: [WindowSet], passes: Set<WindowSet>) -> Leg? {
+fn find_leg(
+  start: WindowSet,
+  goal: WindowSet,
+  goals: [WindowSet],
+  passes: Set<WindowSet>,
+  most_throws: Int,
+) -> Leg? {
   claim if result is some(leg) and goals.has(goal) { leg.leads_from(start, goals, passes) }
 
+  if most_throws < 1 { return none }
   change = start.toggled_by(goal)
   if passes.has(change) { return Leg { throws: [change], lights: goal } }
+  if most_throws < 2 { return none }
   for first in passes {
     second = change.toggled_by(first)
 

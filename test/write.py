@@ -1,0 +1,31 @@
+#!/usr/bin/env python3
+"""Writes songs in the built page, where the workers, the clock and the loudspeaker are real."""
+import sys
+import time
+
+sys.dont_write_bytecode = True
+from chromium import eventually
+from player import connect, fill_in_song, run
+
+
+def a_song_is_heard_as_soon_as_it_is_written(tab):
+    tab.visit()
+    fill_in_song(tab, "Porch Light", "C G | Am, Am F")
+    tab.click("Save")
+    eventually("the song begins", lambda: tab.each(".ask .place"), ["Porch Light · chord 2 of 4"])
+    connect(tab).expect_notes("C3 G4 E5")
+
+
+def the_hardest_songs_are_built_in_a_few_seconds(tab):
+    # Few blocks are fit for the first, and the second has very many voicings.
+    for chords in ["C7 C#7 D7 D#7 E7 F7 F#7 G7 G#7 A7 A#7 B7", "C7 Cmaj7 " * 6]:
+        tab.visit()
+        fill_in_song(tab, "Stairs", chords)
+        start = time.monotonic()
+        tab.click("Save")
+        eventually("the song begins", lambda: tab.each(".ask .place"), ["Stairs · chord 2 of 12"])
+        seconds = time.monotonic() - start
+        assert seconds < 5, f"{chords} took {seconds:.1f} s"
+
+
+run(a_song_is_heard_as_soon_as_it_is_written, the_hardest_songs_are_built_in_a_few_seconds)
