@@ -5,6 +5,7 @@ import ./aim { Aim }
 import ./audio/ear { expect_sings }
 import ./flight { Flight, touches }
 import ./known_throws { play_easiest_routes }
+import ./manuscript { text_of, written }
 import ./notes { full_name, name_of }
 import ./player { is_humming, lit, take_aim, throw }
 import ./serenade { arrange }
@@ -91,8 +92,10 @@ const wild_throws = [
 
 test "each song can be missed, tried again, left, finished, saved and heard again" {
   set_time_limit(240s)
-  song = each(songs)
+  own = written("Side Street", "Ab Fm7 Dbmaj7 E7 Ebsus4", 1)
+  song = each(songs + [own])
   tab = open_tab("/")
+  tab.store(:local, "songs/own/{own.id()}", text_of(own))
   tab.set_frame_rate(10)
   tab.click("Songs")
   tab.click("Play {song.title}")
