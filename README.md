@@ -97,7 +97,7 @@ begins it. Your songs follow the five, oldest first, and have all that the five 
 
 No claim covers the views, and those on the page's state only say what may be stored. So that the page
 uses each proved rule, and with the right song's block, is only tested. every_song.tests does that for
-all five songs, beside a plain model.
+all five songs and one of a player's, beside a plain model.
 
 **The notes sounding are exactly the windows lit.** This holds in the evening song too, whose tune
 is made by lighting windows. Only muting, or hiding the tab, silences a lit window. If the browser
@@ -163,7 +163,7 @@ order, and took one throw or two.
 **Leaving, listening or starting over never loses a best score or a finished evening song.**
 - Proved: choosing a song and listening store nothing, and starting over asks to change just that
   song's place. Keeping a chord asks to change no other song's place or evening song, and its own
-  evening song only at a finish. No place shares a key with an evening song or with another title's.
+  evening song only at a finish. No place shares a key with an evening song or with another song's.
 - Only tested: that each button calls the right one of those, that a change goes to the key that it
   names, and that a finish is stored and a best score only ever improves.
 
@@ -174,6 +174,31 @@ order, and took one throw or two.
   different ones.
 - Only tested: that the survey finds enough shots, and the ring and the advice.
 
+**In any song that the page accepts, hints lead to each chord within two throws,** however the one
+before was voiced.
+- Proved: a song that's built, or read from any stored text, has 2 to 12 chords and twelve different
+  notes from C3 to E5. From every lighting that makes one of its chords, one or two of the throws that
+  layouts.stet lists for its balconies make the next. Typed chords are never read with a repeat.
+- Only tested: that those lists are exactly what the hints' survey finds, which is checked for every
+  layout. Also that a block is found at all and is the same each time, its balconies and its opening,
+  and which chords and titles are accepted. No chords are known that have no block, so the page's
+  message for that has never been seen.
+
+**"It can be done in N" is always true.**
+- Proved: the way that's found through a player's song starts at its opening, and reaches each chord in
+  turn by one or two of the throws that it was given. The first of two never makes the chord.
+- Only tested: that N is that way's count, that it can be thrown in a real game, that no way is shorter,
+  and when the page says it. For the five, N is one throw to a chord, which a test finds.
+
+**Writing, editing or removing a song never changes another,** and no song shows a place, a score or
+an evening song that was earned on other chords.
+- Proved: whatever is stored, the five are listed first and unchanged. Two songs of the player's are
+  never kept under one key, unless their random ids are the same. An edit keeps a song's id and
+  position, and its key too if the chords are the same. Dropping a song's place and evening song asks
+  to change no other's. The page only calls for a removal after a yes.
+- Only tested: that new chords get a new key, that the right song and best score are dropped, that an
+  edit asks first, two tabs, and a browser that refuses the song.
+
 **Higher floors sing higher.** A block's type requires it, so a song that broke it wouldn't build.
 It's proved that a window whose place in the picture is higher has a higher note.
 
@@ -182,19 +207,24 @@ plays on, in a browser that refuses sound. Nobody has yet judged the sound by ea
 
 ## The code
 
-It's all in site/src, apart from the scripts in test/ that listen to the built page.
+It's all in site/src, apart from the scripts in test/ that play the built page.
 
 | Part | Files |
 |-|-|
 | The rules, with no vars or views | notes, chords, geometry, block, window_set, aim, flight, game, songs, keepsake |
-| Finding a way to a chord | survey, routes |
+| Finding a way to a chord, or through a song | survey, routes, reach, par |
+| A player's own song | chart, layouts, builder, manuscript |
 | The music | serenade, audio/choir, audio/cue, audio/recording |
-| The state | play, aiming, keys, hints, concert, frames, records, kept, shelf, audio/speaker |
+| The state | play, aiming, keys, hints, concert, frames, records, kept, library, shelf, audio/speaker |
 | The views | app, scene/, and the rest |
 
-The browser keeps each song by its title, so renaming one loses what players have of it. To add a
+The browser keeps each of the five by its title, so renaming one loses what players have of it, and a
+new title hides any song of a player's that has it too. To add a
 song, add it to songs.stet. The tests in routes.tests say whether it can be won, and if it can't,
 move its balconies or reorder the notes along a floor.
+
+A change to builder.stet or layouts.stet may give the same chords another block, and taking a layout
+away hides the songs that were built on it.
 
 The page uses Stet's look, icons, dialogs, toasts, tooltips and shortcuts. It leaves extra/gestures,
 which pans and zooms, since aiming needs only one pointer's position. It leaves the shortcuts' own
