@@ -28,4 +28,19 @@ def the_hardest_songs_are_built_in_a_few_seconds(tab):
         assert seconds < 5, f"{chords} took {seconds:.1f} s"
 
 
-run(a_song_is_heard_as_soon_as_it_is_written, the_hardest_songs_are_built_in_a_few_seconds)
+def cancelling_while_the_block_is_built_saves_nothing(tab):
+    tab.visit()
+    fill_in_song(tab, "Porch Light", "C G Am F")
+
+    # These are in one script, so the worker can't answer between them.
+    tab.each("form", "{ it.requestSubmit(); it.querySelector('[type=button]').click() }")
+    eventually("the form closes", lambda: tab.each("form"), [])
+    time.sleep(2)
+    assert tab.run("localStorage.length") == 0 and len(tab.each("dialog li")) == 5
+
+
+run(
+    a_song_is_heard_as_soon_as_it_is_written,
+    the_hardest_songs_are_built_in_a_few_seconds,
+    cancelling_while_the_block_is_built_saves_nothing,
+)
