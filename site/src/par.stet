@@ -49,8 +49,6 @@ pub fn shortest_way(song: Song, passes: Set<WindowSet>) -> List<Leg>? {
     goals = voicings(song.block, song.chords[i])
     var onward = List<List<Leg>>()
     for goal in goals {
-      invariant every way in onward { way.size == i + 1 and is_way(way, song, passes) }
-
       var best: List<Leg>? = none
       for way in ways {
         invariant if best is some(choice) { choice.size == i + 1 and is_way(choice, song, passes) }

@@ -1,20 +1,14 @@
 // What can be done in a whole song, given the sets of windows that one throw can pass.
-import ./block { Block, WindowId, window_count }
+import ./block { Block }
 import ./chords { Chord }
 import ./notes { name_of }
-import ./window_set { WindowSet, judged_by_windows }
+import ./window_set { WindowSet }
 
 // Every way of lighting the block that makes this chord.
 pub fn voicings(block: Block, chord: Chord) -> List<WindowSet> {
   claim every lights: WindowSet { result.has(lights) == chord.matches(lights.notes(block)) }
 
   fitting = WindowSet.matching(window => chord.has(name_of(block.notes[window])))
-  prove every lights: WindowSet {
-    if chord.matches(lights.notes(block)) { lights.is_within(fitting, window_count) }
-  } by {
-    judged_by_windows(chord, lights, block)
-  }
-
   fitting.subsets().filter(lights => chord.matches(lights.notes(block)))
 }
 

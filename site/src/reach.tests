@@ -1,3 +1,4 @@
+import ./block { window_count }
 import ./layouts { layouts }
 import ./routes { Puzzle }
 import ./songs { songs }
