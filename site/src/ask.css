@@ -2,6 +2,19 @@ section { transition: border-color 0.3s }
 section.failed { border-color: var(--extra) }
 
 .eyebrow { display: flex; justify-content: space-between; gap: 0.5rem; color: var(--faded); font-size: 0.85rem }
+
+/* A long title is cut short, since more lines would push a phone's Throw button off the screen. */
+.eyebrow, .place { min-width: 0 }
+.place { flex: 1; white-space: nowrap }
+
+.place bdi {
+  display: inline-block;
+  max-width: max(6.5em, 100% - 7.5em);
+  overflow: hidden;
+  text-overflow: ellipsis;
+  vertical-align: bottom;
+}
+
 .throws { display: flex; flex: none; align-items: center; gap: 0.4rem }
 
 .throws i {

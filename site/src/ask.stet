@@ -15,7 +15,8 @@ pub view Ask(chord: Chord) {
   >
     <div class="eyebrow">
       <span class="place">
-        "{play.song.title} · chord {play.game.reached.size + 1} of {play.song.chords.size}"
+        <bdi>{play.song.title}</bdi>
+        " · chord {play.game.reached.size + 1} of {play.song.chords.size}"
       </span>
       <span class="throws">
         for i in 0..max_throws { <i class.spent={i >= @throws_left}></i> }

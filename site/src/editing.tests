@@ -215,9 +215,12 @@ test "after an edit that the browser refused, a reload brings back the song with
   expect tab.is_visible("Porch Light · chord 3 of 4")
 }
 
-// The page clips what spills over its edge, so this goes by where each part is.
+// The page clips what spills over its edge, so this goes by where each part is. The goal has no
+// title, and is left out since it slides in from the side.
 fn expect_fits(tab: BrowserTab, width: F64) {
-  for box in tab.bounding_boxes(css(":is(.ask, dialog) :is(button, h2, p, input, span, b)")) {
+  for box in tab.bounding_boxes(
+    css(":is(.ask, dialog) :is(button, h2, p, input, span, b):not(.goal *)")
+  ) {
     expect box.x >= 0.0 and box.x + box.width <= width
   }
 }
@@ -233,6 +236,7 @@ test "the widest title fits a small phone, wherever it's shown" {
     expect_fits(tab, 320.0)
   }
 
+  expect tab.bounding_box(css(".eyebrow")).height < 25.0
   tab.reload()
   expect not tab.overflows_horizontally("Carry on with {title}")
   for button in ["Songs", "Edit {title}", "Cancel", "Remove {title}"] {
