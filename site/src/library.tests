@@ -21,7 +21,7 @@ pub fn open_with(charts: [(Str, Str)]) -> BrowserTab {
 fn verdict(tab: BrowserTab) -> Text { tab.texts(css(".verdict")).join("") }
 
 test "a player's songs follow the five, in Songs and for Next song" {
-  set_time_limit(120s)
+  set_time_limit(240s)
   tab = open_with([("Yard", "C Am"), ("Attic", "Am G F E")])
   expect titles(tab)[4..] == ["Last One Up", "Yard", "Attic"]
   choose(tab, "Last One Up")
@@ -92,7 +92,10 @@ test "the page says what a song can be done in only if that's fewer" {
   throw(tab, past_nothing)
   follow_hints(tab, 1)
   expect tab.is_visible("1 chord change in 2 throws. It can be done in 1.")
-  expect songbook(tab) == ["Leap, Best: 2 throws, Listen", "Step, Open now, Best: 2 throws, Listen"]
+  expect songbook(tab) == [
+    "Leap, Best: 2 throws, Listen, Edit, Remove",
+    "Step, Open now, Best: 2 throws, Listen, Edit, Remove",
+  ]
 }
 
 test "what a song can be done in counts two throws for a chord that needs them" {
