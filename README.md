@@ -21,7 +21,8 @@ on another chalk mark for a new angle. The dotted line shows the whole flight, a
 would make the chord. Windows marked − have an extra note, and those marked + have a missing one.
 
 With a keyboard, the arrows aim (finely with Shift), 1 to 4 choose a mark, and Space or Enter
-throws, unless a button has the focus. H gives a hint, R tries again, and M mutes.
+throws, unless a button has the focus. C plays the chord that's asked for, H gives a hint, R tries
+again, and M mutes.
 
 - A chord is judged when the ball comes down, so one that's only brushed in mid-flight doesn't count.
 - After two misses, the only way on is to try again from the last chord.
@@ -37,6 +38,21 @@ throws, unless a button has the focus. H gives a hint, R tries again, and M mute
   browser.
 - "It can be done in N" gives the fewest throws for the whole song, of those easy enough for a hint.
   It's left out unless that beats your count, and "Your best is N" takes its place if that does.
+
+## Hearing the chord
+
+"Hear it" plays the chord that's asked for, for two seconds, in place of the hum. It's free, works
+with both throws spent, and doesn't unmute the page. Pressing it again starts the two seconds again.
+
+- The humming notes that belong to the chord stay, and the extra ones drop out. Each missing name adds
+  the block's note of that name that's nearest in pitch to any that was humming, extra ones included.
+  A tie goes to the lower, and out of silence it's the lowest.
+- The notes sounding are still exactly the windows lit, so the chord's windows light up while it
+  plays, as in the evening song. All else goes by the windows as the player left them: the − and +
+  marks, the tiles, the sentence, the forecast, hints and throws.
+- Trying again or opening a song ends it at once. So does a throw, so that the ball is seen and heard
+  to toggle the player's own windows. If it's pressed with the ball in the air, it ends when the ball
+  next toggles a window, or reaches the chord.
 
 ## Leaving, and coming back
 
