@@ -52,7 +52,7 @@ with both throws spent, and doesn't unmute the page. Pressing it again starts th
   marks, the tiles, the sentence, the forecast, hints and throws.
 - Trying again or opening a song ends it at once. So does a throw, so that the ball is seen and heard
   to toggle the player's own windows. If it's pressed with the ball in the air, it ends when the ball
-  next toggles a window, or reaches the chord.
+  next toggles a window.
 
 ## Leaving, and coming back
 

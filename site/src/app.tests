@@ -1,6 +1,7 @@
-import test_tabs { css, open_tab }
+import test_tabs { BrowserTab, css, open_tab, wait }
 import ./known_throws { past_d }
-import ./player { begin, lit, scene, throw }
+import ./library { open_with }
+import ./player { begin, follow_hints, lit, scene, throw }
 
 with test_tabs
 
@@ -35,6 +36,34 @@ test "the chord, the block and the Throw button fit on the screen together" {
   for target in [css(".goal"), scene(), "Throw"] {
     box = tab.bounding_box(target)
     expect box.y >= -1.0 and box.y + box.height <= F64(height) + 1.0
+  }
+}
+
+fn expect_room_to_hear_and_throw(tab: BrowserTab, width: Int, height: Int) {
+  tab.resize(width, height)
+  wait(1s)
+  for target in ["Hear it", "Throw"] {
+    box = tab.bounding_box(target)
+    expect box.x >= 0.0 and box.x + box.width <= F64(width)
+    expect box.y >= 0.0 and box.y + box.height <= F64(height)
+  }
+
+  (name, button) = (tab.bounding_box(css(".goal h2")), tab.bounding_box("Hear it"))
+  expect button.x >= name.x + name.width
+    and name.y < button.y + button.height / 2.0
+    and button.y + button.height / 2.0 < name.y + name.height
+}
+
+test "Hear it is beside even the longest chord's name, and leaves Throw on a phone's screen" {
+  set_time_limit(120s)
+  tab = open_with([("Sharps", "G#sus4 D#m7")])
+  player.choose(tab, "Night Bus")
+  follow_hints(tab, 2)
+  expect tab.texts(css(".goal h2")) == ["From Dm7 to B♭ major seventh"]
+  expect_room_to_hear_and_throw(tab, 390, 800)
+  player.choose(tab, "Sharps")
+  for (width, height) in [(390, 800), (360, 640), (390, 664), (844, 390), (1366, 768)] {
+    expect_room_to_hear_and_throw(tab, width, height)
   }
 }
 

@@ -27,10 +27,13 @@ section.failed { border-color: var(--extra) }
 
 .throws .spent { background: #ffffff26; box-shadow: none }
 
-.goal { display: grid; gap: 0.5rem }
+.goal { display: grid; grid-template-columns: minmax(0, 1fr) auto; align-items: end; gap: 0.5rem }
+.goal button { gap: 0.3rem; padding-inline: 0.6rem; white-space: nowrap }
 
+/* This has a line of its own, so that the longest name fits beside the button on a phone. */
+.goal h2 small { display: block; line-height: 1 }
 
-.chips { display: flex; gap: 0.3rem; margin: 0; padding: 0; list-style: none }
+.chips { display: flex; grid-column: 1 / -1; gap: 0.3rem; margin: 0; padding: 0; list-style: none }
 
 /* Each note is drawn as a small window, with the same badge that the block's windows have. */
 .chips li {
@@ -74,7 +77,7 @@ section.failed { border-color: var(--extra) }
 .flying .verdict { opacity: 0.35; transition: opacity 0.3s }
 
 @media (prefers-reduced-motion: no-preference) {
-  .goal { animation: arrive 0.6s ease-out }
+  .goal h2, .chips { animation: arrive 0.6s ease-out }
 }
 
 @keyframes arrive {
@@ -82,7 +85,7 @@ section.failed { border-color: var(--extra) }
 }
 
 @media (orientation: landscape) and (min-height: 760px) {
-  .goal { gap: 0.9rem }
+  .goal { row-gap: 0.9rem }
   .chips li { flex-basis: 2.8rem; height: 3.1rem; font-size: 1.2rem }
   .verdict { font-size: 1rem }
 }

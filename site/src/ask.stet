@@ -1,11 +1,13 @@
 // The chord that's asked for, and how the lit windows differ from it.
+import icons { Icon }
 import ./chords { Chord, Difference }
 import ./game { max_throws }
+import ./keys
 import ./notes { NoteName, in_words }
 import ./play
 
 pub view Ask(chord: Chord) {
-  live difference = chord.difference(play.sounding)
+  live difference = chord.difference(play.game_lights.notes(play.block))
   live throws_left = play.game.throws_left()
 
   <section
@@ -23,12 +25,14 @@ pub view Ask(chord: Chord) {
         "{@throws_left.with_noun("throw", "throws")} left"
       </span>
     </div>
-    <div class="goal" key={play.game.reached.size}>
-      <h2>
+    // The name and the tiles slide in for each chord. The button stays, and so keeps the focus.
+    <div class="goal">
+      <h2 key={play.game.reached.size}>
         <small>"From {play.game.last_chord().symbol(play.spelling)} to "</small>
         {chord.title(play.spelling)}
       </h2>
-      <ul class="chips" aria-label="Notes">
+      <button on.click={hear(event)}><Icon name={icons.ear}/>"Hear it"</button>
+      <ul class="chips" aria-label="Notes" key={play.game.reached.size}>
         for name in chord.names() {
           state: HtmlName = if @difference.missing.has(name) { "missing" } else { "held" }
           <li class={state} aria-label="{name.label(play.spelling)}, {state}">
@@ -49,6 +53,13 @@ pub view Ask(chord: Chord) {
       throws={play.game.throws}
     />
   </section>
+}
+
+// A click hands the focus back, so that Space then throws. A key leaves it on the button, or
+// pressing that key again would spend a throw.
+fn hear(event: PointerEvent) {
+  play.hear()
+  if event.click_count > 0 { keys.focus_scene() }
 }
 
 view Verdict(chord: Chord, difference: Difference, throws: Int) {

@@ -21,12 +21,17 @@ pub view Help(on.close) {
         "each missing note."
       </li>
       <li><b>"You have two throws for each chord."</b>" One is enough for a star."</li>
+      <li>
+        <b>"To hear the chord that's asked for,"</b>
+        " press Hear it, or the C key. It's free, as often as you like."
+      </li>
     </ul>
     <dl>
       <div><dt>"Aim"</dt><dd><kbd>"Arrows"</kbd></dd></div>
       <div><dt>"Aim finely"</dt><dd><kbd>"Shift"</kbd><kbd>"Arrows"</kbd></dd></div>
       <div><dt>"Stand"</dt><dd><KeyCaps keys="1"/>"to"<KeyCaps keys="4"/></dd></div>
       <div><dt>"Throw"</dt><dd><KeyCaps keys="space"/></dd></div>
+      <div><dt>"Hear it"</dt><dd><KeyCaps keys="c"/></dd></div>
       <div><dt>"Hint"</dt><dd><KeyCaps keys="h"/></dd></div>
       <div><dt>"Try again"</dt><dd><KeyCaps keys="r"/></dd></div>
       <div><dt>"Mute"</dt><dd><KeyCaps keys="m"/></dd></div>

@@ -10,13 +10,14 @@ import ./play
 const coarse_step = 10.0
 const fine_step = 2.0
 
-type Move = nudge(Point) | stand(Spot) | hint | try_again | mute
+type Move = nudge(Point) | stand(Spot) | hear | hint | try_again | mute
 
 const commands: List<Command<Move>> = arrows(coarse_step, "") + arrows(fine_step, "shift+") + [
   Command { id: :stand(:far_left), label: "Stand on mark 1", keys: "1" },
   Command { id: :stand(:left), label: "Stand on mark 2", keys: "2" },
   Command { id: :stand(:right), label: "Stand on mark 3", keys: "3" },
   Command { id: :stand(:far_right), label: "Stand on mark 4", keys: "4" },
+  Command { id: :hear, label: "Hear it", keys: "c" },
   Command { id: :hint, label: "Hint", keys: "h" },
   Command { id: :try_again, label: "Try again", keys: "r" },
   Command { id: :mute, label: "Mute", keys: "m" },
@@ -42,6 +43,7 @@ pub fn press(event: KeyEvent) {
     :nudge(offset) => aiming.nudge(offset)
     _ if event.repeat => return
     :stand(spot) => aiming.stand_at(spot)
+    :hear => play.hear()
     :hint => hints.toggle()
     :try_again => play.try_again()
     :mute => speaker.toggle_mute()

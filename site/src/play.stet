@@ -9,6 +9,7 @@ import ./library
 import ./records
 import ./serenade
 import ./songs { Song, songs }
+import ./voice_leading { lead_to }
 import ./window_set { WindowSet }
 
 // A browser allows no sound until the first click, so the windows wait in the dark until then.
@@ -29,16 +30,22 @@ pub var bounces = 0
 // The words that greet a chord, for a moment after it's reached.
 pub var cheering: Text? = none
 
+// The windows that sing the chord that's asked for, while the player is hearing it.
+var heard: WindowSet? = none
+
 // Another tab may have renamed or respelled the song since it was opened.
 pub live song: Song = library.same_edition(@opened) else @opened
 
 pub live block = @opened.block
 pub live spelling = @song.spelling
 
+// The windows as the player's throws have left them, which is what the next throw starts from.
+pub live game_lights = @game.lights()
+
 // The picture and the sound both follow this, and nothing else says what's lit.
 pub live lights = match @phase {
   :waiting => WindowSet.empty()
-  :playing => @game.lights()
+  :playing => @heard else @game_lights
   :listening => concert.beat?.lights else WindowSet.empty()
 }
 
@@ -72,6 +79,7 @@ fn song_to_pick_up() -> Song {
 fn open(take game: Game) {
   cheer.stop()
   concert.stop()
+  stop_hearing()
   @cheering = none
   @opened = game.song
   @game = game
@@ -102,11 +110,30 @@ pub fn listen(song: Song) {
 
 pub fn throw(aim: Aim) {
   if not @can_throw { return }
+  stop_hearing()
   @game.throw(aim)
   @has_thrown = true
 }
 
-pub fn try_again() { @game.try_again() }
+pub fn try_again() {
+  stop_hearing()
+  @game.try_again()
+}
+
+// Lights the chord that's asked for in place of the game's windows, and leaves the game as it is.
+pub action hear() {
+  restart if running
+
+  chord = @game.wanted() else return
+  @heard = lead_to(chord, @game_lights, @block)
+  await sleep(2s)
+  @heard = none
+}
+
+fn stop_hearing() {
+  hear.stop()
+  @heard = none
+}
 
 task fly {
   run while @game.ball is not none
@@ -115,8 +142,12 @@ task fly {
   while not @game.is_ball_down() {
     steps = await frames.next_ticks(step_seconds)
     bounces_before = @game.bounces()
+    lights_before = @game.lights()
     @game.fly(steps)
     @bounces += @game.bounces() - bounces_before
+
+    // A window that the ball toggles is always seen and heard.
+    if @game.lights() != lights_before { stop_hearing() }
   }
 
   is_first_throw = @game.throws == 0

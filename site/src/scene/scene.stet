@@ -48,7 +48,7 @@ pub view Scene() {
       <AimLine aim={aiming.aim} flight={aiming.preview} would_match={forecast.would_match}/>
     }
     if play.has_begun and play.game.wanted() is some(chord) {
-      <Badges block={play.block} lights={play.lights} chord={chord} spelling={play.spelling}/>
+      <Badges block={play.block} lights={play.game_lights} chord={chord} spelling={play.spelling}/>
     }
     if hints.aim is some(hint) {
       <HintRing peak={hint.peak()} radius={aiming.ring_radius}/>
