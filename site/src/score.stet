@@ -8,9 +8,10 @@ import ./play
 
 const width = 340.0
 const row_height = 15.0
-const top = 22.0
-const bottom = top + row_height * F64(window_count)
-const line_height = bottom + 24.0
+
+// The chords' names and stars go above the notes, since a laptop's screen may end before those do.
+const top = 40.0
+const line_height = top + row_height * F64(window_count) + 6.0
 const line_gap = 6.0
 
 // A window that stayed lit for `length` chords, starting with the one at `from`.
@@ -75,9 +76,9 @@ view Line(from: Int, to: Int) {
       transform="translate({F64(i - from) * @column} 0)"
     >
       <rect x="1" width={@column - 2.0} height={line_height} rx="6"/>
-      <text class="symbol" x={@column / 2.0} y={bottom + 17.0}>{@symbols[i]}</text>
+      <text class="symbol" x={@column / 2.0} y="16">{@symbols[i]}</text>
       if play.game.reached.get(i)?.throws == 1 {
-        <text class="star" x={@column / 2.0} y="15">
+        <text class="star" x={@column / 2.0} y="33">
           <title>"Reached in one throw"</title>"★"
         </text>
       }

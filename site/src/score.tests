@@ -3,7 +3,7 @@ import ./keepsake
 import ./known_throws { finish_by_easiest_routes }
 import ./library { open_with }
 import ./manuscript { written }
-import ./player { begin, finish_first_song }
+import ./player { ask_for_a_hint, begin, choose, finish_first_song, follow_hints }
 
 with test_tabs
 
@@ -26,15 +26,45 @@ test "the score joins up held notes, stars single throws, and follows the song" 
   tab = begin()
   finish_first_song(tab)
   expect tab.count(css(".note")) == 7
-  expect is_drawn(tab, "G3", 4, 172.0, 60) and is_drawn(tab, "G3", 208, 172.0, 128)
-  expect is_drawn(tab, "A3", 72, 157.0, 128) and is_drawn(tab, "F4", 140, 82.0, 128)
-  expect is_drawn(tab, "E4", 4, 97.0, 128) and is_drawn(tab, "E4", 276, 97.0, 60)
-  expect is_drawn(tab, "C5", 4, 22.0, 332)
+  expect is_drawn(tab, "G3", 4, 190.0, 60) and is_drawn(tab, "G3", 208, 190.0, 128)
+  expect is_drawn(tab, "A3", 72, 175.0, 128) and is_drawn(tab, "F4", 140, 100.0, 128)
+  expect is_drawn(tab, "E4", 4, 115.0, 128) and is_drawn(tab, "E4", 276, 115.0, 60)
+  expect is_drawn(tab, "C5", 4, 40.0, 332)
   expect tab.texts(css(".bar:has(.star) .symbol")) == ["F", "Csus4", "C"]
 
   tab.click("Listen")
   wait(4500ms)
   expect tab.texts(css(".current .symbol")) == ["F"]
+}
+
+// The names were 15 pixels high when they were below the notes.
+fn names_in_view(tab: BrowserTab, height: Int) -> List<Text> {
+  tab.resize(1366, height)
+  expect tab.bounding_box(css("h1")).y >= 0.0
+  var names = List<Text>()
+  for i, box in tab.bounding_boxes(css(".symbol")) {
+    expect box.height >= 15.0
+    if box.y + box.height <= F64(height) { names.push(tab.texts(css(".symbol"))[i]) }
+  }
+
+  names
+}
+
+test "on a laptop, the first line's names are in view, even under the browser's own bars" {
+  set_time_limit(120s)
+  tab = begin()
+  choose(tab, "Last One Up")
+  for height in [768, 640] {
+    expect names_in_view(tab, height) == ["D", "F♯m", "Bm", "G", "Gm"]
+  }
+
+  // A long name and a hint make the panels above the roll taller.
+  choose(tab, "Night Bus")
+  follow_hints(tab, 2)
+  ask_for_a_hint(tab)
+  for height in [768, 640] {
+    expect names_in_view(tab, height) == ["F", "Am7", "Dm7", "B♭maj7"]
+  }
 }
 
 test "on a phone, every label of a long song can be read, and none is over another" {
