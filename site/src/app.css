@@ -31,7 +31,7 @@ h1 { margin: 0; font-size: 1rem; font-weight: 600; line-height: 1.1 }
   margin-inline: auto;
 
   /* This leaves room for the chord above and the Throw button below. */
-  width: min(100%, max(17rem, (100dvh - 20.5rem) * 800 / 860));
+  width: min(100%, max(17rem, (100dvh - 20.75rem) * 800 / 860));
 }
 
 @media (orientation: landscape) and (min-width: 640px) {

@@ -1,4 +1,4 @@
-import test_tabs { BrowserTab, css, open_tab, wait }
+import test_tabs { BrowserTab, css, open_blank_tab, open_tab, wait }
 import ./known_throws { past_d }
 import ./library { open_with }
 import ./player { begin, follow_hints, lit, scene, throw }
@@ -63,6 +63,16 @@ test "Hear it is beside even the longest chord's name, and leaves Throw on a pho
   expect_room_to_hear_and_throw(tab, 390, 800)
   player.choose(tab, "Sharps")
   for (width, height) in [(390, 800), (360, 640), (390, 664), (844, 390), (1366, 768)] {
+    expect_room_to_hear_and_throw(tab, width, height)
+  }
+}
+
+test "a touch screen's larger buttons leave Throw on the screen too" {
+  tab = open_blank_tab()
+  tab.add_touch_screen()
+  tab.visit("/")
+  player.choose(tab, "Night Bus")
+  for (width, height) in [(390, 800), (360, 640)] {
     expect_room_to_hear_and_throw(tab, width, height)
   }
 }
