@@ -111,14 +111,14 @@ begins it. Your songs follow the five, oldest first, and have all that the five 
 
 ## The rules that it keeps
 
-No claim covers the views, and those on the page's state only say what may be stored. So that the page
-uses each proved rule, and with the right song's block, is only tested. every_song.tests does that for
-all five songs and one of a player's, beside a plain model.
+No claim covers the views, and those on the page's state only say what may be stored or called. So
+that the page uses each proved rule, and with the right song's block, is only tested. every_song.tests
+does that for all five songs and one of a player's, beside a plain model.
 
-**The notes sounding are exactly the windows lit.** This holds in the evening song too, whose tune
-is made by lighting windows. Only muting, or hiding the tab, silences a lit window. If the browser
-stops the sound, the next press starts it again. A note takes a moment to fade, and each bounce is a
-thud that has no pitch. No old fade or thud is heard when you unmute or come back to the tab.
+**The notes sounding are exactly the windows lit.** This holds for "Hear it" and the evening song too,
+which are played by lighting windows. Only muting, or hiding the tab, silences a lit window. If the
+browser stops the sound, the next press starts it again. A note takes a moment to fade, and each bounce
+is a thud that has no pitch. No old fade or thud is heard when you unmute or come back to the tab.
 - Proved: the notes worked out from the lit windows are theirs and no others. The synthesizer holds
   just the notes that it's given, and reports just those. Chiming, thudding and making samples don't
   change them. It's told to thud exactly when its cue has a new bounce, and to strike a note exactly
@@ -183,6 +183,13 @@ order, and took one throw or two.
 - Only tested: that each button calls the right one of those, that a change goes to the key that it
   names, and that a finish is stored and a best score only ever improves.
 
+**"Hear it" plays the chord that's asked for, and changes nothing in the game or in what's kept.**
+- Proved: the windows worked out for it make the chord, if any of the block's windows could. The lit
+  ones that belong stay, and the rest drop out. Each missing name adds just one, the nearest, with a tie
+  or silence going to the lower. Pressing it stores nothing, and never throws, lands or takes back a ball.
+- Only tested: that it's given the right chord and windows, the two seconds and what ends them, muting,
+  and that throws, the forecast, hints and the evening song are the same with it as without.
+
 **A hint leads to the chord.**
 - Proved: the survey's shots pass the windows that they say. A route is made of the shots that it was
   given, fits the throws that are left, and makes the chord. A shot lands in a game as its route
@@ -230,7 +237,7 @@ It's all in site/src, apart from the scripts in test/ that play the built page.
 | The rules, with no vars or views | notes, chords, geometry, block, window_set, aim, flight, game, songs, keepsake |
 | Finding a way to a chord, or through a song | survey, routes, reach, par |
 | A player's own song | chart, layouts, builder, manuscript |
-| The music | serenade, audio/choir, audio/cue, audio/recording |
+| The music | voice_leading, serenade, audio/choir, audio/cue, audio/recording |
 | The state | play, aiming, keys, hints, concert, frames, records, kept, library, shelf, audio/speaker |
 | The views | app, scene/, and the rest |
 

@@ -124,6 +124,9 @@ pub fn try_again() {
 pub action hear() {
   restart if running
 
+  claim never uses Storage.set
+  claim Game.throw never called and Game.land never called and Game.try_again never called
+
   chord = @game.wanted() else return
   @heard = lead_to(chord, @game_lights, @block)
   await sleep(2s)
