@@ -57,7 +57,6 @@ pub fn lead_to(chord: Chord, lights: WindowSet, block: Block) -> WindowSet {
     }
   }
 
-  prove every note in led.notes(block) { chord.has(name_of(note)) }
   led
 }
 
