@@ -18,6 +18,20 @@ def the_loudspeaker_plays_the_lit_windows(tab):
     player.expect_notes("A3 E4 C5")
 
 
+def the_chord_that_is_asked_for_is_heard_in_place_of_the_hum(tab):
+    player = begin(tab)
+    for press in [lambda: tab.click("Hear it"), lambda: tab.press("c")]:
+        player.expect_notes("G3 E4 C5")
+
+        # Its two seconds go by the real clock, so a slow machine may need another press.
+        def heard():
+            press()
+            return player.listen(0.3).notes()
+
+        eventually("the chord", heard, "A3 E4 C5")
+        eventually("the hum", lambda: player.listen(0.3).notes(), "G3 E4 C5")
+
+
 def each_bounce_is_a_thud(tab):
     player = begin(tab)
     player.expect_notes("G3 E4 C5")
@@ -86,6 +100,7 @@ def a_browser_that_forbids_storage_keeps_a_place_until_the_reload(tab):
 
 run(
     the_loudspeaker_plays_the_lit_windows,
+    the_chord_that_is_asked_for_is_heard_in_place_of_the_hum,
     each_bounce_is_a_thud,
     each_beat_of_the_evening_song_chimes_its_window,
     a_kept_song_is_heard_from_the_first_click_of_the_next_visit,

@@ -91,6 +91,8 @@ def any_press_brings_back_sound_that_the_browser_stopped_but_not_sound_that_was_
     with muted(tab):
         for press in presses:
             press()
+        tab.click("Hear it")
+        tab.press("c")
         player.expect_silence()
 
 
