@@ -111,20 +111,21 @@ begins it. Your songs follow the five, oldest first, and have all that the five 
 
 ## The rules that it keeps
 
-No claim covers the views, and those on the page's state only say what may be stored or called. So
-that the page uses each proved rule, and with the right song's block, is only tested. every_song.tests
-does that for all five songs and one of a player's, beside a plain model.
+The proofs are mostly about the game's rules, and none is about what's drawn. For every rule below,
+it's only tested that the page applies it to the right song, shows the answer, and wires each button to
+the right action. every_song.tests plays all five songs and one of a player's that way, beside a plain
+model. The few proofs about what the page stores or calls rest on Stet's experimental model of a page.
 
 **The notes sounding are exactly the windows lit.** This holds for "Hear it" and the evening song too,
 which are played by lighting windows. Only muting, or hiding the tab, silences a lit window. If the
 browser stops the sound, the next press starts it again. A note takes a moment to fade, and each bounce
 is a thud that has no pitch. No old fade or thud is heard when you unmute or come back to the tab.
 - Proved: the notes worked out from the lit windows are theirs and no others. The synthesizer holds
-  just the notes that it's given, and reports just those. Chiming, thudding and making samples don't
-  change them. It's told to thud exactly when its cue has a new bounce, and to strike a note exactly
-  when its cue has a new beat with one. A cue to pause cuts off every fade and thud.
-- Only tested: that the page's cues are right, that the samples have those pitches, chimes and thuds,
-  that they reach the loudspeaker, and that muting or hiding stops them. The scripts in test/ record
+  just the notes that it's given, whatever else it's doing. It's asked to thud exactly when it's told of
+  a new bounce, and to chime exactly when it's told of a new beat that strikes a note. Pausing it cuts
+  off every fade and thud.
+- Only tested: that the page tells it the right things, that the sound has those pitches, chimes and
+  thuds, that it reaches the loudspeaker, and that muting or hiding stops it. The scripts in test/ record
   the built page's output in Chromium for that.
 
 **A chord matches by its note names, in any octave or order.**
@@ -134,25 +135,23 @@ is a thud that has no pitch. No old fade or thud is heard when you unmute or com
 - Only tested: how the notes and chords are spelled.
 
 **When it fails, the page identifies the extra and missing notes.**
-- Proved: the two lists have exactly the right names, and they're both empty only for a match.
+- Proved: the lists of extra and missing names are exactly right, and they're both empty only for a match.
 - Only tested: that each is named once, and the sentence, the tiles and the marks on the windows.
 
 **A ball toggles each window at most once per throw.**
-- Proved: a throw follows the flight that's worked out for its aim, in this song's block. That starts
-  at the player's hand, and is nowhere else inside a balcony. At each point of it, the windows
-  toggled are exactly those touched so far, and one that's been toggled stays so, however the flight
-  is cut into frames. A ball whose middle is over a pane touches it, and one that's clear of it
-  doesn't. At the end of its flight, the ball is down.
+- Proved: a throw follows the flight that's worked out for its aim, in this song's block. It starts at
+  the player's hand, and never enters a balcony. At each moment, the windows toggled are exactly those
+  touched so far, at any frame rate, and touching one again changes nothing. A ball whose middle is over
+  a pane touches it, and one that's clear of it doesn't.
 - Only tested: that the ball moves at all, that it peaks where it's aimed, how it bounces, that it
   never sticks, that it comes down by itself, and a touch that only grazes a pane.
 
 **Each chord is reached from the last in one or two throws.**
 - Proved: a chord counts exactly when the windows match it as the ball lands. The chords that count
-  are the song's, in order, and each try starts from the last of them. A first or second throw is
-  never refused, and there's no third. Between throws at a chord, the count of those left is 0 just
-  when another would be refused.
-- Only tested: that it can be done. A test plays every chord change from every possible voicing of
-  the chord before. Another finds a way through each song with one throw to a chord.
+  are the song's, in order, and each try starts from the last of them. With no ball in the air, a first
+  or second throw is never refused, and there's no third. The count of throws left agrees with that.
+- Only tested: that the five songs can be won. A test plays each of their chord changes from every
+  voicing of the chord before. Another finds a way through each with one throw to a chord.
 
 **At the end, the whole progression plays back as an evening song.**
 - Proved: the arrangement has two verses, each with a bar for every chord that was reached, in
@@ -164,7 +163,8 @@ is a thud that has no pitch. No old fade or thud is heard when you unmute or com
   looks for those in a recording of each such pair.
 
 **A song that you come back to is exactly as you left it at its last chord,** and finishes with the
-same score and evening song as if you'd never left.
+same score and evening song as if you'd never left. That needs the browser to have stored it. If its
+storage is full, a place or an evening song can be gone after a reload, with no warning.
 - Proved: the text that's written for a half-played or finished song reads back with the same chords,
   windows and throws, and with the last chord lit, no ball in the air and no throw spent.
 - Only tested: that the page stores that text as each chord counts and finds it again, which song it
@@ -172,36 +172,41 @@ same score and evening song as if you'd never left.
 
 **Whatever the browser has kept, every chord that counts or is played back is that song's own,** in
 order, and took one throw or two.
-- Proved: any text at all is either ignored or read as a game of that song, which keeps those rules,
-  and reading never panics. A place has a chord past the opening and is short of the end, and an
-  evening song is whole.
+- Proved: any text that's kept as a place or an evening song is either ignored, or read as a game of that
+  song which keeps those rules. Reading it never panics. A place is past the opening and short of the
+  end, and an evening song is whole.
+- A kept best score isn't checked against the song's rules.
 
 **Leaving, listening or starting over never loses a best score or a finished evening song.**
-- Proved: choosing a song and listening store nothing, and starting over asks to change just that
-  song's place. Keeping a chord asks to change no other song's place or evening song, and its own
-  evening song only at a finish. No place shares a key with an evening song or with another song's.
-- Only tested: that each button calls the right one of those, that a change goes to the key that it
-  names, and that a finish is stored and a best score only ever improves.
+- Proved: choosing a song and listening store nothing, and starting over changes nothing that's kept
+  but a place. A place is never kept under the same key as an evening song, or as another song's place.
+  The step that writes a game's place or evening song writes no other song's, and only writes the evening
+  song at a finish.
+- Only tested: that starting over drops the right song's place, that the rest of saving a chord loses
+  nothing, that each write goes to its key in the browser, that a finish is stored, and that a best score
+  only ever improves.
 
 **"Hear it" plays the chord that's asked for, and changes nothing in the game or in what's kept.**
 - Proved: the windows worked out for it make the chord, if any of the block's windows could. The lit
-  ones that belong stay, and the rest drop out. Each missing name adds just one, the nearest, with a tie
-  or silence going to the lower. Pressing it stores nothing, and never throws, lands or takes back a ball.
-- Only tested: that it's given the right chord and windows, the two seconds and what ends them, muting,
-  and that throws, the forecast, hints and the evening song are the same with it as without.
+  ones that belong stay, and the rest drop out. Each missing name adds just one window, the nearest in
+  pitch. A tie goes to the lower, and out of silence it's the lowest. Pressing it stores nothing, and never
+  throws a ball, lands one or tries again.
+- Only tested: that it changes nothing else in the game, so that throws, the forecast, hints and the
+  evening song are the same with it as without. Also that it's given the right chord and windows, the two
+  seconds and what ends them, and muting.
 
-**A hint leads to the chord.**
-- Proved: the survey's shots pass the windows that they say. A route is made of the shots that it was
-  given, fits the throws that are left, and makes the chord. A shot lands in a game as its route
-  promised. If there's no route, then no one shot would do, nor, with two throws left, any two
-  different ones.
-- Only tested: that the survey finds enough shots, and the ring and the advice.
+**A hint leads to the chord.** Hints choose from a survey of the block's easy throws.
+- Proved: a hint's one or two throws come from the survey, fit the throws that are left, and make the
+  chord when they're really thrown. If no hint is found, then no surveyed throw would make the chord, and
+  with two throws left, no pair of different ones would.
+- Only tested: that the survey finds enough throws, and the ring and the advice.
 
-**In any song that the page accepts, hints lead to each chord within two throws,** however the one
-before was voiced.
+**In any song of your own that the page accepts, hints lead to each chord within two throws,** however
+the one before was voiced.
 - Proved: a song that's built, or read from any stored text, has 2 to 12 chords and twelve different
-  notes from C3 to E5. From every lighting that makes one of its chords, one or two of the throws that
-  layouts.stet lists for its balconies make the next. Typed chords are never read with a repeat.
+  notes from C3 to E5. From every voicing of one of its chords, one or two of the easy throws that
+  layouts.stet lists for its balconies make the next. Typed chords are never read with the same one
+  twice in a row.
 - Only tested: that those lists are exactly what the hints' survey finds, which is checked for every
   layout. Also that a block is found at all and is the same each time, its balconies and its opening,
   and which chords and titles are accepted. No chords are known that have no block, so the page's
@@ -214,16 +219,17 @@ before was voiced.
   and when the page says it. For the five, N is one throw to a chord, which a test finds.
 
 **Writing, editing or removing a song never changes another,** and no song shows a place, a score or
-an evening song that was earned on other chords.
-- Proved: whatever is stored, the five are listed first and unchanged. Two songs of the player's are
-  never kept under one key, unless their random ids are the same. An edit keeps a song's id and
-  position, and its key too if the chords are the same. Dropping a song's place and evening song asks
-  to change no other's. The page only calls for a removal after a yes.
-- Only tested: that new chords get a new key, that the right song and best score are dropped, that an
-  edit asks first, two tabs, and a browser that refuses the song.
+an evening song that was earned on other chords. This rule is mostly only tested.
+- Proved: whatever is stored, the five are listed first and unchanged. Two of your songs never have the
+  same key for their places, scores and evening songs, unless their random ids are the same. The song that
+  opens after an edit has the same id and position, and the same key if its chords are the same. The step
+  that drops a song's place and evening song drops no other's. Remove only goes ahead after a yes.
+- Only tested: that the right song is stored or removed, and that it comes back as you wrote it. That
+  a new title or spelling keeps its place, best score and evening song, and that new chords drop them,
+  after asking. Also two tabs, and a browser that refuses the song.
 
-**Higher floors sing higher.** A block's type requires it, so a song that broke it wouldn't build.
-It's proved that a window whose place in the picture is higher has a higher note.
+**Higher floors sing higher.** It's proved of every block, yours included, that a window that's higher
+in the picture has a higher note. A kept song whose block breaks that is ignored.
 
 The piano roll, the records, the controls and the layout are tested. So is that the page says so and
 plays on, in a browser that refuses sound. Nobody has yet judged the sound by ear.
