@@ -49,3 +49,54 @@ code has none of them. README.md now says that these things are only tested.
 - Changing only a title drops the song's place, best score and evening song.
 - A written song is stored under the wrong id.
 - "Hear it" puts the game back to its first chord.
+
+## 2027-01-09, of 250c938
+
+**One bug found.**
+
+### Bug: a quick pass through the tab can leave the lit windows silent
+
+- **Input.** Press "Light the first chord", and go to another tab. Show the game's tab for about 30 ms on the
+  way to another, as holding Ctrl+Tab would. Then come back to it. That went wrong 4 times in 40, and 5 in 12
+  with the CPU slowed six times. Showing it for 60 ms or 200 ms, at full speed, never did.
+- **A sure way to see it.** Mute with M, and wait half a second. Send M twice with no gap, wait again, and
+  unmute with M. That went wrong 6 times in 6. With a person's gap of 100 ms, it did once in 20 with the CPU
+  slowed six times and a ball in the air, and never at full speed.
+- **The right answer.** G3, E4 and C5 hum. SPEC.md says "The notes sounding are exactly the windows lit".
+  README.md says "Only muting, or hiding the tab, silences a lit window", and "If the browser stops the sound,
+  the next press starts it again".
+- **What it did.** The tab is in view, those three windows are lit, and the Sound button is on and shows three
+  bars, but nothing reaches the loudspeaker, and the page gives no notice. It was still silent after ten
+  seconds, "Hear it", a throw that reached Am, and choosing Blue Hour. Muting and unmuting brought it back.
+
+This was in headless Chromium 156, with the tabs switched by `Target.activateTarget`, and the output recorded
+by test/tap.js. It happens without tap.js too. The sound context's `state` is "running" all the while, but
+its `currentTime` stands still. A real loudspeaker wasn't tried.
+
+### What else was tried
+
+The built page, in Chromium, where the last review didn't look. None of this found a bug.
+- Double clicks and taps on Remove, its question and the form's Cancel, with "Start over" or the question's
+  own Remove right under the pointer, at four sizes.
+- Throw at 390 by 800 and the piano roll's names at 1366 by 768, through misses, hints and two-line forecasts.
+  Also four other sizes, from 320 by 568.
+- Muting before the first chord, Sound pressed after the browser has stopped it, and leaving and coming Back.
+- A server that fails after the page has loaded, and plain http. Hints, writing and finishing still work.
+- Storage that fills and is then freed, pasted lines of chords, and 100 kept songs with very many voicings.
+- Hints from a random voicing in 22 written songs, and about 3,900 random steps with no panic.
+
+By a test that wasn't committed: all 5,112 songs of two chords get a block. As the issue asked, what README.md
+calls proved wasn't checked again.
+
+### For the owner to decide
+
+Both were seen, and neither is counted as a bug. The last review's five are still open.
+
+1. **A song that was saved with no warning can be missing after a reload.** Write "Attic" and another song,
+   and fill the site's storage. Rename Attic to "Attic, first go", which the page says it can't store. Remove
+   the other song to make room, and write a new "Attic", which is stored. After a reload the old one is "Attic"
+   again, and the new one isn't listed. Renaming the old one brings it back, but nothing says so. README.md
+   allows this, since it ignores the newer of two songs with one title. Should both be listed?
+2. **Chords that are typed while the block is being built are dropped.** Type
+   `C7 C#7 D7 D#7 E7 F7 F#7 G7 G#7 A7 A#7`, press Enter, and at once add ` B7`. The field shows twelve chords,
+   and about half a second later the song is saved with eleven. Should the fields be locked meanwhile?
