@@ -106,10 +106,14 @@ class Tab:
     def hidden(self):
         other = self.send("Target.createTarget", url="about:blank")["targetId"]
         eventually("the tab is hidden", lambda: self.run("document.hidden"))
-        yield
+        yield other
         self.send("Target.closeTarget", targetId=other)
-        self.send("Target.activateTarget", targetId=self.target)
+        self.activate(self.target)
         eventually("the tab is shown", lambda: not self.run("document.hidden"))
+
+    def activate(self, target):
+        """Brings this tab or another to the front, and doesn't wait for the page to hear of it."""
+        self.send("Target.activateTarget", targetId=target)
 
 
 @contextlib.contextmanager
