@@ -117,7 +117,8 @@ the right action. every_song.tests plays all five songs and one of a player's th
 model. The few proofs about what the page stores or calls rest on Stet's experimental model of a page.
 
 **The notes sounding are exactly the windows lit.** This holds for "Hear it" and the evening song too,
-which are played by lighting windows. Only muting, or hiding the tab, silences a lit window. If the
+which are played by lighting windows. Only muting, or hiding the tab, silences a lit window. However
+quickly those come and go, it hums again once the tab is in view and unmuted, with no further press. If the
 browser stops the sound, the next press starts it again. A note takes a moment to fade, and each bounce
 is a thud that has no pitch. No old fade or thud is heard when you unmute or come back to the tab.
 - Proved: the notes worked out from the lit windows are theirs and no others. The synthesizer holds
@@ -125,8 +126,8 @@ is a thud that has no pitch. No old fade or thud is heard when you unmute or com
   a new bounce, and to chime exactly when it's told of a new beat that strikes a note. Pausing it cuts
   off every fade and thud.
 - Only tested: that the page tells it the right things, that the sound has those pitches, chimes and
-  thuds, that it reaches the loudspeaker, and that muting or hiding stops it. The scripts in test/ record
-  the built page's output in Chromium for that.
+  thuds, that it reaches the loudspeaker, and that muting or hiding stops it, in any order and at any
+  speed. The scripts in test/ record the built page's output in Chromium for that.
 
 **A chord matches by its note names, in any octave or order.**
 - Proved: it matches exactly when every lit window has one of the chord's names, and each of those

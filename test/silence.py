@@ -96,6 +96,21 @@ def any_press_brings_back_sound_that_the_browser_stopped_but_not_sound_that_was_
         player.expect_silence()
 
 
+def a_press_brings_back_sound_that_the_browser_put_off_and_it_can_still_be_muted(tab):
+    player = begin(tab)
+    player.expect_notes("G3 E4 C5")
+    with tab.hidden():
+        player.expect_silence()
+        tab.run("tap.context.resume = () => new Promise(() => {})")
+    player.expect_silence()
+
+    tab.run("delete tap.context.resume")
+    tab.press("2")
+    player.expect_notes("G3 E4 C5")
+    with muted(tab):
+        player.expect_silence()
+
+
 NOTICE = "This browser won't play the sound, but the game works without it."
 THROW = "throw new DOMException('Refused', 'NotSupportedError')"
 
@@ -127,5 +142,6 @@ run(
     nothing_from_a_muted_throw_lingers_when_the_sound_comes_back,
     however_the_sound_was_stopped_no_dark_window_is_heard_when_it_comes_back,
     any_press_brings_back_sound_that_the_browser_stopped_but_not_sound_that_was_muted,
+    a_press_brings_back_sound_that_the_browser_put_off_and_it_can_still_be_muted,
     whatever_sound_the_browser_refuses_the_page_says_so_once_and_plays_on,
 )

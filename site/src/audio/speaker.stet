@@ -86,17 +86,30 @@ task pause_when_unwanted {
 
   context = @audio else return
   loop {
-    set_running(context, not @is_paused)
+    // Chromium's sound can stick for good if it's told to stop while it's still starting. So each
+    // change waits for the opposite one to end.
+    if @is_paused {
+      await until not resume.running
+      suspend(context)
+    } else {
+      await until not suspend.running
+      resume(context)
+    }
 
     // The browser may stop the sound too, as for a call, and only let it go on after a press.
     await Window.wait_for(["pointerup", "keydown"])
   }
 }
 
-action set_running(context: AudioContext, is_running: Bool) {
+// A browser that's waiting for a press doesn't answer until it's asked again.
+action resume(context: AudioContext) {
   restart if running
 
-  (if is_running { await context.resume() } else { await context.suspend() }) catch _ {
-    apologize()
-  }
+  await context.resume() catch _ { apologize() }
+}
+
+action suspend(context: AudioContext) {
+  restart if running
+
+  await context.suspend() catch _ { apologize() }
 }
