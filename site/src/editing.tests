@@ -4,7 +4,7 @@ import ./known_throws { past_a_and_g }
 import ./library { open_with }
 import ./player {
   all_stored, ask_for_a_hint, await_saving, begin, choose, follow_hints, has_ring, is_humming, lit,
-  scene, songbook, throw, titles, write_song,
+  scene, songbook, start_writing, throw, titles, write_song,
 }
 
 with test_tabs
@@ -213,6 +213,59 @@ test "after an edit that the browser refused, a reload brings back the song with
   tab.reload()
   tab.click("Carry on with Porch Light")
   expect tab.is_visible("Porch Light · chord 3 of 4")
+}
+
+// The title and chords of each of the player's own songs.
+fn own_songs(tab: BrowserTab) -> List<Text> {
+  tab.click("Songs")
+  listed = tab.texts(css("dialog li:nth-child(n+6) :is(b, small)"))
+  tab.click("Close")
+  listed
+}
+
+fn click_in_row(tab: BrowserTab, row: Int, label: Str) {
+  tab.click("Songs")
+  tab.click(css("dialog li:nth-child({row}) [aria-label='{label}']"))
+}
+
+test "two songs that are kept under one title are both listed, each with what it has earned" {
+  set_time_limit(240s)
+  tab = open_with([("Attic", "Am G F E"), ("Spare", "C G Am F Dm G7 C")])
+  tab.set_storage_full(true)
+  change(tab, "Title", "Attic, first go", song: "Attic")
+  expect tab.has_text(css(".toast"), "won't store your song")
+  tab.set_storage_full(false)
+  remove(tab, "Spare")
+  tab.click("Close")
+  write_song(tab, "Attic", "C F")
+  tab.reload()
+  expect own_songs(tab) == ["Attic", "Am · G · F · E", "Attic", "C · F"]
+
+  click_in_row(tab, 7, "Play Attic")
+  follow_hints(tab, 1)
+  expect songbook(tab)
+    == ["Attic, Edit, Remove", "Attic, Open now, ★ Perfect, Listen, Edit, Remove"]
+
+  start_writing(tab, "attic", "G D")
+  tab.click("Save")
+  expect tab.is_visible("There's already a song called “Attic”.")
+  for button in ["Cancel", "Close"] { tab.click(button) }
+
+  click_in_row(tab, 6, "Edit Attic")
+  tab.type("Title", "ATTIC")
+  tab.click("Save")
+  expect tab.is_visible("There's already a song called “Attic”.")
+  tab.type("Title", "Attic")
+  tab.type("Chords", "Am F")
+  tab.click("Save")
+  await_saving(tab)
+  expect own_songs(tab) == ["Attic", "Am · F", "Attic", "C · F"]
+
+  click_in_row(tab, 6, "Remove Attic")
+  tab.click(css("dialog.confirm .danger"))
+  tab.reload()
+  expect own_songs(tab) == ["Attic", "C · F"]
+  expect songbook(tab)[1..] == ["Attic, ★ Perfect, Listen, Edit, Remove"]
 }
 
 // The page clips what spills over its edge, so this goes by where each part is. The goal has no
