@@ -78,6 +78,9 @@ pub fn all_songs(texts: Map<Text, Text>) -> List<Song> {
     if i < songs.size { identical(listed, songs[i]) } else { is_fit(listed) }
   }
 
+  // A song that can be read is listed, whatever else has been stored.
+  claim every id, text in texts { if read(id, text) is some(song) { result.has(song) } }
+
   var written = List<Song>()
   for id, text in texts {
     invariant every found in written { is_fit(found) }
