@@ -88,8 +88,11 @@ and changes no place and no best score.
 "Write a song", in Songs, asks for a title and chords. Saving keeps the song in the browser, and
 begins it. Your songs follow the five, oldest first, and have all that the five have.
 
-- A title has 1 to 30 characters once trimmed, and differs from every other song's, ignoring case. A
-  letter with its accents, or an emoji, is one character.
+- A title has 1 to 30 characters once trimmed. A letter with its accents, or an emoji, is one character.
+  A new or changed title has to differ from every other song's, ignoring case, so changing only its case
+  counts as a change. One that merely looks blank, or looks like another, is accepted.
+- Two kept songs can still come to have one title, as after a rename that the browser refused. Both are
+  listed, each with its own place, best score and evening song, and either can be edited under that title.
 - Chords are separated by spaces, commas, | or ·. Each is a capital A to G, then perhaps #, ♯, b or ♭
   to name a black key, then nothing, m, sus4, 7, maj7 or m7. One that's repeated straight away counts
   once, as it was first spelled, and that must leave 2 to 12.
@@ -100,8 +103,8 @@ begins it. Your songs follow the five, oldest first, and have all that the five 
   builds a new block, and drops the place, best score and evening song, after asking if there are any.
   After either, the song keeps its position and opens as if chosen.
 - Remove asks first, and drops all that's kept of the song. If it's open, Lamplighting opens.
-- A kept song that can't be read, or breaks these rules, is ignored. Of two with one title, that's the
-  newer. Its block is kept with it, and is checked against the rules but not built again.
+- A kept song that can't be read, or breaks these rules, is ignored, but never because its title is taken.
+  Its block is kept with it, and is checked against the rules but not built again.
 - If the browser won't store a song or an edit, the page says so, and it lasts until a reload. After
   that an edited song is back as it was stored, with all that was kept of it.
 - If another tab removes the song that you're playing, or changes its chords, you play on, and nothing
@@ -221,7 +224,8 @@ the one before was voiced.
 
 **Writing, editing or removing a song never changes another,** and no song shows a place, a score or
 an evening song that was earned on other chords. This rule is mostly only tested.
-- Proved: whatever is stored, the five are listed first and unchanged. Two of your songs never have the
+- Proved: whatever is stored, the five are listed first and unchanged. A kept song that would be read on
+  its own is listed, whatever others are kept. Two of your songs never have the
   same key for their places, scores and evening songs, unless their random ids are the same. The song that
   opens after an edit has the same id and position, and the same key if its chords are the same. The step
   that drops a song's place and evening song drops no other's. Remove only goes ahead after a yes.
@@ -248,8 +252,7 @@ It's all in site/src, apart from the scripts in test/ that play the built page.
 | The state | play, aiming, keys, hints, concert, frames, records, kept, library, shelf, audio/speaker |
 | The views | app, scene/, and the rest |
 
-The browser keeps each of the five by its title, so renaming one loses what players have of it, and a
-new title hides any song of a player's that has it too. To add a
+The browser keeps each of the five by its title, so renaming one loses what players have of it. To add a
 song, add it to songs.stet. The tests in routes.tests say whether it can be won, and if it can't,
 move its balconies or reorder the notes along a floor.
 

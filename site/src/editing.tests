@@ -268,6 +268,29 @@ test "two songs that are kept under one title are both listed, each with what it
   expect songbook(tab)[1..] == ["Attic, ★ Perfect, Listen, Edit, Remove"]
 }
 
+test "a kept song with the title of one of the five shares nothing with it" {
+  set_time_limit(120s)
+  tab = open_with([("Lamplighting", "C F G")])
+  click_in_row(tab, 6, "Play Lamplighting")
+  follow_hints(tab, 1)
+  tab.reload()
+  expect songbook(tab) == ["Lamplighting, Open now, At chord 3 of 3, Start over, Edit, Remove"]
+  click_in_row(tab, 1, "Play Lamplighting")
+  expect tab.is_visible("Lamplighting · chord 2 of 5")
+}
+
+test "a title that's left alone is accepted, even if another tab removes the song meanwhile" {
+  set_time_limit(120s)
+  (first, second) = (open_with([("Attic", "Am G"), ("Attic", "C F")]), open_tab("/"))
+  click_in_row(first, 6, "Edit Attic")
+  first.type("Chords", "Am F")
+  click_in_row(second, 6, "Remove Attic")
+  second.click(css("dialog.confirm .danger"))
+  first.click("Save")
+  await_saving(first)
+  expect own_songs(first) == ["Attic", "C · F", "Attic", "Am · F"]
+}
+
 // The page clips what spills over its edge, so this goes by where each part is. The goal has no
 // title, and is left out since it slides in from the side.
 fn expect_fits(tab: BrowserTab, width: F64) {

@@ -12,12 +12,14 @@ pub const longest_title = 30
 
 pub type BadTitle = blank | too_long(Int) | taken(Text)
 
-// Returns the title trimmed. `others` are the songs that it has to differ from.
-pub fn checked_title(typed: Str, others: [Song]) -> Text {
+// Returns the title trimmed. It has to differ from the `others`' titles, unless it's the one that
+// the song `already_has`.
+pub fn checked_title(typed: Str, others: [Song], already_has: Text? = none) -> Text {
   title = unicode.trim(typed)
   length = unicode.grapheme_count(title)
   if length == 0 { fail BadTitle.blank }
   if length > longest_title { fail BadTitle.too_long(length) }
+  if title == already_has { return title }
   key = unicode.name_key(title)
   if others.first_where(other => unicode.name_key(other.title) == key) is some(namesake) {
     fail BadTitle.taken(namesake.title)
@@ -79,22 +81,19 @@ pub fn all_songs(texts: Map<Text, Text>) -> List<Song> {
   }
 
   // A song that can be read is listed, whatever else has been stored.
-  claim every id, text in texts { if read(id, text) is some(song) { result.has(song) } }
+  claim every id, text in texts {
+    if read(id, text) is some(song) { result.has(song) }
+  }
 
   var written = List<Song>()
   for id, text in texts {
     invariant every found in written { is_fit(found) }
+    invariant every done, its_text in texts {
+      if not _rest.has(done) and read(done, its_text) is some(song) { written.has(song) }
+    }
 
     written.push(read(id, text) else continue)
   }
 
-  var all = copy songs
-  var titles = Set.of(songs.map(song => unicode.name_key(song.title)))
-  for song in take written.sorted_by(song => age(song)) {
-    invariant every i in songs.size..all.size { is_fit(all[i]) }
-
-    if titles.add(unicode.name_key(song.title)) { all.push(song) }
-  }
-
-  all
+  songs + written.sorted_by(song => age(song))
 }

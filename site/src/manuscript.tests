@@ -31,14 +31,27 @@ test "a title differs from the others, ignoring case" {
   expect checked_title("ÉTÉ", [Song { ..songs[0], title: "été" }]) fails BadTitle.taken("été")
 }
 
+test "a song keeps a title that another has too, but can't change to one" {
+  expect checked_title(" Blue Hour ", songs, already_has: "Blue Hour") == "Blue Hour"
+  expect checked_title(
+    "Blue Hour",
+    songs,
+    already_has: each("blue hour", "Attic"),
+  ) fails BadTitle.taken("Blue Hour")
+}
+
 test "a song reads back as it was written, with the spelling that was typed" {
   song = written(`A "B" / C`, each("C G | Am, Am F", "E Fm Ab"), 1)
   expect read(song.id(), text_of(song)) == song
 }
 
-test "songs follow the five, oldest first, and of two with one title the newer is ignored" {
-  kept = [written("Attic", "Am G", 3), written("ATTIC", "C G", 4), written("Yard", "C F", 2)]
-  expect own_titles(kept.map(song => (song.id(), text_of(song)))) == ["Yard", "Attic"]
+test "songs follow the five, oldest first, whatever their titles" {
+  kept = [
+    written("Attic", "Am G", 3), written("ATTIC", "C G", 4), written("Yard", "C F", 2),
+    written("Lamplighting", "C F", 5),
+  ]
+  expect own_titles(kept.map(song => (song.id(), text_of(song))))
+    == ["Yard", "Attic", "ATTIC", "Lamplighting"]
 }
 
 test "a song that can't be read, or breaks a rule, is ignored and harms no other" {
@@ -48,7 +61,6 @@ test "a song that can't be read, or breaks a rule, is ignored and harms no other
   for (right, wrong) in [
     (porch[..], "[oops"),
     (`"Porch"`, `" "`),
-    (`"Porch"`, `"lamplighting"`),
     (`"Porch"`, `"A title of thirty-one letters.."`),
     ("C G Am F", "C G Hm F"),
     ("C G Am F", "C C"),

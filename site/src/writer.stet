@@ -78,7 +78,11 @@ pub view Writer(editing: Song?, on.save: Song, on.close) {
   fn read_title() -> Text? {
     @title_problem = ""
     others = library.all.filter(other => other.id() != editing?.id())
-    checked_title(@new_title, others) catch problem {
+    checked_title(
+      @new_title,
+      others,
+      already_has: @earlier?.title else editing?.title,
+    ) catch problem {
       @title_problem = explain_title(problem)
       Window.focus("song-title")
       return none
