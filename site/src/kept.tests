@@ -334,3 +334,45 @@ test "if the browser won't store anything, songs are kept until the page is relo
   tab.reload()
   expect songbook(tab) == ["Lamplighting, Open now"]
 }
+
+const place_warning = "This browser won't store your place, so it only lasts until you reload."
+
+const evening_warning =
+  "This browser won't store your evening song, so it only lasts until you reload."
+
+test "each finish whose evening song is refused says so, and it can be heard and saved till a reload" {
+  set_time_limit(120s)
+  tab = begin()
+  for is_full in [true, false, true] {
+    choose(tab, "Lamplighting")
+    throw_each(tab, [past_a_and_g, past_e_and_f, past_a_and_g])
+    tab.set_storage_full(is_full)
+    throw(tab, past_e_and_f)
+    expect tab.is_visible("4 chord changes in 4 throws. That's perfect!")
+    expect tab.is_visible(evening_warning) == is_full and not tab.is_visible(place_warning)
+    if not is_full { expect tab.count(css(".toast")) == 0 }
+
+    audio = save_audio(tab)
+    listen(tab, "Lamplighting")
+    expect sounds(tab, "G3 E4 C5") and save_audio(tab) == audio
+    tab.set_storage_full(false)
+  }
+}
+
+test "the first place that's refused since the page loaded says so, and play goes on" {
+  set_time_limit(120s)
+  tab = begin()
+  throw(tab, past_a_and_g)
+  for _ in 0..2 {
+    expect not tab.is_visible(place_warning)
+    tab.set_storage_full(true)
+    throw(tab, past_e_and_f)
+    expect tab.is_visible(place_warning) and tab.is_focused(scene())
+    expect becomes_true(10s, () => not tab.is_visible(place_warning))
+    throw(tab, past_a_and_g)
+    expect tab.texts(css(".goal h2")) == ["From Csus4 to C major"] and tab.count(css(".toast")) == 0
+    tab.reload()
+    tab.click("Carry on with Lamplighting")
+    expect tab.is_visible("Lamplighting · chord 3 of 5")
+  }
+}
