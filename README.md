@@ -78,7 +78,9 @@ and changes no place and no best score.
   song's rules: another opening, windows that don't make their chord, other than one or two throws to
   a chord, or the wrong number of chords. Whether a ball could pass just those windows isn't checked.
 - If the browser won't store anything, the game still plays, and songs are kept until the page is
-  closed or reloaded. It only says so at a finish, when a best score can't be saved.
+  closed or reloaded. The page says so at each finish whose evening song or best score is refused, and
+  the first time since it loaded that a place is. A reload goes back to the last place that was stored.
+  On a smaller screen, the warnings for a song, a place or an evening song are at the top, clear of Throw.
 - With two tabs, the latest chord reached in a song sets its place, and playing one song never loses
   another's. A tab's game never jumps because of another tab. One that hasn't begun stays on its song,
   and its button goes by that song's place as it is when pressed.
@@ -167,12 +169,19 @@ is a thud that has no pitch. No old fade or thud is heard when you unmute or com
   looks for those in a recording of each such pair.
 
 **A song that you come back to is exactly as you left it at its last chord,** and finishes with the
-same score and evening song as if you'd never left. That needs the browser to have stored it. If its
-storage is full, a place or an evening song can be gone after a reload, with no warning.
+same score and evening song as if you'd never left. That needs the browser to have stored it.
 - Proved: the text that's written for a half-played or finished song reads back with the same chords,
   windows and throws, and with the last chord lit, no ball in the air and no throw spent.
 - Only tested: that the page stores that text as each chord counts and finds it again, which song it
   opens on, two tabs, a browser that stores nothing, and that the score and the audio come out the same.
+
+**A song, a place or an evening song that you haven't dropped or replaced is there after a reload,**
+unless the page warned you that the browser wouldn't store such things.
+- Proved: the step that stores any of them shows a warning exactly when the browser refuses, unless it's
+  a place and the page has noted that it warned of one already.
+- Only tested: that they're all stored by that step, the warning's words and where it's shown, that a
+  place's is given the first time, and that what was stored comes back. shelf.tests draws sessions in which
+  the storage fills and empties, and compares Songs before and after each reload.
 
 **Whatever the browser has kept, every chord that counts or is played back is that song's own,** in
 order, and took one throw or two.

@@ -40,6 +40,12 @@ main.dark {
   box-shadow: 0 10px 30px #0a091f55;
 }
 
+/* At the foot of a smaller screen, a toast could cover Throw, or be covered by the notice that a best
+   score wasn't saved. */
+@media (max-width: 70rem) {
+  .toasts { --toasts-inset: 0 0.6rem auto auto }
+}
+
 /* A player's title may be one long word. */
 .ask, dialog { overflow-wrap: anywhere }
 

@@ -13,7 +13,7 @@ import ./songs { Song }
 data Recent { keys: List<Text> = [] }
 Recent is Json { keys as "titles" }
 
-// In mid-song, a notice that this wasn't saved would cover a phone's Throw button.
+// Nothing that a player has earned is lost with this, so there's no notice if it can't be saved.
 live recent = storage.slot("recent", Recent {}, shows_notice: false)
 
 fn place_key(song: Song) -> Text { "place/{song.key()}" }
@@ -63,16 +63,16 @@ fn shelve(game: Game) {
 
   if game.is_finished() {
     drop_place(game.song)
-    shelf.set(evening_key(game.song), keepsake.write(game))
+    shelf.put(evening_key(game.song), keepsake.write(game), :evening_song)
   } else {
-    shelf.set(place_key(game.song), keepsake.write(game))
+    shelf.put(place_key(game.song), keepsake.write(game), :place)
   }
 }
 
 pub fn drop_place(song: Song) {
   claim before shelf.set(key, _) { key == place_key(song) }
 
-  shelf.set(place_key(song), none)
+  shelf.remove(place_key(song))
 }
 
 pub fn has_anything(song: Song) -> Bool {
@@ -83,7 +83,7 @@ fn unshelve(song: Song) {
   claim before shelf.set(dropped, _) { dropped == place_key(song) or dropped == evening_key(song) }
 
   drop_place(song)
-  shelf.set(evening_key(song), none)
+  shelf.remove(evening_key(song))
 }
 
 pub fn drop_everything(song: Song) {

@@ -3,7 +3,7 @@ import ./aim { Aim }
 import ./known_throws { past_a, past_a_and_g, past_d, past_e_and_f, past_g, to_b_minor }
 import ./player {
   all_stored, begin, choose, finish_first_song, is_flying, is_humming, let_fly, lit, scene,
-  songbook, starred, throw,
+  songbook, starred, take_aim, throw,
 }
 
 with test_tabs
@@ -375,4 +375,40 @@ test "the first place that's refused since the page loaded says so, and play goe
     tab.click("Carry on with Lamplighting")
     expect tab.is_visible("Lamplighting · chord 3 of 5")
   }
+}
+
+fn expect_warning_clear_of(tab: BrowserTab, warning: Str, targets: [Str]) {
+  for (width, height) in [(360, 640), (667, 375), (844, 390), (390, 800)] {
+    tab.resize(width, height)
+    wait(500ms)
+    toast = tab.bounding_box(css(".toast", showing: warning))
+    for box in [toast, tab.bounding_box(targets[0])] {
+      expect box.x >= 0.0 and box.x + box.width <= F64(width)
+      expect box.y >= 0.0 and box.y + box.height <= F64(height)
+    }
+
+    for target in targets { expect not toast.overlaps(tab.bounding_box(target)) }
+  }
+}
+
+test "on a phone, the warnings can be read, and leave the buttons for playing clear" {
+  set_time_limit(120s)
+  tab = open_blank_tab()
+  tab.add_touch_screen()
+  tab.resize(390, 800)
+  tab.visit("/")
+  tab.set_frame_rate(20)
+  tab.tap("Light the first chord")
+  throw(tab, past_a_and_g)
+  tab.set_storage_full(true)
+  throw(tab, past_e_and_f)
+  expect_warning_clear_of(tab, place_warning, ["Throw", "Hint", "Try again", "Hear it"])
+
+  take_aim(tab, past_a_and_g)
+  tab.tap("Throw")
+  expect is_flying(tab)
+  expect becomes_true(20s, () => not is_flying(tab) and not tab.is_visible(place_warning))
+  throw(tab, past_e_and_f)
+  no_best_score = css("[role=alert]", showing: "couldn't be saved on this device")
+  expect_warning_clear_of(tab, evening_warning, ["Listen", "Save as audio", no_best_score])
 }

@@ -1,13 +1,11 @@
 // All the songs that can be played: the five, and then the player's own.
 import page
-import widgets/toasts
 import ./kept
 import ./manuscript { age, all_songs }
 import ./shelf
 import ./songs { Own, Song, Uuid, songs }
 
 const folder = "own/"
-const not_stored = "This browser won't store your song, so it only lasts until you reload."
 
 live texts = shelf.all_in(folder)
 pub live all = all_songs(@texts)
@@ -61,14 +59,12 @@ pub fn revise(earlier: Song, edited: Song, typed: Str) -> Song {
 pub fn remove(song: Song) {
   shelf.read_again()
   now = latest(song) else return
-  shelf.set("{folder}{now.id()}", none)
+  shelf.remove("{folder}{now.id()}")
   kept.drop_everything(now)
 }
 
 fn store(song: Song, own: Own) -> Bool {
-  is_stored = shelf.set("{folder}{own.id}", manuscript.write(song, own))
-  if not is_stored { toasts.show(not_stored, kind: :warning) }
-  is_stored
+  shelf.put("{folder}{own.id}", manuscript.write(song, own), :song)
 }
 
 fn new_uuid() -> Uuid { Uuid.of(page.uuid()) else panic("a UUID has 36 characters") }

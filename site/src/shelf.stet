@@ -1,13 +1,25 @@
 // Texts that are kept in the browser, each under its own key, so that neither damage to one nor
-// another tab's save can harm the rest. Any that the browser refuses last until the page is closed.
+// another tab's save can harm the rest. Any that the browser refuses last until the page is closed,
+// and the player is told.
 import storage
+import widgets/toasts
 
 const prefix = "songs/"
+
+// What a text is, in a player's words.
+pub table Kind | words: Str {
+  song         | "song"
+  place        | "place"
+  evening_song | "evening song"
+}
 
 var stored = read_all()
 
 // The changes that the browser refused, where none is a removal.
 var unsaved = Map<Text, Text?>()
+
+// A place is stored at every chord, so its warning is only given once.
+var has_warned_of_place = false
 
 live other_tabs = storage.watch(prefix, on.outside_change: read_again())
 
@@ -34,8 +46,27 @@ pub fn all_in(folder: Str) -> Map<Text, Text> {
   texts
 }
 
-// Removes the key if `text` is none. Returns false if the browser refused.
-pub fn set(key: Str, text: Text?) -> ignorable Bool {
+// Returns false if the browser refused.
+pub fn put(key: Str, text: Text, kind: Kind) -> ignorable Bool {
+  claim result == (Storage.set returned true)
+  claim (toasts.show called) == (not result and not (kind == :place and old @has_warned_of_place))
+
+  if set(key, text) { return true }
+  if kind == :place {
+    if @has_warned_of_place { return false }
+    @has_warned_of_place = true
+  }
+
+  toasts.show(
+    "This browser won't store your {kind.words}, so it only lasts until you reload.",
+    kind: :warning,
+  )
+  false
+}
+
+pub fn remove(key: Str) { _ = set(key, none) }
+
+fn set(key: Str, text: Text?) -> Bool {
   is_saved = Storage.set(:local, "{prefix}{key}", text)
   read_again()
   if is_saved { _ = @unsaved.swap_remove(key) } else { @unsaved[key] = text }
