@@ -35,11 +35,20 @@ test "there are 2 to 12 chords" {
   expect Chart.read("C G C G C G C G C G C G C") fails BadChart.too_many(13)
 }
 
-test "a black key is named by the first chord that has it, as that was typed" {
+test "a black key that's no root is named by the first chord that has it, as that was typed" {
   expect listed("Ab Fm Db Eb7") == "A♭ Fm D♭ E♭7" and tiles("Ab Fm Db Eb7", 0) == "A♭, C and E♭"
   expect tiles("E B C#m A", 1) == "B, D♯ and F♯"
-  expect listed("E Fm Ab") == "E Fm G♯"
-  expect tiles("E Fm Ab", 1) == "F, G♯ and C" and tiles("E Fm Ab", 2) == "G♯, C and E♭"
+  expect tiles("E Fm C", 1) == "F, G♯ and C" and tiles("Fm E C", 1) == "E, A♭ and B"
+}
+
+test "a black key that's a root has the name that was typed for the first such chord" {
+  expect listed("D F#7 G Bb C D") == "D F♯7 G B♭ C D"
+  expect tiles("D F#7 G Bb C D", 1) == "F♯, B♭, C♯ and E"
+  expect listed("C E F Ab Bb C") == "C E F A♭ B♭ C"
+  expect listed("Bmaj7 D7 Gmaj7 Bb7 Ebmaj7 F#7 Bmaj7") == "Bmaj7 D7 Gmaj7 B♭7 E♭maj7 F♯7 Bmaj7"
+  expect listed("E Fm Ab") == "E Fm A♭"
+  expect tiles("E Fm Ab", 1) == "F, A♭ and C" and tiles("E Fm Ab", 2) == "A♭, C and E♭"
+  expect listed("C# F Db G") == "C♯ F C♯ G"
 }
 
 test "a white key keeps its plain letter, and a black key in no chord its usual name" {
