@@ -13,7 +13,13 @@ pub type Chart { pub readonly chords: List<Chord>, pub readonly spelling: Spelli
 pub type BadChart = not_a_chord(Text) | too_few(Int) | too_many(Int)
 
 // `letter` is the white key that the root was named after, which is D for D♭ and C for C♯.
-data Typed { chord: Chord, letter: NoteName }
+type Typed { chord: Chord, letter: NoteName }
+  claim not @letter.is_black()
+  claim if @chord.root.is_black() {
+    @chord.root == moved(@letter, 1) or @chord.root == moved(@letter, -1)
+  } else {
+    @chord.root == @letter
+  }
 
 const letters: List<NoteName> = [:c, :d, :e, :f, :g, :a, :b]
 const accidentals: List<(Text, Int)> = [("#", 1), ("♯", 1), ("b", -1), ("♭", -1)]
@@ -55,6 +61,13 @@ fn moved(name: NoteName, semitones: Int) -> NoteName {
 }
 
 fn spelling_of(typed: [Typed]) -> Spelling {
+  // A root is shown with the letter that was typed, unless it was spelled another way earlier.
+  claim every i, it in typed {
+    it.chord.root.label(result).starts_with(it.letter.label(usual)) or any j in 0..i {
+      typed[j].chord.root == it.chord.root and typed[j].letter != it.letter
+    }
+  }
+
   flats = NoteName.all.filter(name => match typed.first_where(it => it.chord.has(name)) {
     some(first) => name.is_black() and first.letter_for(name) == moved(name, 1)
     none => usual.flats.has(name)

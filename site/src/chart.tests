@@ -1,3 +1,4 @@
+import random
 import ./notes { in_words }
 import ./songs { songs }
 
@@ -68,6 +69,26 @@ test "every chord that can be typed is spelled as a musician would" {
     expect not tiles("{word} E B", 0).contains(if has_flats { "♯" } else { "♭" })
     expect listed("{word} E B").starts_with("{word.replace("#", "♯").replace("b", "♭")} ")
   }
+}
+
+// Each way to write a root, with its key's number.
+const roots: List<(Text, Int)> = [
+  ("C", 0), ("C♯", 1), ("D♭", 1), ("D", 2), ("D♯", 3), ("E♭", 3), ("E", 4), ("F", 5), ("F♯", 6),
+  ("G♭", 6), ("G", 7), ("G♯", 8), ("A♭", 8), ("A", 9), ("A♯", 10), ("B♭", 10), ("B", 11),
+]
+
+test "in any song, each root is listed as it was first typed" (seed: Int) {
+  var rng = random.new(seed), first_names = Map<Int, Text>()
+  var words = List<Text>(), expected = List<Text>()
+  for _ in 0..most_chords {
+    (root, key) = roots[rng.below(roots.size)]
+    suffix = Quality.all[rng.below(Quality.all.size)].suffix
+    words.push("{root.replace("♯", "#").replace("♭", "b")}{suffix}")
+    shown = "{first_names.get_or_insert(key, root)}{suffix}"
+    if expected.last() != shown { expected.push(shown) }
+  }
+
+  expect listed(words.join(" ")) == expected.join(" ")
 }
 
 test "each of the five songs reads back from its listing, with the names that it's always had" {
