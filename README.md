@@ -27,9 +27,12 @@ again, and M mutes.
 - A chord is judged when the ball comes down, so one that's only brushed in mid-flight doesn't count.
 - After two misses, the only way on is to try again from the last chord.
 - Trying again and hints are free. "Perfect" means that each chord was reached in one throw.
-- Each black key has one name throughout a song, even in a stray chord that the forecast names. It's
-  the one that a musician would give it in the first chord that has it, as typed. One that's in no
+- Each black key has one name throughout a song, even in a stray chord that the forecast names. If it's
+  the root of any of the song's chords, that's the name that was typed for the first such chord. Otherwise
+  it's the one that a musician would give it in the first chord that has it, as typed. One that's in no
   chord is C♯, E♭, F♯, G♯ or B♭, and a white key is always its plain letter.
+- One name can't suit every chord. In `D F#7 G Bb C D`, F♯7 has a B♭ where a musician would write A♯. A
+  root that's typed both ways takes the first, so `C# F Db G` is listed as C♯ · F · C♯ · G.
 - A graze that's too faint to be seen in flight doesn't count. The dotted line's outlines say what
   will be toggled.
 - The ball goes out at its fifth bounce.
@@ -138,7 +141,14 @@ is a thud that has no pitch. No old fade or thud is heard when you unmute or com
 - Proved: it matches exactly when every lit window has one of the chord's names, and each of those
   names is lit somewhere. Neither reordering the notes nor moving them by octaves changes that. Each
   kind of chord has its usual intervals, on every root.
-- Only tested: how the notes and chords are spelled.
+- Only tested: how the notes and chords are spelled, apart from the next rule.
+
+**A chord is shown with the root that you typed,** unless you spelled that root another way earlier in
+the song.
+- Proved: the names that are worked out for a song give each root the letter that was read for it, unless
+  an earlier chord has that root under another letter.
+- Only tested: reading the letters from what you typed, the sharp or flat after each, the names of the
+  other black keys, and that the page uses the song's names wherever it shows a chord.
 
 **When it fails, the page identifies the extra and missing notes.**
 - Proved: the lists of extra and missing names are exactly right, and they're both empty only for a match.

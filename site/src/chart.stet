@@ -68,12 +68,33 @@ fn spelling_of(typed: [Typed]) -> Spelling {
     }
   }
 
-  flats = NoteName.all.filter(name => match typed.first_where(it => it.chord.has(name)) {
+  flats = NoteName.all.filter(name => match chord_that_names(name, typed) {
     some(first) => name.is_black() and first.letter_for(name) == moved(name, 1)
     none => usual.flats.has(name)
   })
 
-  Spelling { flats }
+  spelling = Spelling { flats }
+  prove every it in typed {
+    chord_that_names(it.chord.root, typed) is some(first)
+      and it.chord.root.label(spelling).starts_with(first.letter.label(usual))
+  } by {
+    if chord_that_names(it.chord.root, typed) is some(first) { keeps_its_letter(first, spelling) }
+  }
+
+  spelling
+}
+
+proof fn keeps_its_letter(first: Typed, spelling: Spelling) {
+  spec root = first.chord.root
+
+  require spelling.flats.has(root) == (root.is_black() and first.letter_for(root) == moved(root, 1))
+
+  claim root.label(spelling).starts_with(first.letter.label(usual))
+}
+
+// The first chord that has this name as its root, or else the first that has it at all.
+fn chord_that_names(name: NoteName, typed: [Typed]) -> Typed? {
+  typed.first_where(it => it.chord.root == name) else typed.first_where(it => it.chord.has(name))
 }
 
 // A musician counts letters up from the root, so the third of F minor is A♭ and never G♯.
