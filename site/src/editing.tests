@@ -1,7 +1,8 @@
 // Editing and removing a player's songs, in one tab and in two.
-import test_tabs { BrowserTab, becomes_true, css, open_tab, role }
+import test_tabs { BrowserTab, becomes_true, css, open_tab, role, wait }
 import ./known_throws { past_a_and_g }
 import ./library { open_with }
+import ./manuscript { text_of, written }
 import ./player {
   all_stored, ask_for_a_hint, await_saving, begin, choose, follow_hints, has_ring, is_humming, lit,
   scene, songbook, start_writing, throw, titles, write_song,
@@ -213,6 +214,75 @@ test "after an edit that the browser refused, a reload brings back the song with
   tab.reload()
   tab.click("Carry on with Porch Light")
   expect tab.is_visible("Porch Light · chord 3 of 4")
+}
+
+type Keying = letter | backspace | delete | paste | cut
+
+// Whether the field took the change. Either way, it's left as it was.
+fn takes(tab: BrowserTab, field: Str, keying: Keying) -> Bool {
+  before = tab.value(field)
+  tab.press_in(field, "ctrl+a")
+  match keying {
+    :letter => tab.press("x")
+    :backspace => tab.press("backspace")
+    :delete => tab.press("delete")
+    :paste => tab.paste(field, "B7")
+    :cut => tab.press("ctrl+x")
+  }
+
+  if tab.value(field) == before { return false }
+  tab.type(field, before)
+  true
+}
+
+fn expect_editable(tab: BrowserTab, is_editable: Bool) {
+  expect tab.count(css("form input")) == 2
+  for field in ["Title", "Chords"] {
+    for keying in Keying.all { expect takes(tab, field, keying) == is_editable }
+  }
+}
+
+type Ending = saved | cancelled | title_taken | declined
+
+test "the fields take changes exactly when no save is under way, however it ends" {
+  set_time_limit(120s)
+  tab = open_with_two()
+  ending = each(Ending.all)
+  if ending == :declined {
+    choose(tab, "Porch Light")
+    follow_hints(tab, 1)
+  }
+
+  start_editing(tab, "Chords", "C Hm G")
+  expect_editable(tab, true)
+  tab.click("Save")
+  expect tab.is_focused("Chords")
+  expect_editable(tab, true)
+
+  tab.type("Title", "Back Step")
+  tab.type("Chords", "C G")
+  if each(true, false) { tab.click("Save") } else { tab.press("enter") }
+  expect_editable(tab, false)
+  match ending {
+    :saved => await_saving(tab)
+    :cancelled => tab.click("Cancel")
+    :title_taken => {
+      other = written("Back Step", "C F", 3)
+      tab.store(:local, "songs/own/{other.id()}", text_of(other))
+      expect becomes_true(10s, () => tab.is_visible("There's already a song called “Back Step”."))
+      expect_editable(tab, true)
+    }
+    :declined => {
+      expect becomes_true(10s, () => tab.is_visible("Keep them"))
+      tab.click("Keep them")
+      expect_editable(tab, true)
+    }
+  }
+
+  wait(10s)
+  tab.reload()
+  expect own_songs(tab)[..2]
+    == if ending == :saved { ["Back Step", "C · G"] } else { ["Porch Light", "C · G · Am · F"] }
 }
 
 // The title and chords of each of the player's own songs.
