@@ -104,6 +104,8 @@ begins it. Your songs follow the five, oldest first, and have all that the five 
 - The page builds the block: twelve different notes from C3 to E5, and at least three balconies. The
   opening lights one window for each of its notes. The same chords give the same block, however they're
   spelled. If no block lets hints reach each chord from every voicing of the one before, nothing is saved.
+- While a save is under way, neither field takes any change, and Cancel still saves nothing. If the song is
+  refused, or you decline to change its chords, what you typed can be edited again.
 - Changing the title keeps everything else, and so does respelling the same chords. Changing the chords
   builds a new block, and drops the place, best score and evening song, after asking if there are any.
   After either, the song keeps its position and opens as if chosen.

@@ -39,8 +39,24 @@ def cancelling_while_the_block_is_built_saves_nothing(tab):
     assert tab.run("localStorage.length") == 0 and len(tab.each("dialog li")) == 5
 
 
+def the_fields_take_no_change_from_the_moment_of_saving(tab):
+    chords = "C7 C#7 D7 D#7 E7 F7 F#7 G7 G#7 A7 A#7"
+
+    # The worker is never asked, so the save is under way for as long as this takes.
+    tab.visit("Worker.prototype.postMessage = () => {}")
+    fill_in_song(tab, "Stairs", chords)
+    tab.send("Input.dispatchKeyEvent", type="keyDown", key="Enter", text="\r")
+    for field in "#song-chords", "#song-title":
+        tab.send("Input.insertText", text=" B7")
+        tab.each(field, "it.focus()")
+        tab.send("Input.imeSetComposition", text="B", selectionStart=1, selectionEnd=1)
+        tab.send("Input.dispatchKeyEvent", type="keyDown", key="z", commands=["undo"])
+    assert tab.each("form input", "it.value") == ["Stairs", chords]
+
+
 run(
     a_song_is_heard_as_soon_as_it_is_written,
     the_hardest_songs_are_built_in_a_few_seconds,
     cancelling_while_the_block_is_built_saves_nothing,
+    the_fields_take_no_change_from_the_moment_of_saving,
 )

@@ -108,6 +108,7 @@ pub view Writer(editing: Song?, on.save: Song, on.close) {
           autocomplete="off"
           aria-invalid={not @title_problem.is_empty()}
           aria-describedby="title-problem"
+          readonly={save.running}
           value={edit @title}
         />
       </label>
@@ -122,6 +123,7 @@ pub view Writer(editing: Song?, on.save: Song, on.close) {
           spellcheck="false"
           aria-invalid={not @chords_problem.is_empty()}
           aria-describedby="chords-problem chords-help"
+          readonly={save.running}
           value={edit @chords}
         />
       </label>
