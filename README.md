@@ -74,8 +74,8 @@ and offers to carry on with it. With none, it opens on the first song that hasn'
 Either way, the windows are dark until the first click.
 
 Songs marks the song that's open now. A half-played one says which chord it's at, and "Start over"
-drops its place and begins it. "Listen" opens the final screen of a kept evening song and plays it,
-and changes no place and no best score.
+drops its place without asking, and begins it. "Listen" opens the final screen of a kept evening song
+and plays it, and changes no place and no best score.
 
 - A place or an evening song is ignored, and harms nothing else, if it can't be read or breaks the
   song's rules: another opening, windows that don't make their chord, other than one or two throws to
@@ -252,7 +252,7 @@ an evening song that was earned on other chords. This rule is mostly only tested
   that drops a song's place and evening song drops no other's. Remove only goes ahead after a yes.
 - Only tested: that the right song is stored or removed, and that it comes back as you wrote it. That
   a new title or spelling keeps its place, best score and evening song, and that new chords drop them,
-  after asking. Also two tabs, and a browser that refuses the song.
+  after asking. Also two tabs, a browser that refuses the song, and locking the fields during a save.
 
 **Higher floors sing higher.** It's proved of every block, yours included, that a window that's higher
 in the picture has a higher note. A kept song whose block breaks that is ignored.
@@ -273,8 +273,8 @@ It's all in site/src, apart from the scripts in test/ that play the built page.
 | The state | play, aiming, keys, hints, concert, frames, records, kept, library, shelf, audio/speaker |
 | The views | app, scene/, and the rest |
 
-The browser keeps each of the five by its title, so renaming one loses what players have of it. To add a
-song, add it to songs.stet. The tests in routes.tests say whether it can be won, and if it can't,
+The browser keeps each of the five by its title, so renaming one loses what players have of it. To add
+a song, add it to songs.stet. The tests in routes.tests say whether it can be won, and if it can't,
 move its balconies or reorder the notes along a floor.
 
 A change to builder.stet or layouts.stet may give the same chords another block, and taking a layout

@@ -1,5 +1,8 @@
 # Reviews
 
+The bug in the two reviews below has been fixed, and the owner has settled all of their questions.
+README.md has the rules as they are now.
+
 ## 2027-01-09, of 95c5dae
 
 **No bug found.**
