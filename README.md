@@ -112,8 +112,9 @@ begins it. Your songs follow the five, oldest first, and have all that the five 
 - Remove asks first, and drops all that's kept of the song. If it's open, Lamplighting opens.
 - A kept song that can't be read, or breaks these rules, is ignored, but never because its title is taken.
   Its block is kept with it, and is checked against the rules but not built again.
-- If the browser won't store a song or an edit, the page says so, and it lasts until a reload. After
-  that an edited song is back as it was stored, with all that was kept of it.
+- If the browser won't store a song or an edit, the page says so, and it lasts until a reload, as does
+  anything that's earned on chords that weren't stored. After that an edited song is back as it was stored,
+  with all that was kept of it.
 - If another tab removes the song that you're playing, or changes its chords, you play on, and nothing
   more of that game is kept. A tab that hasn't begun takes the new chords, or opens on another song.
 - A field that you didn't change in Edit doesn't undo another tab's change to it. If another tab has

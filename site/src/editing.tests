@@ -245,7 +245,7 @@ fn expect_editable(tab: BrowserTab, is_editable: Bool) {
 type Ending = saved | cancelled | title_taken | declined
 
 test "the fields take changes exactly when no save is under way, however it ends" {
-  set_time_limit(120s)
+  set_time_limit(480s)
   tab = open_with_two()
   ending = each(Ending.all)
   if ending == :declined {

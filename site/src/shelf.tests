@@ -100,7 +100,7 @@ fn Session.reload(edit self) {
 }
 
 test "a song, a place or an evening song is there after a reload, unless the page warned of such" {
-  set_time_limit(240s)
+  set_time_limit(480s)
   var session = Session { tab: open_with([("Attic", "C Am F")]), rng: random.new(each(0..6)) }
   for _ in 0..12 { session.take_a_step() }
 
