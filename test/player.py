@@ -131,7 +131,7 @@ def connect(tab):
     return Player(tab)
 
 
-# These throws in the first song are from site/src/known_throws.tests.
+# These throws in the first song are from site/src/helpers/known_throws.tests.
 PAST_A_AND_G = (2, 480, 570)
 PAST_D = (3, 380, 490)
 PAST_NOTHING = (1, 70, 400)

@@ -1,6 +1,6 @@
 import test_tabs { css, open_tab, wait }
-import ./known_throws { past_a, past_a_and_g, past_d, past_f }
-import ./player { await_landing, begin, is_flying, let_fly, lit, scene, take_aim }
+import ./helpers/known_throws { past_a, past_a_and_g, past_d, past_f }
+import ./helpers/player { await_landing, begin, is_flying, let_fly, lit, scene, take_aim }
 
 with test_tabs
 

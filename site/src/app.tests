@@ -1,7 +1,7 @@
 import test_tabs { BrowserTab, css, open_blank_tab, open_tab, wait }
-import ./known_throws { past_d }
-import ./library { open_with }
-import ./player { begin, follow_hints, lit, scene, throw }
+import ./helpers/known_throws { past_d }
+import ./helpers/own_songs { open_with }
+import ./helpers/player { begin, follow_hints, lit, scene, throw }
 
 with test_tabs
 

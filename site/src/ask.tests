@@ -1,6 +1,6 @@
 import test_tabs { BrowserTab, css, wait }
-import ./known_throws { past_a, past_a_and_g, past_d, past_f, past_g, past_nothing }
-import ./player { begin, is_flying, let_fly, lit, take_aim, throw }
+import ./helpers/known_throws { past_a, past_a_and_g, past_d, past_f, past_g, past_nothing }
+import ./helpers/player { begin, is_flying, let_fly, lit, take_aim, throw }
 
 with test_tabs
 

@@ -1,18 +1,13 @@
 // Editing and removing a player's songs, in one tab and in two.
 import test_tabs { BrowserTab, becomes_true, css, open_tab, role, wait }
-import ./known_throws { past_a_and_g }
-import ./library { open_with }
-import ./manuscript { text_of, written }
-import ./player {
+import ./helpers/known_throws { past_a_and_g }
+import ./helpers/own_songs { open_with, open_with_two, store_song, written }
+import ./helpers/player {
   all_stored, ask_for_a_hint, await_saving, begin, choose, follow_hints, has_ring, is_humming, lit,
   scene, songbook, start_writing, throw, titles, write_song,
 }
 
 with test_tabs
-
-fn open_with_two() -> BrowserTab {
-  open_with([("Porch Light", "C G | Am, Am F"), ("Attic", "Am G F E")])
-}
 
 fn start_editing(tab: BrowserTab, field: Str, text: Str, song: Str = "Porch Light") {
   tab.click("Songs")
@@ -267,8 +262,7 @@ test "the fields take changes exactly when no save is under way, however it ends
     :saved => await_saving(tab)
     :cancelled => tab.click("Cancel")
     :title_taken => {
-      other = written("Back Step", "C F", 3)
-      tab.store(:local, "songs/own/{other.id()}", text_of(other))
+      store_song(tab, written("Back Step", "C F", 3))
       expect becomes_true(10s, () => tab.is_visible("There's already a song called “Back Step”."))
       expect_editable(tab, true)
     }

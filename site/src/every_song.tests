@@ -4,10 +4,10 @@ import test_tabs { BrowserTab, becomes_true, css, open_tab }
 import ./aim { Aim }
 import ./audio/ear { expect_sings }
 import ./flight { Flight, touches }
-import ./known_throws { play_easiest_routes }
-import ./manuscript { text_of, written }
+import ./helpers/known_throws { play_easiest_routes }
+import ./helpers/own_songs { store_song, written }
+import ./helpers/player { is_humming, lit, take_aim, throw }
 import ./notes { full_name, name_of }
-import ./player { is_humming, lit, take_aim, throw }
 import ./serenade { arrange }
 import ./songs { Song, songs }
 
@@ -95,7 +95,7 @@ test "each song can be missed, tried again, left, finished, saved and heard agai
   own = written("Side Street", "Ab Fm7 Dbmaj7 E7 Ebsus4", 1)
   song = each(songs + [own])
   tab = open_tab("/")
-  tab.store(:local, "songs/own/{own.id()}", text_of(own))
+  store_song(tab, own)
   tab.set_frame_rate(10)
   tab.click("Songs")
   tab.click("Play {song.title}")

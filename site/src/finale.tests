@@ -1,5 +1,5 @@
 import test_tabs { becomes_true, css, wait }
-import ./player { begin, finish_first_song, is_humming, lit }
+import ./helpers/player { begin, finish_first_song, is_humming, lit }
 
 with test_tabs
 

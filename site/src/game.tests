@@ -1,5 +1,5 @@
 import ./flight { touches }
-import ./known_throws {
+import ./helpers/known_throws {
   past_a, past_a_and_g, past_d, past_e_and_f, past_g, past_nothing, twice_past_a,
 }
 import ./notes { full_name, usual }

@@ -1,8 +1,8 @@
 // "Hear it", which plays the chord that's asked for.
 import test_tabs { BrowserTab, becomes_true, css, open_tab, role, wait }
 import ./aim { Aim }
-import ./known_throws { past_a, past_a_and_g, past_e_and_f, past_g, past_high_a, past_nothing }
-import ./player {
+import ./helpers/known_throws { past_a_and_g, past_e_and_f, past_g, past_high_a, past_nothing }
+import ./helpers/player {
   all_stored, ask_for_a_hint, await_landing, await_saving, begin, choose, is_flying, is_humming,
   let_fly, lit, start_writing, take_aim, throw,
 }

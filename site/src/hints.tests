@@ -1,7 +1,7 @@
 import test_tabs { css, wait }
 import ./aim { Aim }
-import ./known_throws { past_a_and_g, past_e_and_f, past_high_a }
-import ./player { ask_for_a_hint, begin, has_ring, scene, throw, throw_as_aimed }
+import ./helpers/known_throws { past_a_and_g, past_e_and_f, past_high_a }
+import ./helpers/player { ask_for_a_hint, begin, has_ring, scene, throw, throw_as_aimed }
 
 with test_tabs
 

@@ -1,5 +1,7 @@
 import ./aim { Aim }
-import ./known_throws { past_a, past_a_and_g, past_d, past_e_and_f, past_g, play_easiest_routes }
+import ./helpers/known_throws {
+  past_a, past_a_and_g, past_d, past_e_and_f, past_g, play_easiest_routes,
+}
 import ./songs { songs }
 
 fn play(edit game: Game, aims: [Aim]) {

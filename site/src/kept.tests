@@ -1,7 +1,7 @@
 import test_tabs { BrowserTab, becomes_true, css, open_blank_tab, open_tab, wait }
 import ./aim { Aim }
-import ./known_throws { past_a, past_a_and_g, past_d, past_e_and_f, past_g, to_b_minor }
-import ./player {
+import ./helpers/known_throws { past_a, past_a_and_g, past_d, past_e_and_f, past_g, to_b_minor }
+import ./helpers/player {
   all_stored, begin, choose, finish_first_song, is_flying, is_humming, let_fly, lit, scene,
   songbook, starred, take_aim, throw,
 }

@@ -1,5 +1,5 @@
 import test_tabs { BrowserTab, becomes_true, css, open_tab, role }
-import ./player { await_landing, begin, finish_first_song, is_flying, lit, scene }
+import ./helpers/player { await_landing, begin, finish_first_song, is_flying, lit, scene }
 
 with test_tabs
 

@@ -1,22 +1,11 @@
 import test_tabs { BrowserTab, css, open_blank_tab }
-import ./known_throws { past_nothing }
-import ./manuscript { text_of, written }
-import ./player { ask_for_a_hint, choose, follow_hints, lit, songbook, starred, throw, titles }
+import ./helpers/known_throws { past_nothing }
+import ./helpers/own_songs { open_with }
+import ./helpers/player {
+  ask_for_a_hint, choose, follow_hints, lit, songbook, starred, throw, titles,
+}
 
 with test_tabs
-
-// A browser that has kept these titles and chords from an earlier visit.
-pub fn open_with(charts: [(Str, Str)]) -> BrowserTab {
-  tab = open_blank_tab()
-  for i, (title, chords) in charts {
-    song = written(title, chords, u32(i + 1))
-    tab.store(:local, "songs/own/{song.id()}", text_of(song))
-  }
-
-  tab.visit("/")
-  tab.set_frame_rate(10)
-  tab
-}
 
 fn verdict(tab: BrowserTab) -> Text { tab.texts(css(".verdict")).join("") }
 

@@ -1,15 +1,4 @@
-import ./builder { build }
-
-pub fn id(digit: Int) -> Uuid {
-  Uuid.of("{digit}".repeat(36)) else panic("that isn't a digit")
-}
-
-pub fn written(title: Str, typed: Str, position: u32) -> Song {
-  song = build(title, Chart.read(typed)) else panic("there's no block for {typed}")
-  Song { ..song, own: Own { id: id(position), position, edition: id(0), typed } }
-}
-
-pub fn text_of(song: Song) -> Text { write(song, song.own else panic("that's one of the five")) }
+import ./helpers/own_songs { id, text_of, written }
 
 fn own_titles(texts: [(Text, Text)]) -> List<Text> {
   all = all_songs(Map.of(texts, it => it))

@@ -1,9 +1,8 @@
 import test_tabs { BrowserTab, css, wait }
+import ./helpers/known_throws { finish_by_easiest_routes }
+import ./helpers/own_songs { open_with, written }
+import ./helpers/player { ask_for_a_hint, begin, choose, finish_first_song, follow_hints }
 import ./keepsake
-import ./known_throws { finish_by_easiest_routes }
-import ./library { open_with }
-import ./manuscript { written }
-import ./player { ask_for_a_hint, begin, choose, finish_first_song, follow_hints }
 
 with test_tabs
 

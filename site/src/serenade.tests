@@ -1,4 +1,4 @@
-import ./known_throws { finish_by_easiest_routes }
+import ./helpers/known_throws { finish_by_easiest_routes }
 import ./notes { full_name, usual }
 import ./songs { songs }
 

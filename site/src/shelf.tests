@@ -2,8 +2,8 @@
 // the kinds of thing that the player was warned about.
 import random { Rng }
 import test_tabs { BrowserTab, becomes_true, css }
-import ./library { open_with }
-import ./player { follow_hints }
+import ./helpers/own_songs { open_with }
+import ./helpers/player { follow_hints }
 
 with test_tabs
 

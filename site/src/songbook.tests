@@ -1,12 +1,14 @@
 import test_tabs { BrowserTab, css, open_blank_tab, open_tab, role, wait }
 import ./game { Game }
-import ./keepsake
-import ./known_throws { finish_by_easiest_routes, past_a, past_a_and_g, past_e_and_f, past_g }
-import ./songs { songs }
-import ./player {
+import ./helpers/known_throws {
+  finish_by_easiest_routes, past_a, past_a_and_g, past_e_and_f, past_g,
+}
+import ./helpers/player {
   await_landing, begin, finish_first_song, is_flying, is_humming, let_fly, lit, scene, songbook,
   throw,
 }
+import ./keepsake
+import ./songs { songs }
 
 with test_tabs
 

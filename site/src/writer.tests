@@ -1,5 +1,5 @@
 import test_tabs { BrowserTab, becomes_true, css, open_tab, role, wait }
-import ./player {
+import ./helpers/player {
   all_stored, await_saving, begin, choose, follow_hints, is_flying, is_humming, lit, scene,
   start_writing, titles, write_song,
 }

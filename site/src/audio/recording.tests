@@ -1,5 +1,5 @@
 import ../block { WindowId }
-import ../known_throws { finish_by_easiest_routes }
+import ../helpers/known_throws { finish_by_easiest_routes }
 import ../serenade { arrange }
 import ../songs { songs }
 import ../window_set { WindowSet }

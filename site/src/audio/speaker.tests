@@ -1,6 +1,6 @@
 import test_tabs { BrowserTab, becomes_true, css, open_tab, wait }
-import ../known_throws { past_a_and_g, past_d }
-import ../player { begin, is_flying, is_humming, let_fly, lit, throw }
+import ../helpers/known_throws { past_a_and_g, past_d }
+import ../helpers/player { begin, is_flying, is_humming, let_fly, lit, throw }
 
 with test_tabs
 

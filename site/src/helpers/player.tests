@@ -1,6 +1,6 @@
 // What a player does to the page, and what they read from it.
 import test_tabs { BrowserTab, becomes_true, css, open_tab }
-import ./aim { Aim }
+import ../aim { Aim }
 import ./known_throws { past_a, past_a_and_g, past_e_and_f, past_g }
 
 pub fn scene() -> Text { css("#courtyard") }

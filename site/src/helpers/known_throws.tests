@@ -6,11 +6,11 @@
 //     F3  A3  G3
 //
 // It opens with G3, E4 and C5 lit, and asks for Am, F, Csus4 and C.
-import ./aim { Aim }
-import ./game { Game }
-import ./routes { Puzzle }
-import ./songs { Song }
-import ./survey { survey }
+import ../aim { Aim }
+import ../game { Game }
+import ../routes { Puzzle }
+import ../songs { Song }
+import ../survey { survey }
 
 pub const past_a_and_g = Aim { spot: :left, x: 480, y: 570 }
 pub const past_e_and_f = Aim { spot: :far_right, x: 480, y: 270 }
