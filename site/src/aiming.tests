@@ -1,6 +1,8 @@
 import test_tabs { css, open_tab, wait }
 import ./helpers/known_throws { past_a, past_a_and_g, past_d, past_f }
-import ./helpers/player { await_landing, begin, is_flying, let_fly, lit, scene, take_aim }
+import ./helpers/player {
+  await_landing, begin, is_flying, let_fly, lit, scene, take_aim, throw_each,
+}
 
 with test_tabs
 
@@ -114,8 +116,7 @@ test "the ball is drawn at the top of its arc when it should be there" {
 
 test "a double click on the way back from a miss doesn't throw" {
   tab = begin()
-  for aim in [past_d, past_f] { player.throw(tab, aim) }
-
+  throw_each(tab, [past_d, past_f])
   tab.double_click("Missed. Back to C")
   expect not is_flying(tab) and tab.is_visible("2 throws left")
 }

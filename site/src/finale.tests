@@ -1,12 +1,12 @@
 import test_tabs { becomes_true, css, wait }
-import ./helpers/player { begin, finish_first_song, is_humming, lit }
+import ./helpers/player { begin, finish_in_five_throws, is_humming, lit }
 
 with test_tabs
 
 test "the whole progression plays back by itself, and then the block goes dark" {
   set_time_limit(120s)
   tab = begin()
-  finish_first_song(tab)
+  finish_in_five_throws(tab)
   expect tab.texts(css("h2")) == ["Your evening song Lamplighting"]
   expect tab.is_visible("4 chord changes in 5 throws. It can be done in 4.")
     and lit(tab) == "G3 E4 C5"
@@ -27,7 +27,7 @@ test "the whole progression plays back by itself, and then the block goes dark" 
 test "the song can be started early, stopped, and heard again from the top" {
   set_time_limit(120s)
   tab = begin()
-  finish_first_song(tab)
+  finish_in_five_throws(tab)
   tab.click("Listen")
   wait(3s)
   expect lit(tab) == "A3 E4 C5"
@@ -42,7 +42,7 @@ test "the song can be started early, stopped, and heard again from the top" {
 test "the song can be saved as a WAV file of the right length" {
   set_time_limit(120s)
   tab = begin()
-  finish_first_song(tab)
+  finish_in_five_throws(tab)
   tab.click("Save as audio")
   expect becomes_true(10s, () => tab.downloads().size == 1)
   file = tab.downloads()[0]

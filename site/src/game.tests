@@ -1,6 +1,7 @@
 import ./flight { touches }
 import ./helpers/known_throws {
-  past_a, past_a_and_g, past_d, past_e_and_f, past_g, past_nothing, twice_past_a,
+  past_a, past_a_and_g, past_d, past_e_and_f, past_g, past_nothing, perfect_throws, throw_and_land,
+  twice_past_a,
 }
 import ./notes { full_name, usual }
 import ./songs { songs }
@@ -9,32 +10,26 @@ fn sounding(game: Game) -> Text {
   game.lights().notes(game.song.block).sorted().map(note => full_name(note, usual)).join(" ")
 }
 
-fn play(edit game: Game, aim: Aim) -> Bool {
-  game.throw(aim)
-  game.fly(10_000)
-  game.land()
-}
-
 test "one throw can reach a chord" {
   var game = Game(songs[0])
   expect sounding(game) == "G3 E4 C5" and game.wanted()?.symbol(usual) == "Am"
-  expect play(edit game, past_a_and_g)
+  expect throw_and_land(edit game, past_a_and_g)
   expect sounding(game) == "A3 E4 C5" and game.wanted()?.symbol(usual) == "F"
   expect game.total_throws() == 1
 }
 
 test "so can two" {
   var game = Game(songs[0])
-  expect not play(edit game, past_g)
+  expect not throw_and_land(edit game, past_g)
   expect sounding(game) == "E4 C5"
-  expect play(edit game, past_a)
+  expect throw_and_land(edit game, past_a)
   expect game.total_throws() == 2 and game.throws == 0
 }
 
 test "after two misses, the only way on is to try again from the last chord" {
   var game = Game(songs[0])
-  expect play(edit game, past_a_and_g)
-  expect not play(edit game, past_d) and not play(edit game, past_nothing)
+  expect throw_and_land(edit game, past_a_and_g)
+  expect not throw_and_land(edit game, past_d) and not throw_and_land(edit game, past_nothing)
   game.throw(past_e_and_f)
   expect game.ball is none and sounding(game) == "A3 D4 E4 C5"
   game.try_again()
@@ -43,7 +38,7 @@ test "after two misses, the only way on is to try again from the last chord" {
 
 test "a chord that's only brushed in mid-flight doesn't count" {
   var game = Game(songs[0])
-  expect not play(edit game, past_g)
+  expect not throw_and_land(edit game, past_g)
   game.throw(Aim { spot: :left, x: 480, y: 570 })
   while sounding(game) != "A3 E4 C5" { game.fly(1) }
 
@@ -56,7 +51,7 @@ test "a ball that comes back to a window doesn't toggle it back" {
   path = Flight(game.song.block, twice_past_a).path
   visits = path.map(point => if touches(point, 1) { "A" } else { " " }).join("").words().list()
   expect visits.size == 2
-  expect not play(edit game, twice_past_a)
+  expect not throw_and_land(edit game, twice_past_a)
   expect sounding(game) == "G3 A3 E4 C5"
 }
 
@@ -73,9 +68,7 @@ test "a bounce counts from the step at which it happens, and so does the one tha
 
 test "the song ends with its last chord" {
   var game = Game(songs[0])
-  for aim in [past_a_and_g, past_e_and_f, past_a_and_g, past_e_and_f] {
-    expect play(edit game, aim)
-  }
+  for aim in perfect_throws { expect throw_and_land(edit game, aim) }
 
   expect game.is_finished() and game.wanted() is none and not game.can_throw()
   expect sounding(game) == "G3 E4 C5" and game.total_throws() == 4

@@ -1,10 +1,10 @@
 // "Hear it", which plays the chord that's asked for.
 import test_tabs { BrowserTab, becomes_true, css, open_tab, role, wait }
 import ./aim { Aim }
-import ./helpers/known_throws { past_a_and_g, past_e_and_f, past_g, past_high_a, past_nothing }
+import ./helpers/known_throws { past_a_and_g, past_g, past_high_a, past_nothing, perfect_throws }
 import ./helpers/player {
-  all_stored, ask_for_a_hint, await_landing, await_saving, begin, choose, is_flying, is_humming,
-  let_fly, lit, start_writing, take_aim, throw,
+  all_stored, ask_for_a_hint, await_landing, await_saving, begin, choose, finish_perfectly,
+  is_flying, is_humming, let_fly, lit, start_writing, take_aim, throw,
 }
 
 with test_tabs
@@ -143,10 +143,9 @@ fn saved_audio(tab: BrowserTab) -> List<u8> {
 
 test "a song ends and is kept the same with it as without, and the final screen has none" {
   set_time_limit(240s)
-  aims = [past_a_and_g, past_e_and_f, past_a_and_g, past_e_and_f]
   chords = ["G3 E4 C5", "A3 E4 C5", "A3 F4 C5", "G3 F4 C5", "G3 E4 C5"]
   tab = begin_humming()
-  for i, aim in aims {
+  for i, aim in perfect_throws {
     stored = all_stored(tab)
     hear_it_out(tab, chords[i + 1], chords[i])
     expect all_stored(tab) == stored
@@ -162,8 +161,7 @@ test "a song ends and is kept the same with it as without, and the final screen 
   other = open_tab("/", browser: "other")
   other.set_frame_rate(20)
   other.click("Light the first chord")
-  for aim in aims { throw(other, aim) }
-
+  finish_perfectly(other)
   expect saved_audio(tab) == saved_audio(other)
   expect all_stored(tab) == all_stored(other)
 }

@@ -1,7 +1,9 @@
 import test_tabs { css, wait }
 import ./aim { Aim }
 import ./helpers/known_throws { past_a_and_g, past_e_and_f, past_high_a }
-import ./helpers/player { ask_for_a_hint, begin, has_ring, scene, throw, throw_as_aimed }
+import ./helpers/player {
+  ask_for_a_hint, begin, has_ring, scene, throw, throw_as_aimed, throw_each,
+}
 
 with test_tabs
 
@@ -22,8 +24,7 @@ test "following the hints finishes a song" {
 test "a hint leads through both throws, when it takes two" {
   set_time_limit(120s)
   tab = begin()
-  for aim in [past_high_a, past_a_and_g, past_e_and_f] { throw(tab, aim) }
-
+  throw_each(tab, [past_high_a, past_a_and_g, past_e_and_f])
   ask_for_a_hint(tab)
   expect tab.has_text(css(".advice"), "Take two throws.")
   throw_as_aimed(tab)

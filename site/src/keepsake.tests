@@ -1,16 +1,7 @@
-import ./aim { Aim }
 import ./helpers/known_throws {
-  past_a, past_a_and_g, past_d, past_e_and_f, past_g, play_easiest_routes,
+  past_a, past_a_and_g, past_d, past_e_and_f, past_g, play_easiest_routes, throw_and_land,
 }
 import ./songs { songs }
-
-fn play(edit game: Game, aims: [Aim]) {
-  for aim in aims {
-    game.throw(aim)
-    game.fly(10_000)
-    _ = game.land()
-  }
-}
 
 // The first song's chords, as they're written when Am takes two throws.
 const c_first = `{"windows":[2,8,9],"throws":0}`
@@ -23,7 +14,8 @@ fn kept(chords: [Str]) -> Text { `{"reached":[` + chords.join(",") + "]}" }
 
 test "the chords are kept with their windows and throws, but a miss or a ball in the air isn't" {
   var game = Game(songs[0])
-  play(edit game, [past_g, past_a, past_e_and_f, past_d])
+  for aim in [past_g, past_a, past_e_and_f, past_d] { _ = throw_and_land(edit game, aim) }
+
   game.throw(past_a_and_g)
   game.fly(100)
   expect write(game) == kept([c_first, a_minor, f_major])
@@ -74,7 +66,7 @@ test "a song that's left at every chord ends as if it never was, and is no other
   (never_left, aims) = play_easiest_routes(song)
   var game = Game(song)
   for aim in aims {
-    play(edit game, [aim])
+    _ = throw_and_land(edit game, aim)
     if game.throws > 0 or game.is_finished() { continue }
     expect songs.count(other => read_place(other, write(game)) is not none) == 1
     game = try read_place(song, write(game))

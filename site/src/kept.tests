@@ -1,9 +1,8 @@
 import test_tabs { BrowserTab, becomes_true, css, open_blank_tab, open_tab, wait }
-import ./aim { Aim }
 import ./helpers/known_throws { past_a, past_a_and_g, past_d, past_e_and_f, past_g, to_b_minor }
 import ./helpers/player {
-  all_stored, begin, choose, finish_first_song, is_flying, is_humming, let_fly, lit, scene,
-  songbook, starred, take_aim, throw,
+  all_stored, begin, choose, finish_in_five_throws, finish_perfectly, is_flying, is_humming,
+  let_fly, lit, scene, songbook, starred, take_aim, throw, throw_each,
 }
 
 with test_tabs
@@ -11,14 +10,6 @@ with test_tabs
 const first_place = "songs/place/Lamplighting"
 const at_a_minor = `{"reached":[{"windows":[2,8,9],"throws":0},{"windows":[1,8,9],"throws":2}]}`
 const at_b_minor = `{"reached":[{"windows":[2,8,11],"throws":0},{"windows":[2,7,11],"throws":1}]}`
-
-fn throw_each(tab: BrowserTab, aims: [Aim]) {
-  for aim in aims { throw(tab, aim) }
-}
-
-fn finish_perfectly(tab: BrowserTab) {
-  throw_each(tab, [past_a_and_g, past_e_and_f, past_a_and_g, past_e_and_f])
-}
 
 fn listen(tab: BrowserTab, title: Str) {
   tab.click("Songs")
@@ -223,7 +214,7 @@ test "a place that the browser refused gives way to a later one from another tab
 test "an evening song outlasts a reload, and plays and saves as it did at the finish" {
   set_time_limit(120s)
   tab = begin()
-  finish_first_song(tab)
+  finish_in_five_throws(tab)
   audio = save_audio(tab)
   tab.click("Next song")
   tab.reload()
@@ -310,7 +301,7 @@ test "another tab's finish doesn't change the evening song that's on the screen"
   (first, second) = (begin(), begin())
   finish_perfectly(first)
   expect second.is_visible("Lamplighting · chord 2 of 5")
-  finish_first_song(second)
+  finish_in_five_throws(second)
   expect first.is_visible("4 chord changes in 4 throws. That's perfect!")
   listen(first, "Lamplighting")
   expect first.is_visible("4 chord changes in 5 throws. Your best is 4.")
@@ -320,7 +311,7 @@ test "if the browser won't store anything, songs are kept until the page is relo
   set_time_limit(120s)
   tab = begin()
   tab.set_storage_full(true)
-  finish_first_song(tab)
+  finish_in_five_throws(tab)
   tab.click("Next song")
   throw(tab, to_b_minor)
   listen(tab, "Lamplighting")

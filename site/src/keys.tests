@@ -1,5 +1,5 @@
 import test_tabs { BrowserTab, becomes_true, css, open_tab, role }
-import ./helpers/player { await_landing, begin, finish_first_song, is_flying, lit, scene }
+import ./helpers/player { await_landing, begin, finish_in_five_throws, is_flying, lit, scene }
 
 with test_tabs
 
@@ -80,7 +80,7 @@ test "before a song and after it, no shortcut takes the focus from a button" {
   set_time_limit(120s)
   is_finished = each(false, true)
   tab = if is_finished { begin() } else { open_tab("/") }
-  if is_finished { finish_first_song(tab) }
+  if is_finished { finish_in_five_throws(tab) }
   for name in ["Songs", if is_finished { "Next song" } else { "Light the first chord" }] {
     button = role(:button, name)
     for command in commands {

@@ -2,6 +2,7 @@ import random
 import ./builder { build }
 import ./chart { Chart }
 import ./game { Game }
+import ./helpers/known_throws { throw_and_land }
 import ./survey { Shot, survey }
 
 // A plain search through all that a player could do, one throw at a time. A state has the position
@@ -36,9 +37,7 @@ fn expect_shortest(song: Song, shots: [Shot]) -> Int? {
   var game = Game(song)
   for passed in throws {
     shot = shots.first_where(shot => shot.passed == passed) else panic("no shot passes those")
-    game.throw(shot.aim)
-    game.fly(10_000)
-    _ = game.land()
+    _ = throw_and_land(edit game, shot.aim)
   }
 
   expect game.is_finished() and game.total_throws() == throws.size

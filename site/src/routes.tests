@@ -1,5 +1,6 @@
 import ./block { window_count }
 import ./game { Game }
+import ./helpers/known_throws { throw_and_land }
 import ./songs { Song, songs }
 import ./survey { survey }
 
@@ -17,12 +18,6 @@ fn shots_of(route: Route) -> List<Shot> {
   }
 }
 
-fn play(edit game: Game, shot: Shot) -> Bool {
-  game.throw(shot.aim)
-  game.fly(10_000)
-  game.land()
-}
-
 test "every chord can be reached in two throws, however the one before it was voiced" {
   song = each(songs)
   shots = survey(song.block)
@@ -35,7 +30,7 @@ test "every chord can be reached in two throws, however the one before it was vo
 
       // The route is thrown in a real game, whose song is just this one change.
       var game = Game(Song { ..song, opening: lights, chords: song.chords[i..i + 2] })
-      for shot in shots_of(route) { _ = play(edit game, shot) }
+      for shot in shots_of(route) { _ = throw_and_land(edit game, shot.aim) }
 
       expect game.is_finished()
     }
@@ -47,7 +42,7 @@ fn can_finish_in_single_throws(game: Game, shots: [Shot]) -> Bool {
   puzzle = Puzzle { block: game.song.block, lights: game.lights(), chord }
   shots.filter(shot => puzzle.after(shot).is_solved()).any(shot => {
     var next = copy game
-    play(edit next, shot) and can_finish_in_single_throws(next, shots)
+    throw_and_land(edit next, shot.aim) and can_finish_in_single_throws(next, shots)
   })
 }
 

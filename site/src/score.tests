@@ -1,7 +1,7 @@
 import test_tabs { BrowserTab, css, wait }
 import ./helpers/known_throws { finish_by_easiest_routes }
 import ./helpers/own_songs { open_with, written }
-import ./helpers/player { ask_for_a_hint, begin, choose, finish_first_song, follow_hints }
+import ./helpers/player { ask_for_a_hint, begin, choose, finish_in_five_throws, follow_hints }
 import ./keepsake
 
 with test_tabs
@@ -23,7 +23,7 @@ test "the score starts with the opening chord, and names those to come" {
 test "the score joins up held notes, stars single throws, and follows the song" {
   set_time_limit(120s)
   tab = begin()
-  finish_first_song(tab)
+  finish_in_five_throws(tab)
   expect tab.count(css(".note")) == 7
   expect is_drawn(tab, "G3", 4, 190.0, 60) and is_drawn(tab, "G3", 208, 190.0, 128)
   expect is_drawn(tab, "A3", 72, 175.0, 128) and is_drawn(tab, "F4", 140, 100.0, 128)

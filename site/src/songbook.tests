@@ -4,8 +4,8 @@ import ./helpers/known_throws {
   finish_by_easiest_routes, past_a, past_a_and_g, past_e_and_f, past_g,
 }
 import ./helpers/player {
-  await_landing, begin, finish_first_song, is_flying, is_humming, let_fly, lit, scene, songbook,
-  throw,
+  await_landing, begin, finish_in_five_throws, finish_perfectly, is_flying, is_humming, let_fly,
+  lit, scene, songbook, throw_each,
 }
 import ./keepsake
 import ./songs { songs }
@@ -42,7 +42,7 @@ test "a ball in the air doesn't follow the player into another song" {
 test "moving on at once leaves the finished song unplayed, and keeps its record" {
   set_time_limit(120s)
   tab = begin()
-  finish_first_song(tab)
+  finish_in_five_throws(tab)
   tab.click("Next song")
   wait(3s)
   expect lit(tab) == "B3 G4 D5" and tab.count(css(".cheer p")) == 0
@@ -56,13 +56,12 @@ test "moving on at once leaves the finished song unplayed, and keeps its record"
 test "only a better score replaces a record" {
   set_time_limit(120s)
   tab = begin()
-  for aim in [past_a_and_g, past_e_and_f, past_a_and_g, past_e_and_f] { throw(tab, aim) }
-
+  finish_perfectly(tab)
   expect tab.is_visible("4 chord changes in 4 throws. That's perfect!")
   tab.click("Listen")
   tab.click("Songs")
   tab.click("Play Lamplighting")
-  finish_first_song(tab)
+  finish_in_five_throws(tab)
   expect tab.is_visible("4 chord changes in 5 throws. Your best is 4.")
   expect bests(tab) == ["★ Perfect"]
 }
@@ -70,9 +69,8 @@ test "only a better score replaces a record" {
 test "two tabs that finish at the same time keep the better score, and the other records" {
   set_time_limit(120s)
   (quick, slow) = (begin(), begin())
-  for aim in [past_a_and_g, past_e_and_f, past_a_and_g] { throw(quick, aim) }
-  for aim in [past_g, past_a, past_e_and_f, past_a_and_g] { throw(slow, aim) }
-
+  throw_each(quick, [past_a_and_g, past_e_and_f, past_a_and_g])
+  throw_each(slow, [past_g, past_a, past_e_and_f, past_a_and_g])
   slow.store(:local, "records", `{"fewest_throws":{"Blue Hour":9}}`)
   for tab in [quick, slow] { let_fly(tab, past_e_and_f) }
   for tab in [quick, slow] { await_landing(tab) }

@@ -21,11 +21,21 @@ pub const past_d = Aim { spot: :right, x: 380, y: 490 }
 pub const past_f = Aim { spot: :left, x: 70, y: 550 }
 pub const past_nothing = Aim { spot: :far_left, x: 70, y: 400 }
 
+// These finish the song with one throw to each chord.
+pub const perfect_throws = [past_a_and_g, past_e_and_f, past_a_and_g, past_e_and_f]
+
 // This one passes A3 on its way up, and again on its way down.
 pub const twice_past_a = Aim { spot: :left, x: 395, y: 575 }
 
 // This one is in the second song's block, where it reaches the first chord that's asked for.
 pub const to_b_minor = Aim { spot: :far_left, x: 480, y: 320 }
+
+// A whole throw, with no page. Returns true if it reached the chord.
+pub fn throw_and_land(edit game: Game, aim: Aim) -> Bool {
+  game.throw(aim)
+  game.fly(10_000)
+  game.land()
+}
 
 pub fn finish_by_easiest_routes(song: Song) -> Game { play_easiest_routes(song).0 }
 
@@ -37,9 +47,7 @@ pub fn play_easiest_routes(song: Song) -> (Game, List<Aim>) {
     puzzle = Puzzle { block: song.block, lights: game.lights(), chord }
     route = puzzle.find_route(shots, game.throws_left()) else panic("there's no route")
     aims.push(route.first().aim)
-    game.throw(route.first().aim)
-    game.fly(10_000)
-    _ = game.land()
+    _ = throw_and_land(edit game, route.first().aim)
   }
 
   (game, aims)

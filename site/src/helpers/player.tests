@@ -1,7 +1,7 @@
 // What a player does to the page, and what they read from it.
 import test_tabs { BrowserTab, becomes_true, css, open_tab }
 import ../aim { Aim }
-import ./known_throws { past_a, past_a_and_g, past_e_and_f, past_g }
+import ./known_throws { past_a, past_g, perfect_throws }
 
 pub fn scene() -> Text { css("#courtyard") }
 
@@ -50,6 +50,17 @@ pub fn throw(tab: BrowserTab, aim: Aim) {
   await_landing(tab)
 }
 
+pub fn throw_each(tab: BrowserTab, aims: [Aim]) {
+  for aim in aims { throw(tab, aim) }
+}
+
+// These two play the first song to its end.
+pub fn finish_perfectly(tab: BrowserTab) { throw_each(tab, perfect_throws) }
+
+pub fn finish_in_five_throws(tab: BrowserTab) {
+  throw_each(tab, [past_g, past_a] + perfect_throws[1..])
+}
+
 // The notes written in the windows that are drawn lit, from the bottom left.
 pub fn lit(tab: BrowserTab) -> Text { tab.texts(css(".window.lit .name")).join(" ") }
 
@@ -62,11 +73,6 @@ pub fn is_humming(tab: BrowserTab, notes: Str) -> Bool {
 
 // The chords that have a star in the piano roll.
 pub fn starred(tab: BrowserTab) -> List<Text> { tab.texts(css(".bar:has(.star) .symbol")) }
-
-// Plays the first song, in five throws.
-pub fn finish_first_song(tab: BrowserTab) {
-  for aim in [past_g, past_a, past_e_and_f, past_a_and_g, past_e_and_f] { throw(tab, aim) }
-}
 
 pub fn ask_for_a_hint(tab: BrowserTab) {
   tab.click("Hint")
