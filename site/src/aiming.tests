@@ -1,8 +1,7 @@
 import test_tabs { css, open_tab, wait }
 import ./helpers/known_throws { past_a, past_a_and_g, past_d, past_f }
-import ./helpers/player {
-  await_landing, begin, is_flying, let_fly, lit, scene, take_aim, throw_each,
-}
+import ./helpers/player { await_landing, begin, let_fly, take_aim, throw_each }
+import ./helpers/reading { is_flying, lit, scene }
 
 with test_tabs
 

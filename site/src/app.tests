@@ -1,7 +1,8 @@
 import test_tabs { BrowserTab, css, open_blank_tab, open_tab, wait }
 import ./helpers/known_throws { past_d }
 import ./helpers/own_songs { open_with }
-import ./helpers/player { begin, follow_hints, lit, scene, throw }
+import ./helpers/player { begin, follow_hints, throw }
+import ./helpers/reading { lit, scene }
 
 with test_tabs
 

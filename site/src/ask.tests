@@ -1,16 +1,11 @@
 import test_tabs { BrowserTab, css, wait }
 import ./helpers/known_throws { past_a, past_a_and_g, past_d, past_f, past_g, past_nothing }
-import ./helpers/player { begin, is_flying, let_fly, lit, take_aim, throw }
+import ./helpers/player { begin, let_fly, take_aim, throw }
+import ./helpers/reading { is_flying, is_marked, lit, verdict }
 
 with test_tabs
 
-fn verdict(tab: BrowserTab) -> Text { tab.texts(css(".verdict")).join("") }
 fn chips(tab: BrowserTab, state: Str) -> Text { tab.texts(css(".chips .{state}")).join(" ") }
-
-fn is_marked(tab: BrowserTab, state: Str, notes: [Str]) -> Bool {
-  tab.count(css(".mark.{state}")) == notes.size
-    and notes.all(note => tab.count(css(".mark.{state}[data-note={note}]")) == 1)
-}
 
 test "the page asks for a chord, and shows what has to change" {
   tab = begin()

@@ -3,9 +3,10 @@ import test_tabs { BrowserTab, becomes_true, css, open_tab, role, wait }
 import ./helpers/known_throws { past_a_and_g }
 import ./helpers/own_songs { open_with, open_with_two, store_song, written }
 import ./helpers/player {
-  all_stored, ask_for_a_hint, await_saving, begin, choose, follow_hints, has_ring, is_humming, lit,
-  scene, songbook, start_writing, throw, titles, write_song,
+  ask_for_a_hint, await_saving, begin, choose, follow_hints, songbook, start_writing, throw, titles,
+  write_song,
 }
+import ./helpers/reading { all_stored, has_ring, is_humming, lit, scene }
 
 with test_tabs
 

@@ -6,7 +6,8 @@ import ./audio/ear { expect_sings }
 import ./flight { Flight, touches }
 import ./helpers/known_throws { play_easiest_routes }
 import ./helpers/own_songs { store_song, written }
-import ./helpers/player { is_humming, lit, take_aim, throw }
+import ./helpers/player { save_audio, take_aim, throw }
+import ./helpers/reading { expect_sounding, is_humming, is_marked }
 import ./notes { full_name, name_of }
 import ./serenade { arrange }
 import ./songs { Song, songs }
@@ -52,14 +53,8 @@ fn names_in(tab: BrowserTab, selector: Str) -> List<Text> {
   words.words().list().filter(word => word[0] is 'A'..='G').map(word => Text(word)).sorted()
 }
 
-fn is_marked(tab: BrowserTab, state: Str, notes: [Text]) -> Bool {
-  tab.count(css(".mark.{state}")) == notes.size
-    and notes.all(note => tab.count(css(".mark.{state}[data-note='{note}']")) == 1)
-}
-
 fn Model.expect_shown(self, tab: BrowserTab) {
-  notes = @notes(@lit).join(" ")
-  expect lit(tab) == notes and becomes_true(1s, () => is_humming(tab, notes))
+  expect_sounding(tab, @notes(@lit).join(" "))
   chord = @song.chords.get(@chord) else return
   expect tab.texts(css(".goal h2"))
     == ["From {@song.chords[@chord - 1].symbol(@song.spelling)} to {chord.title(@song.spelling)}"]
@@ -129,9 +124,7 @@ test "each song can be missed, tried again, left, finished, saved and heard agai
   }
 
   expect model.chord == song.chords.size
-  tab.click("Save as audio")
-  expect becomes_true(10s, () => tab.downloads().size == 1)
-  file = tab.downloads()[0]
+  file = save_audio(tab)
   expect file.name == "{song.title}.wav"
   expect_sings(file.body, song.block, arrange(game))
 
@@ -142,7 +135,5 @@ test "each song can be missed, tried again, left, finished, saved and heard agai
   expect tab.texts(css(".window .name")) == model.notes(model.windows(_ => true))
   expect tab.texts(css(".score text")) == roll
   expect becomes_true(1s, () => is_humming(tab, model.notes(Model(song).lit).join(" ")))
-  tab.click("Save as audio")
-  expect becomes_true(10s, () => tab.downloads().size == 2)
-  expect tab.downloads()[1] == file
+  expect save_audio(tab) == file and tab.downloads().size == 2
 }

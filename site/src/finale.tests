@@ -1,5 +1,6 @@
 import test_tabs { becomes_true, css, wait }
-import ./helpers/player { begin, finish_in_five_throws, is_humming, lit }
+import ./helpers/player { begin, finish_in_five_throws, save_audio }
+import ./helpers/reading { is_humming, lit }
 
 with test_tabs
 
@@ -43,9 +44,8 @@ test "the song can be saved as a WAV file of the right length" {
   set_time_limit(120s)
   tab = begin()
   finish_in_five_throws(tab)
-  tab.click("Save as audio")
-  expect becomes_true(10s, () => tab.downloads().size == 1)
-  file = tab.downloads()[0]
+  file = save_audio(tab)
+  expect tab.downloads().size == 1
   expect file.name == "Lamplighting.wav" and file.body.starts_with("RIFF")
 
   // There are 72 beats and 3 of silence, at 0.32 seconds and 96,000 bytes a second.

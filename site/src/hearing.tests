@@ -3,17 +3,12 @@ import test_tabs { BrowserTab, becomes_true, css, open_tab, role, wait }
 import ./aim { Aim }
 import ./helpers/known_throws { past_a_and_g, past_g, past_high_a, past_nothing, perfect_throws }
 import ./helpers/player {
-  all_stored, ask_for_a_hint, await_landing, await_saving, begin, choose, finish_perfectly,
-  is_flying, is_humming, let_fly, lit, start_writing, take_aim, throw,
+  ask_for_a_hint, await_landing, await_saving, begin, choose, finish_perfectly, let_fly, save_audio,
+  start_writing, take_aim, throw,
 }
+import ./helpers/reading { all_stored, expect_sounding, is_flying, is_humming, lit, verdict }
 
 with test_tabs
-
-// These notes are humming, and theirs are the windows that are lit.
-fn expect_sounding(tab: BrowserTab, notes: Str) {
-  expect lit(tab).words().list().sorted() == notes.words().list().sorted()
-  expect becomes_true(100ms, () => is_humming(tab, notes))
-}
 
 fn begin_humming() -> BrowserTab {
   tab = begin()
@@ -27,8 +22,6 @@ fn hear_it_out(tab: BrowserTab, heard: Str, afterward: Str) {
   wait(2s)
   expect_sounding(tab, afterward)
 }
-
-fn verdict(tab: BrowserTab) -> Text { tab.texts(css(".verdict")).join("") }
 
 test "the button or the C key plays the chord for two seconds, and then the hum comes back" {
   is_by_key = each(false, true)
@@ -48,11 +41,11 @@ test "the button or the C key plays the chord for two seconds, and then the hum 
 
 test "after a miss, it goes by the notes that were left humming" {
   (aim, heard, humming, said) = each(
-    (past_high_a, "E4 A4 C5", "G3 E4 A4 C5", "Not Am yet. G is extra."),
+    (past_high_a, "E4 C5 A4", "G3 E4 C5 A4", "Not Am yet. G is extra."),
     (
       Aim { spot: :left, x: 50, y: 170 },
       "A3 C4 E4 C5",
-      "G3 C4 E4 G4 C5",
+      "G3 C4 G4 E4 C5",
       "Not Am yet. G is extra. A is missing.",
     ),
   )
@@ -65,7 +58,7 @@ test "after a miss, it goes by the notes that were left humming" {
 test "it plays out of silence with both throws spent, and a refused throw doesn't end it" {
   tab = begin_humming()
   choose(tab, "Blue Hour")
-  hear_it_out(tab, "E3 G4 C5", "E3 A4 C5")
+  hear_it_out(tab, "E3 G4 C5", "E3 C5 A4")
   throw(tab, Aim { spot: :left, x: 250, y: 560 })
   throw(tab, Aim { spot: :far_left, x: 300, y: 40 })
   expect_sounding(tab, "")
@@ -83,11 +76,11 @@ test "pressing it again starts the two seconds again, and opening a song ends it
   for _ in 0..2 {
     tab.click("Hear it")
     wait(1500ms)
-    expect_sounding(tab, "G3 A3 C4 E4")
+    expect_sounding(tab, "A3 G3 C4 E4")
   }
 
   wait(1s)
-  expect_sounding(tab, "F3 A3 C4")
+  expect_sounding(tab, "A3 F3 C4")
   tab.click("Hear it")
   choose(tab, "Washing Line")
   for _ in 0..3 {
@@ -135,12 +128,6 @@ test "it doesn't unmute, typing a C doesn't start it, and a player's song has it
   expect becomes_true(1s, () => is_humming(tab, notes))
 }
 
-fn saved_audio(tab: BrowserTab) -> List<u8> {
-  tab.click("Save as audio")
-  expect becomes_true(10s, () => tab.downloads().size == 1)
-  tab.downloads()[0].body
-}
-
 test "a song ends and is kept the same with it as without, and the final screen has none" {
   set_time_limit(240s)
   chords = ["G3 E4 C5", "A3 E4 C5", "A3 F4 C5", "G3 F4 C5", "G3 E4 C5"]
@@ -162,7 +149,8 @@ test "a song ends and is kept the same with it as without, and the final screen 
   other.set_frame_rate(20)
   other.click("Light the first chord")
   finish_perfectly(other)
-  expect saved_audio(tab) == saved_audio(other)
+  expect save_audio(tab).body == save_audio(other).body
+  expect tab.downloads().size == 1 and other.downloads().size == 1
   expect all_stored(tab) == all_stored(other)
 }
 

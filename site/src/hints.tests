@@ -1,9 +1,8 @@
 import test_tabs { css, wait }
 import ./aim { Aim }
 import ./helpers/known_throws { past_a_and_g, past_e_and_f, past_high_a }
-import ./helpers/player {
-  ask_for_a_hint, begin, has_ring, scene, throw, throw_as_aimed, throw_each,
-}
+import ./helpers/player { ask_for_a_hint, begin, throw, throw_as_aimed, throw_each }
+import ./helpers/reading { has_ring, scene }
 
 with test_tabs
 

@@ -1,9 +1,10 @@
 import test_tabs { BrowserTab, becomes_true, css, open_blank_tab, open_tab, wait }
 import ./helpers/known_throws { past_a, past_a_and_g, past_d, past_e_and_f, past_g, to_b_minor }
 import ./helpers/player {
-  all_stored, begin, choose, finish_in_five_throws, finish_perfectly, is_flying, is_humming,
-  let_fly, lit, scene, songbook, starred, take_aim, throw, throw_each,
+  begin, choose, finish_in_five_throws, finish_perfectly, let_fly, save_audio, songbook, take_aim,
+  throw, throw_each,
 }
+import ./helpers/reading { all_stored, expect_sounding, is_flying, lit, scene, starred }
 
 with test_tabs
 
@@ -16,33 +17,24 @@ fn listen(tab: BrowserTab, title: Str) {
   tab.click("Listen to {title}")
 }
 
-fn save_audio(tab: BrowserTab) -> List<u8> {
-  before = tab.downloads().size
-  tab.click("Save as audio")
-  expect becomes_true(10s, () => tab.downloads().size == before + 1)
-  tab.downloads()[before].body
-}
-
-fn sounds(tab: BrowserTab, notes: Str) -> Bool {
-  lit(tab) == notes and becomes_true(1s, () => is_humming(tab, notes))
-}
-
 test "a reload comes back to the last chord that was reached, and not to the miss after it" {
   set_time_limit(120s)
   tab = begin()
   throw_each(tab, [past_a_and_g, past_e_and_f, past_d])
-  expect sounds(tab, "A3 D4 F4 C5")
+  expect_sounding(tab, "A3 D4 F4 C5")
   tab.reload()
   wait(1s)
-  expect sounds(tab, "")
+  expect_sounding(tab, "")
   tab.click("Carry on with Lamplighting")
-  expect sounds(tab, "A3 F4 C5") and starred(tab) == ["Am", "F"]
+  expect_sounding(tab, "A3 F4 C5")
+  expect starred(tab) == ["Am", "F"]
   expect tab.is_visible("Lamplighting · chord 4 of 5") and tab.is_visible("2 throws left")
   throw_each(tab, [past_a_and_g, past_e_and_f])
   expect tab.is_visible("4 chord changes in 4 throws. That's perfect!")
 
   choose(tab, "Lamplighting")
-  expect sounds(tab, "G3 E4 C5") and tab.is_visible("Lamplighting · chord 2 of 5")
+  expect_sounding(tab, "G3 E4 C5")
+  expect tab.is_visible("Lamplighting · chord 2 of 5")
 }
 
 test "a song with only its opening chord isn't half played" {
@@ -93,7 +85,8 @@ test "a song that's left with a ball in the air keeps its place, and the throws 
   wait(3s)
   expect songbook(tab) == ["Lamplighting, At chord 3 of 5, Start over", "Washing Line, Open now"]
   choose(tab, "Lamplighting")
-  expect sounds(tab, "A3 E4 C5") and starred(tab).is_empty()
+  expect_sounding(tab, "A3 E4 C5")
+  expect starred(tab).is_empty()
   throw_each(tab, [past_e_and_f, past_a_and_g, past_e_and_f])
   expect tab.is_visible("4 chord changes in 5 throws. It can be done in 4.")
 }
@@ -106,7 +99,8 @@ test "starting over a song that isn't open begins it, and leaves the open one's 
   throw(tab, to_b_minor)
   tab.click("Songs")
   tab.click("Start over in Lamplighting")
-  expect sounds(tab, "G3 E4 C5") and tab.is_visible("Lamplighting · chord 2 of 5")
+  expect_sounding(tab, "G3 E4 C5")
+  expect tab.is_visible("Lamplighting · chord 2 of 5")
   tab.reload()
   expect songbook(tab) == ["Washing Line, Open now, At chord 3 of 7, Start over"]
 }
@@ -121,9 +115,11 @@ test "a place that couldn't have been played is ignored, and harms nothing else"
   expect songbook(tab)
     == ["Washing Line, Open now, At chord 3 of 7, Start over", "Blue Hour, Best: 9 throws"]
   tab.click("Carry on with Washing Line")
-  expect sounds(tab, "B3 F♯4 D5") and tab.is_visible("Washing Line · chord 3 of 7")
+  expect_sounding(tab, "B3 F♯4 D5")
+  expect tab.is_visible("Washing Line · chord 3 of 7")
   choose(tab, "Lamplighting")
-  expect sounds(tab, "G3 E4 C5") and tab.is_visible("Lamplighting · chord 2 of 5")
+  expect_sounding(tab, "G3 E4 C5")
+  expect tab.is_visible("Lamplighting · chord 2 of 5")
 }
 
 test "two tabs keep each other's songs, and a third opens on the latest chord" {
@@ -229,7 +225,7 @@ test "an evening song outlasts a reload, and plays and saves as it did at the fi
   // A bar lasts 1.92 seconds, and this looks in the middle of each.
   wait(960ms)
   for chord in ["G3 E4 C5", "A3 E4 C5", "A3 F4 C5", "G3 F4 C5", "G3 E4 C5"] {
-    expect sounds(tab, chord)
+    expect_sounding(tab, chord)
     wait(1920ms)
   }
 
@@ -251,7 +247,7 @@ test "only finishing again replaces an evening song, and a worse score does too"
   expect becomes_true(30s, () => not tab.is_visible("Stop")) and all_stored(tab) == before
 
   choose(tab, "Lamplighting")
-  expect sounds(tab, "A3 E4 C5")
+  expect_sounding(tab, "A3 E4 C5")
   throw_each(tab, [past_e_and_f, past_a_and_g, past_e_and_f])
   listen(tab, "Lamplighting")
   expect tab.is_visible("4 chord changes in 5 throws. Your best is 4.")
@@ -266,7 +262,8 @@ test "starting over drops the place, and keeps the best score and the evening so
   throw(tab, past_a_and_g)
   tab.click("Songs")
   tab.click("Start over in Lamplighting")
-  expect sounds(tab, "G3 E4 C5") and tab.is_visible("Lamplighting · chord 2 of 5")
+  expect_sounding(tab, "G3 E4 C5")
+  expect tab.is_visible("Lamplighting · chord 2 of 5")
   tab.reload()
   expect songbook(tab) == ["Lamplighting, ★ Perfect, Listen", "Washing Line, Open now"]
 }
@@ -277,14 +274,15 @@ test "listening leaves behind a ball in the air or a cheer, and the other song's
   finish_perfectly(tab)
   tab.click("Next song")
   throw(tab, to_b_minor)
-  expect sounds(tab, "B3 D4 F♯4 D5")
+  expect_sounding(tab, "B3 D4 F♯4 D5")
   if each(true, false) { let_fly(tab, past_d) }
   listen(tab, "Lamplighting")
   expect not is_flying(tab) and tab.count(css(".cheer p")) == 0
   wait(3s)
-  expect sounds(tab, "A3 E4 C5")
+  expect_sounding(tab, "A3 E4 C5")
   tab.click("Next song")
-  expect sounds(tab, "B3 D4 F♯4 D5") and tab.is_visible("Washing Line · chord 3 of 7")
+  expect_sounding(tab, "B3 D4 F♯4 D5")
+  expect tab.is_visible("Washing Line · chord 3 of 7")
 }
 
 test "an evening song that isn't whole or can't be read is ignored, and its place and score stay" {
@@ -321,7 +319,7 @@ test "if the browser won't store anything, songs are kept until the page is relo
     "Washing Line, At chord 3 of 7, Start over",
   ]
   choose(tab, "Washing Line")
-  expect sounds(tab, "B3 D4 F♯4 D5")
+  expect_sounding(tab, "B3 D4 F♯4 D5")
   tab.reload()
   expect songbook(tab) == ["Lamplighting, Open now"]
 }
@@ -345,7 +343,8 @@ test "each finish whose evening song is refused says so, and it can be heard and
 
     audio = save_audio(tab)
     listen(tab, "Lamplighting")
-    expect sounds(tab, "G3 E4 C5") and save_audio(tab) == audio
+    expect_sounding(tab, "G3 E4 C5")
+    expect save_audio(tab) == audio
     tab.set_storage_full(false)
   }
 }

@@ -1,5 +1,6 @@
 import test_tabs { BrowserTab, becomes_true, css, open_tab, role }
-import ./helpers/player { await_landing, begin, finish_in_five_throws, is_flying, lit, scene }
+import ./helpers/player { await_landing, begin, finish_in_five_throws }
+import ./helpers/reading { is_flying, lit, scene }
 
 with test_tabs
 

@@ -1,13 +1,10 @@
 import test_tabs { BrowserTab, css, open_blank_tab }
 import ./helpers/known_throws { past_nothing }
 import ./helpers/own_songs { open_with }
-import ./helpers/player {
-  ask_for_a_hint, choose, follow_hints, lit, songbook, starred, throw, titles,
-}
+import ./helpers/player { ask_for_a_hint, choose, follow_hints, songbook, throw, titles }
+import ./helpers/reading { lit, starred, verdict }
 
 with test_tabs
-
-fn verdict(tab: BrowserTab) -> Text { tab.texts(css(".verdict")).join("") }
 
 test "a player's songs follow the five, in Songs and for Next song" {
   set_time_limit(240s)

@@ -4,9 +4,9 @@ import ./helpers/known_throws {
   finish_by_easiest_routes, past_a, past_a_and_g, past_e_and_f, past_g,
 }
 import ./helpers/player {
-  await_landing, begin, finish_in_five_throws, finish_perfectly, is_flying, is_humming, let_fly,
-  lit, scene, songbook, throw_each,
+  await_landing, begin, finish_in_five_throws, finish_perfectly, let_fly, songbook, throw_each,
 }
+import ./helpers/reading { is_flying, is_humming, lit, scene }
 import ./keepsake
 import ./songs { songs }
 

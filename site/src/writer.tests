@@ -1,8 +1,8 @@
 import test_tabs { BrowserTab, becomes_true, css, open_tab, role, wait }
 import ./helpers/player {
-  all_stored, await_saving, begin, choose, follow_hints, is_flying, is_humming, lit, scene,
-  start_writing, titles, write_song,
+  await_saving, begin, choose, follow_hints, save_audio, start_writing, titles, write_song,
 }
+import ./helpers/reading { all_stored, expect_sounding, is_flying, is_humming, lit, scene, verdict }
 
 with test_tabs
 
@@ -14,8 +14,8 @@ test "a song that's written begins at once, and can be finished, heard and saved
   tab.set_frame_rate(10)
   write_song(tab, "Porch Light", "C G | Am, Am F")
   expect tab.is_visible("Porch Light · chord 2 of 4")
-  expect lit(tab) == "C3 G4 E5" and becomes_true(1s, () => is_humming(tab, "C3 G4 E5"))
-  expect tab.texts(css(".verdict")) == ["To reach G: C and E are extra. B and D are missing."]
+  expect_sounding(tab, "C3 G4 E5")
+  expect verdict(tab) == "To reach G: C and E are extra. B and D are missing."
   follow_hints(tab, 3)
   expect tab.is_visible("Back to the first song")
 
@@ -28,9 +28,7 @@ test "a song that's written begins at once, and can be finished, heard and saved
     wait(1920ms)
   }
 
-  tab.click("Save as audio")
-  expect becomes_true(10s, () => tab.downloads().size == 1)
-  expect tab.downloads()[0].name == "Porch Light.wav"
+  expect save_audio(tab).name == "Porch Light.wav" and tab.downloads().size == 1
   tab.reload()
   tab.click("Songs")
   expect tab.texts(css("dialog li:nth-child(6) :is(b, small)")) == ["Porch Light", "C · G · Am · F"]

@@ -1,6 +1,7 @@
 import test_tabs { BrowserTab, becomes_true, css, open_tab, wait }
 import ../helpers/known_throws { past_a_and_g, past_d }
-import ../helpers/player { begin, is_flying, is_humming, let_fly, lit, throw }
+import ../helpers/player { begin, let_fly, throw }
+import ../helpers/reading { is_flying, is_humming, lit }
 
 with test_tabs
 

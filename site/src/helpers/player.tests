@@ -1,9 +1,8 @@
-// What a player does to the page, and what they read from it.
-import test_tabs { BrowserTab, becomes_true, css, open_tab }
+// What a player does to the page.
+import test_tabs { BrowserTab, TestFile, becomes_true, css, open_tab }
 import ../aim { Aim }
 import ./known_throws { past_a, past_g, perfect_throws }
-
-pub fn scene() -> Text { css("#courtyard") }
+import ./reading { has_ring, is_flying, scene }
 
 pub fn begin() -> BrowserTab {
   tab = open_tab("/")
@@ -42,7 +41,6 @@ pub fn let_fly(tab: BrowserTab, aim: Aim) {
   tab.pointer_up()
 }
 
-pub fn is_flying(tab: BrowserTab) -> Bool { tab.count(css(".trail")) > 0 }
 pub fn await_landing(tab: BrowserTab) { expect becomes_true(9s, () => not is_flying(tab)) }
 
 pub fn throw(tab: BrowserTab, aim: Aim) {
@@ -61,19 +59,6 @@ pub fn finish_in_five_throws(tab: BrowserTab) {
   throw_each(tab, [past_g, past_a] + perfect_throws[1..])
 }
 
-// The notes written in the windows that are drawn lit, from the bottom left.
-pub fn lit(tab: BrowserTab) -> Text { tab.texts(css(".window.lit .name")).join(" ") }
-
-// The notes that the synthesizer says it's holding, from the lowest.
-pub fn is_humming(tab: BrowserTab, notes: Str) -> Bool {
-  expected = notes.words().list()
-  tab.count(css(".meter i")) == expected.size
-    and expected.all(note => tab.count(css(".meter i[data-note='{note}']")) == 1)
-}
-
-// The chords that have a star in the piano roll.
-pub fn starred(tab: BrowserTab) -> List<Text> { tab.texts(css(".bar:has(.star) .symbol")) }
-
 pub fn ask_for_a_hint(tab: BrowserTab) {
   tab.click("Hint")
   expect becomes_true(10s, () => not tab.is_visible("Looking for a way…"))
@@ -83,8 +68,6 @@ pub fn throw_as_aimed(tab: BrowserTab) {
   tab.click("Throw")
   await_landing(tab)
 }
-
-pub fn has_ring(tab: BrowserTab) -> Bool { tab.count(css(".ring")) == 1 }
 
 pub fn follow_hints(tab: BrowserTab, chords: Int) {
   for _ in 0..chords {
@@ -118,6 +101,10 @@ pub fn write_song(tab: BrowserTab, title: Str, chords: Str) {
   await_saving(tab)
 }
 
-pub fn all_stored(tab: BrowserTab) -> List<(Text, Text?)> {
-  tab.stored_keys(:local).map(key => (key, tab.stored(:local, key)))
+// Returns the one file that this downloads.
+pub fn save_audio(tab: BrowserTab) -> TestFile {
+  before = tab.downloads().size
+  tab.click("Save as audio")
+  expect becomes_true(10s, () => tab.downloads().size == before + 1)
+  tab.downloads()[before]
 }
