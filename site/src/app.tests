@@ -1,8 +1,9 @@
 import test_tabs { BrowserTab, css, open_blank_tab, open_tab, wait }
 import ./helpers/known_throws { past_d }
-import ./helpers/own_songs { open_with }
+import ./helpers/written_songs { open_with }
 import ./helpers/player { begin, follow_hints, throw }
 import ./helpers/reading { lit, scene }
+import ./helpers/songs_dialog
 
 with test_tabs
 
@@ -58,11 +59,11 @@ fn expect_room_to_hear_and_throw(tab: BrowserTab, width: Int, height: Int) {
 test "Hear it is beside even the longest chord's name, and leaves Throw on a phone's screen" {
   set_time_limit(120s)
   tab = open_with([("Sharps", "G#sus4 D#m7")])
-  player.choose(tab, "Night Bus")
+  songs_dialog.choose(tab, "Night Bus")
   follow_hints(tab, 2)
   expect tab.texts(css(".goal h2")) == ["From Dm7 to B♭ major seventh"]
   expect_room_to_hear_and_throw(tab, 390, 800)
-  player.choose(tab, "Sharps")
+  songs_dialog.choose(tab, "Sharps")
   for (width, height) in [(390, 800), (360, 640), (390, 664), (844, 390), (1366, 768)] {
     expect_room_to_hear_and_throw(tab, width, height)
   }
@@ -72,7 +73,7 @@ test "a touch screen's larger buttons leave Throw on the screen too" {
   tab = open_blank_tab()
   tab.add_touch_screen()
   tab.visit("/")
-  player.choose(tab, "Night Bus")
+  songs_dialog.choose(tab, "Night Bus")
   for (width, height) in [(390, 800), (360, 640)] {
     expect_room_to_hear_and_throw(tab, width, height)
   }

@@ -1,40 +1,15 @@
 // Editing and removing a player's songs, in one tab and in two.
 import test_tabs { BrowserTab, becomes_true, css, open_tab, role, wait }
 import ./helpers/known_throws { past_a_and_g }
-import ./helpers/own_songs { open_with, open_with_two, store_song, written }
-import ./helpers/player {
-  ask_for_a_hint, await_saving, begin, choose, follow_hints, songbook, start_writing, throw, titles,
-  write_song,
-}
+import ./helpers/written_songs { open_with, open_with_two, store_song, written }
+import ./helpers/player { ask_for_a_hint, begin, follow_hints, throw }
 import ./helpers/reading { all_stored, has_ring, is_humming, lit, scene }
+import ./helpers/songs_dialog {
+  agree, await_saving, change, choose, click_in_row, own_songs, remove, songbook, start_editing,
+  start_writing, titles, write_song,
+}
 
 with test_tabs
-
-fn start_editing(tab: BrowserTab, field: Str, text: Str, song: Str = "Porch Light") {
-  tab.click("Songs")
-  tab.click("Edit {song}")
-  tab.type(field, text)
-}
-
-fn change(tab: BrowserTab, field: Str, text: Str, song: Str = "Porch Light") {
-  start_editing(tab, field, text, song: song)
-  tab.click("Save")
-  expect becomes_true(
-    10s,
-    () => tab.count(css("dialog")) == 0 or tab.count(css("dialog.confirm")) == 1,
-  )
-}
-
-fn agree(tab: BrowserTab) {
-  tab.click("Change the chords")
-  await_saving(tab)
-}
-
-fn remove(tab: BrowserTab, title: Str) {
-  tab.click("Songs")
-  tab.click("Remove {title}")
-  tab.click(css("dialog.confirm .danger"))
-}
 
 fn block(tab: BrowserTab) -> (List<Text>, Int, Text?) {
   (
@@ -278,19 +253,6 @@ test "the fields take changes exactly when no save is under way, however it ends
   tab.reload()
   expect own_songs(tab)[..2]
     == if ending == :saved { ["Back Step", "C · G"] } else { ["Porch Light", "C · G · Am · F"] }
-}
-
-// The title and chords of each of the player's own songs.
-fn own_songs(tab: BrowserTab) -> List<Text> {
-  tab.click("Songs")
-  listed = tab.texts(css("dialog li:nth-child(n+6) :is(b, small)"))
-  tab.click("Close")
-  listed
-}
-
-fn click_in_row(tab: BrowserTab, row: Int, label: Str) {
-  tab.click("Songs")
-  tab.click(css("dialog li:nth-child({row}) [aria-label='{label}']"))
 }
 
 test "two songs that are kept under one title are both listed, each with what it has earned" {

@@ -5,7 +5,7 @@ import ./aim { Aim }
 import ./audio/ear { expect_sings }
 import ./flight { Flight, touches }
 import ./helpers/known_throws { play_easiest_routes }
-import ./helpers/own_songs { store_song, written }
+import ./helpers/written_songs { store_song, written }
 import ./helpers/player { save_audio, take_aim, throw }
 import ./helpers/reading { expect_sounding, is_humming, is_marked }
 import ./notes { full_name, name_of }

@@ -3,10 +3,10 @@ import test_tabs { BrowserTab, becomes_true, css, open_tab, role, wait }
 import ./aim { Aim }
 import ./helpers/known_throws { past_a_and_g, past_g, past_high_a, past_nothing, perfect_throws }
 import ./helpers/player {
-  ask_for_a_hint, await_landing, await_saving, begin, choose, finish_perfectly, let_fly, save_audio,
-  start_writing, take_aim, throw,
+  ask_for_a_hint, await_landing, begin, finish_perfectly, let_fly, save_audio, take_aim, throw,
 }
 import ./helpers/reading { all_stored, expect_sounding, is_flying, is_humming, lit, verdict }
+import ./helpers/songs_dialog { await_saving, choose, start_writing }
 
 with test_tabs
 

@@ -1,21 +1,16 @@
 import test_tabs { BrowserTab, becomes_true, css, open_blank_tab, open_tab, wait }
 import ./helpers/known_throws { past_a, past_a_and_g, past_d, past_e_and_f, past_g, to_b_minor }
 import ./helpers/player {
-  begin, choose, finish_in_five_throws, finish_perfectly, let_fly, save_audio, songbook, take_aim,
-  throw, throw_each,
+  begin, finish_in_five_throws, finish_perfectly, let_fly, save_audio, take_aim, throw, throw_each,
 }
 import ./helpers/reading { all_stored, expect_sounding, is_flying, lit, scene, starred }
+import ./helpers/songs_dialog { choose, listen, songbook }
 
 with test_tabs
 
 const first_place = "songs/place/Lamplighting"
 const at_a_minor = `{"reached":[{"windows":[2,8,9],"throws":0},{"windows":[1,8,9],"throws":2}]}`
 const at_b_minor = `{"reached":[{"windows":[2,8,11],"throws":0},{"windows":[2,7,11],"throws":1}]}`
-
-fn listen(tab: BrowserTab, title: Str) {
-  tab.click("Songs")
-  tab.click("Listen to {title}")
-}
 
 test "a reload comes back to the last chord that was reached, and not to the miss after it" {
   set_time_limit(120s)

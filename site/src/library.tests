@@ -1,8 +1,9 @@
 import test_tabs { BrowserTab, css, open_blank_tab }
 import ./helpers/known_throws { past_nothing }
-import ./helpers/own_songs { open_with }
-import ./helpers/player { ask_for_a_hint, choose, follow_hints, songbook, throw, titles }
+import ./helpers/written_songs { open_with }
+import ./helpers/player { ask_for_a_hint, follow_hints, throw }
 import ./helpers/reading { lit, starred, verdict }
+import ./helpers/songs_dialog { choose, songbook, titles }
 
 with test_tabs
 

@@ -1,4 +1,4 @@
-import ./helpers/own_songs { id, text_of, written }
+import ./helpers/written_songs { id, text_of, written }
 
 fn own_titles(texts: [(Text, Text)]) -> List<Text> {
   all = all_songs(Map.of(texts, it => it))

@@ -1,7 +1,8 @@
 import test_tabs { BrowserTab, css, wait }
 import ./helpers/known_throws { finish_by_easiest_routes }
-import ./helpers/own_songs { open_with, written }
-import ./helpers/player { ask_for_a_hint, begin, choose, finish_in_five_throws, follow_hints }
+import ./helpers/written_songs { open_with, written }
+import ./helpers/player { ask_for_a_hint, begin, finish_in_five_throws, follow_hints }
+import ./helpers/songs_dialog { choose }
 import ./keepsake
 
 with test_tabs

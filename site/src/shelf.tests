@@ -2,30 +2,11 @@
 // the kinds of thing that the player was warned about.
 import random { Rng }
 import test_tabs { BrowserTab, becomes_true, css }
-import ./helpers/own_songs { open_with }
+import ./helpers/written_songs { open_with }
 import ./helpers/player { follow_hints }
+import ./helpers/songs_dialog { rows }
 
 with test_tabs
-
-// What Songs says of one song. No two here have the same chords, so those tell them apart.
-data Row { title: Text, chords: Text, place: List<Text>, can_listen: Bool }
-
-fn rows(tab: BrowserTab) -> List<Row> {
-  tab.click("Songs")
-  var found = List<Row>()
-  for number in 1..=tab.count(css("dialog li")) {
-    row = "dialog li:nth-child({number})"
-    found.push(Row {
-      title: tab.texts(css("{row} b"))[0],
-      chords: tab.texts(css("{row} small"))[0],
-      place: tab.texts(css("{row} .place")),
-      can_listen: tab.count(css("{row} [aria-label^='Listen']")) == 1,
-    })
-  }
-
-  tab.click("Close")
-  found
-}
 
 type Session {
   tab: BrowserTab,
@@ -88,6 +69,8 @@ fn Session.reload(edit self) {
   before = rows(@tab)
   @tab.reload()
   after = rows(@tab)
+
+  // No two songs here have the same chords, so those tell them apart.
   for was in before {
     now = after.first_where(row => row.chords == was.chords)
     expect now?.title == was.title or @was_warned("song")

@@ -4,20 +4,14 @@ import ./helpers/known_throws {
   finish_by_easiest_routes, past_a, past_a_and_g, past_e_and_f, past_g,
 }
 import ./helpers/player {
-  await_landing, begin, finish_in_five_throws, finish_perfectly, let_fly, songbook, throw_each,
+  await_landing, begin, finish_in_five_throws, finish_perfectly, let_fly, throw_each,
 }
 import ./helpers/reading { is_flying, is_humming, lit, scene }
+import ./helpers/songs_dialog { bests, songbook }
 import ./keepsake
 import ./songs { songs }
 
 with test_tabs
-
-fn bests(tab: BrowserTab) -> List<Text> {
-  tab.click("Songs")
-  found = tab.texts(css(".best")).filter(text => not text.is_empty())
-  tab.click("Close")
-  found
-}
 
 test "choosing a song begins it, with its own block and its sound" {
   tab = open_tab("/")

@@ -1,4 +1,4 @@
-import ./helpers/own_songs { written }
+import ./helpers/written_songs { written }
 import ./notes { full_name, usual }
 import ./songs { songs }
 

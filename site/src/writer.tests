@@ -1,8 +1,7 @@
 import test_tabs { BrowserTab, becomes_true, css, open_tab, role, wait }
-import ./helpers/player {
-  await_saving, begin, choose, follow_hints, save_audio, start_writing, titles, write_song,
-}
+import ./helpers/player { begin, follow_hints, save_audio }
 import ./helpers/reading { all_stored, expect_sounding, is_flying, is_humming, lit, scene, verdict }
+import ./helpers/songs_dialog { await_saving, choose, start_writing, titles, write_song }
 
 with test_tabs
 

@@ -1,5 +1,5 @@
 // What a player does to the page.
-import test_tabs { BrowserTab, TestFile, becomes_true, css, open_tab }
+import test_tabs { BrowserTab, TestFile, becomes_true, open_tab }
 import ../aim { Aim }
 import ./known_throws { past_a, past_g, perfect_throws }
 import ./reading { has_ring, is_flying, scene }
@@ -9,25 +9,6 @@ pub fn begin() -> BrowserTab {
   tab.set_frame_rate(20)
   tab.click("Light the first chord")
   tab
-}
-
-pub fn choose(tab: BrowserTab, title: Str) {
-  tab.click("Songs")
-  tab.click("Play {title}")
-}
-
-// All that Songs says of each song that has something to say, apart from its chords.
-pub fn songbook(tab: BrowserTab) -> List<Text> {
-  tab.click("Songs")
-  var lines = List<Text>()
-  for row in 1..=tab.count(css("dialog li")) {
-    parts = tab.texts(css("dialog li:nth-child({row}) :is(b, .now, .best, .place, .kept button)"))
-    said = parts.filter(part => not part.is_empty())
-    if said.size > 1 { lines.push(said.join(", ")) }
-  }
-
-  tab.click("Close")
-  lines
 }
 
 pub fn take_aim(tab: BrowserTab, aim: Aim) {
@@ -75,30 +56,6 @@ pub fn follow_hints(tab: BrowserTab, chords: Int) {
     throw_as_aimed(tab)
     if has_ring(tab) { throw_as_aimed(tab) }
   }
-}
-
-pub fn titles(tab: BrowserTab) -> List<Text> {
-  tab.click("Songs")
-  listed = tab.texts(css("dialog li b"))
-  tab.click("Close")
-  listed
-}
-
-pub fn start_writing(tab: BrowserTab, title: Str, chords: Str) {
-  tab.click("Songs")
-  tab.click("Write a song")
-  tab.type("Title", title)
-  tab.type("Chords", chords)
-}
-
-pub fn await_saving(tab: BrowserTab) {
-  expect becomes_true(10s, () => tab.count(css("dialog")) == 0)
-}
-
-pub fn write_song(tab: BrowserTab, title: Str, chords: Str) {
-  start_writing(tab, title, chords)
-  tab.click("Save")
-  await_saving(tab)
 }
 
 // Returns the one file that this downloads.
