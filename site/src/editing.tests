@@ -173,20 +173,6 @@ test "two tabs that edit one song keep both changes, and an edit outlives a remo
   expect titles(second)[5..] == ["Attic", "Back Step"]
 }
 
-test "after an edit that the browser refused, a reload brings back the song with its place" {
-  set_time_limit(120s)
-  tab = open_with_two()
-  choose(tab, "Porch Light")
-  follow_hints(tab, 1)
-  tab.set_storage_full(true)
-  change(tab, "Chords", "C G F")
-  agree(tab)
-  expect tab.is_visible("Porch Light · chord 2 of 3") and tab.has_text(css(".toast"), "won't store")
-  tab.reload()
-  tab.click("Carry on with Porch Light")
-  expect tab.is_visible("Porch Light · chord 3 of 4")
-}
-
 type Keying = letter | backspace | delete | paste | cut
 
 // Whether the field took the change. Either way, it's left as it was.

@@ -1,9 +1,9 @@
 import test_tabs { BrowserTab, css, open_blank_tab }
-import ./helpers/known_throws { past_nothing }
-import ./helpers/written_songs { open_with }
-import ./helpers/player { ask_for_a_hint, follow_hints, throw }
+import ./helpers/known_throws { past_a_and_g, past_e_and_f, past_nothing, to_b_minor }
+import ./helpers/player { ask_for_a_hint, begin, follow_hints, throw, throw_each }
 import ./helpers/reading { lit, starred, verdict }
 import ./helpers/songs_dialog { choose, songbook, titles }
+import ./helpers/written_songs { open_with }
 
 with test_tabs
 
@@ -128,4 +128,25 @@ test "what a song can be done in counts two throws for a chord that needs them" 
   throw(tab, past_nothing)
   follow_hints(tab, 1)
   expect tab.is_visible("2 chord changes in 4 throws. It can be done in 3.")
+}
+
+test "the page opens on the song with the latest chord, and not on the latest that was chosen" {
+  set_time_limit(120s)
+  tab = begin()
+  throw(tab, past_a_and_g)
+  choose(tab, "Washing Line")
+  throw(tab, to_b_minor)
+  choose(tab, "Lamplighting")
+  tab.reload()
+  expect tab.is_visible("Carry on with Washing Line")
+
+  choose(tab, "Lamplighting")
+  throw(tab, past_e_and_f)
+  tab.reload()
+  tab.click("Carry on with Lamplighting")
+  throw_each(tab, [past_a_and_g, past_e_and_f])
+  tab.click("Next song")
+  expect tab.is_visible("Washing Line · chord 3 of 7") and starred(tab) == ["Bm"]
+  tab.reload()
+  expect tab.is_visible("Carry on with Washing Line")
 }

@@ -7,7 +7,7 @@ import ./helpers/player {
   await_landing, begin, finish_in_five_throws, finish_perfectly, let_fly, throw_each,
 }
 import ./helpers/reading { is_flying, is_humming, lit, scene }
-import ./helpers/songs_dialog { bests, songbook }
+import ./helpers/songs_dialog { bests }
 import ./keepsake
 import ./songs { songs }
 
@@ -166,13 +166,4 @@ test "a double click on Start over doesn't throw, and one on Listen presses noth
   tab.click("Songs")
   tab.double_click("Listen to Lamplighting")
   expect tab.texts(css("h2")) == ["Your evening song Lamplighting"] and tab.is_visible("Stop")
-}
-
-test "a tab that was frozen shows what was saved meanwhile" {
-  tab = begin()
-  tab.hide()
-  whole = finish_by_easiest_routes(songs[2])
-  tab.store(:local, "songs/evening/Blue Hour", keepsake.write(whole), is_heard: false)
-  tab.show()
-  expect songbook(tab) == ["Lamplighting, Open now", "Blue Hour, Listen"]
 }

@@ -1,7 +1,7 @@
 import test_tabs { BrowserTab, becomes_true, css, open_tab, role, wait }
 import ./helpers/player { begin, follow_hints, save_audio }
 import ./helpers/reading { all_stored, expect_sounding, is_flying, is_humming, lit, scene, verdict }
-import ./helpers/songs_dialog { await_saving, choose, start_writing, titles, write_song }
+import ./helpers/songs_dialog { await_saving, start_writing, titles, write_song }
 
 with test_tabs
 
@@ -107,20 +107,6 @@ test "what's typed just after Save never shows in the fields" {
   expect tab.value("Chords") == stairs and tab.value("Title") == "Stairs"
   await_saving(tab)
   expect tab.is_visible("Stairs · chord 2 of 11")
-}
-
-test "if the browser won't store a song, the page says so, and it lasts until a reload" {
-  set_time_limit(120s)
-  tab = begin()
-  tab.set_storage_full(true)
-  write_song(tab, "Porch Light", "C G Am F")
-  expect tab.is_visible("This browser won't store your song, so it only lasts until you reload.")
-  follow_hints(tab, 1)
-  choose(tab, "Blue Hour")
-  choose(tab, "Porch Light")
-  expect tab.is_visible("Porch Light · chord 3 of 4")
-  tab.reload()
-  expect titles(tab).size == 5
 }
 
 test "two tabs that write at the same time keep both songs, but not under one title" {

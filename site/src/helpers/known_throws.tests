@@ -52,3 +52,9 @@ pub fn play_easiest_routes(song: Song) -> (Game, List<Aim>) {
 
   (game, aims)
 }
+
+// Places as the browser keeps them: the first song after past_g and past_a, and the second at Bm.
+pub const at_a_minor = `{"reached":[{"windows":[2,8,9],"throws":0},{"windows":[1,8,9],"throws":2}]}`
+
+pub const at_b_minor =
+  `{"reached":[{"windows":[2,8,11],"throws":0},{"windows":[2,7,11],"throws":1}]}`
