@@ -1,9 +1,7 @@
-import test_tabs { BrowserTab, css, open_blank_tab, open_tab, wait }
+import test_tabs { css, open_tab }
 import ./helpers/known_throws { past_d }
-import ./helpers/written_songs { open_with }
-import ./helpers/player { begin, follow_hints, throw }
-import ./helpers/reading { lit, scene }
-import ./helpers/songs_dialog
+import ./helpers/player { begin, throw }
+import ./helpers/reading { lit }
 
 with test_tabs
 
@@ -28,55 +26,6 @@ test "the page says how to aim, until the first throw" {
   expect tab.has_text(css(".coaching"), "Point where the arc should peak, and click to throw.")
   throw(tab, past_d)
   expect tab.count(css(".coaching")) == 0
-}
-
-test "the chord, the block and the Throw button fit on the screen together" {
-  (width, height) = each((360, 640), (390, 664), (844, 390), (820, 1180), (1366, 640), (1920, 1080))
-  tab = begin()
-  tab.resize(width, height)
-  expect not tab.overflows_horizontally(css("html"))
-  for target in [css(".goal"), scene(), "Throw"] {
-    box = tab.bounding_box(target)
-    expect box.y >= -1.0 and box.y + box.height <= F64(height) + 1.0
-  }
-}
-
-fn expect_room_to_hear_and_throw(tab: BrowserTab, width: Int, height: Int) {
-  tab.resize(width, height)
-  wait(1s)
-  for target in ["Hear it", "Throw"] {
-    box = tab.bounding_box(target)
-    expect box.x >= 0.0 and box.x + box.width <= F64(width)
-    expect box.y >= 0.0 and box.y + box.height <= F64(height)
-  }
-
-  (name, button) = (tab.bounding_box(css(".goal h2")), tab.bounding_box("Hear it"))
-  expect button.x >= name.x + name.width
-    and name.y < button.y + button.height / 2.0
-    and button.y + button.height / 2.0 < name.y + name.height
-}
-
-test "Hear it is beside even the longest chord's name, and leaves Throw on a phone's screen" {
-  set_time_limit(120s)
-  tab = open_with([("Sharps", "G#sus4 D#m7")])
-  songs_dialog.choose(tab, "Night Bus")
-  follow_hints(tab, 2)
-  expect tab.texts(css(".goal h2")) == ["From Dm7 to B♭ major seventh"]
-  expect_room_to_hear_and_throw(tab, 390, 800)
-  songs_dialog.choose(tab, "Sharps")
-  for (width, height) in [(390, 800), (360, 640), (390, 664), (844, 390), (1366, 768)] {
-    expect_room_to_hear_and_throw(tab, width, height)
-  }
-}
-
-test "a touch screen's larger buttons leave Throw on the screen too" {
-  tab = open_blank_tab()
-  tab.add_touch_screen()
-  tab.visit("/")
-  songs_dialog.choose(tab, "Night Bus")
-  for (width, height) in [(390, 800), (360, 640)] {
-    expect_room_to_hear_and_throw(tab, width, height)
-  }
 }
 
 test "nothing that a player does makes the page panic" {

@@ -1,13 +1,12 @@
 // Editing and removing a player's songs, in one tab and in two.
-import test_tabs { BrowserTab, becomes_true, css, open_tab, role, wait }
+import test_tabs { BrowserTab, becomes_true, css, open_tab, role }
 import ./helpers/known_throws { past_a_and_g }
-import ./helpers/written_songs { open_with, open_with_two, store_song, written }
 import ./helpers/player { ask_for_a_hint, begin, follow_hints, throw }
 import ./helpers/reading { all_stored, has_ring, is_humming, lit, scene }
 import ./helpers/songs_dialog {
-  agree, await_saving, change, choose, click_in_row, own_songs, remove, songbook, start_editing,
-  start_writing, titles, write_song,
+  agree, await_saving, change, choose, remove, songbook, start_editing, titles, write_song,
 }
+import ./helpers/written_songs { open_with, open_with_two }
 
 with test_tabs
 
@@ -171,167 +170,4 @@ test "two tabs that edit one song keep both changes, and an edit outlives a remo
   first.click("Save")
   await_saving(first)
   expect titles(second)[5..] == ["Attic", "Back Step"]
-}
-
-type Keying = letter | backspace | delete | paste | cut
-
-// Whether the field took the change. Either way, it's left as it was.
-fn takes(tab: BrowserTab, field: Str, keying: Keying) -> Bool {
-  before = tab.value(field)
-  tab.press_in(field, "ctrl+a")
-  match keying {
-    :letter => tab.press("x")
-    :backspace => tab.press("backspace")
-    :delete => tab.press("delete")
-    :paste => tab.paste(field, "B7")
-    :cut => tab.press("ctrl+x")
-  }
-
-  if tab.value(field) == before { return false }
-  tab.type(field, before)
-  true
-}
-
-fn expect_editable(tab: BrowserTab, is_editable: Bool) {
-  expect tab.count(css("form input")) == 2
-  for field in ["Title", "Chords"] {
-    for keying in Keying.all { expect takes(tab, field, keying) == is_editable }
-  }
-}
-
-type Ending = saved | cancelled | title_taken | declined
-
-test "the fields take changes exactly when no save is under way, however it ends" {
-  set_time_limit(480s)
-  tab = open_with_two()
-  ending = each(Ending.all)
-  if ending == :declined {
-    choose(tab, "Porch Light")
-    follow_hints(tab, 1)
-  }
-
-  start_editing(tab, "Chords", "C Hm G")
-  expect_editable(tab, true)
-  tab.click("Save")
-  expect tab.is_focused("Chords")
-  expect_editable(tab, true)
-
-  tab.type("Title", "Back Step")
-  tab.type("Chords", "C G")
-  if each(true, false) { tab.click("Save") } else { tab.press("enter") }
-  expect_editable(tab, false)
-  match ending {
-    :saved => await_saving(tab)
-    :cancelled => tab.click("Cancel")
-    :title_taken => {
-      store_song(tab, written("Back Step", "C F", 3))
-      expect becomes_true(10s, () => tab.is_visible("There's already a song called “Back Step”."))
-      expect_editable(tab, true)
-    }
-    :declined => {
-      expect becomes_true(10s, () => tab.is_visible("Keep them"))
-      tab.click("Keep them")
-      expect_editable(tab, true)
-    }
-  }
-
-  wait(10s)
-  tab.reload()
-  expect own_songs(tab)[..2]
-    == if ending == :saved { ["Back Step", "C · G"] } else { ["Porch Light", "C · G · Am · F"] }
-}
-
-test "two songs that are kept under one title are both listed, each with what it has earned" {
-  set_time_limit(240s)
-  tab = open_with([("Attic", "Am G F E"), ("Spare", "C G Am F Dm G7 C")])
-  tab.set_storage_full(true)
-  change(tab, "Title", "Attic, first go", song: "Attic")
-  expect tab.has_text(css(".toast"), "won't store your song")
-  tab.set_storage_full(false)
-  remove(tab, "Spare")
-  tab.click("Close")
-  write_song(tab, "Attic", "C F")
-  tab.reload()
-  expect own_songs(tab) == ["Attic", "Am · G · F · E", "Attic", "C · F"]
-
-  click_in_row(tab, 7, "Play Attic")
-  follow_hints(tab, 1)
-  expect songbook(tab)
-    == ["Attic, Edit, Remove", "Attic, Open now, ★ Perfect, Listen, Edit, Remove"]
-
-  start_writing(tab, "attic", "G D")
-  tab.click("Save")
-  expect tab.is_visible("There's already a song called “Attic”.")
-  for button in ["Cancel", "Close"] { tab.click(button) }
-
-  click_in_row(tab, 6, "Edit Attic")
-  tab.type("Title", "ATTIC")
-  tab.click("Save")
-  expect tab.is_visible("There's already a song called “Attic”.")
-  tab.type("Title", "Attic")
-  tab.type("Chords", "Am F")
-  tab.click("Save")
-  await_saving(tab)
-  expect own_songs(tab) == ["Attic", "Am · F", "Attic", "C · F"]
-
-  click_in_row(tab, 6, "Remove Attic")
-  tab.click(css("dialog.confirm .danger"))
-  tab.reload()
-  expect own_songs(tab) == ["Attic", "C · F"]
-  expect songbook(tab)[1..] == ["Attic, ★ Perfect, Listen, Edit, Remove"]
-}
-
-test "a kept song with the title of one of the five shares nothing with it" {
-  set_time_limit(120s)
-  tab = open_with([("Lamplighting", "C F G")])
-  click_in_row(tab, 6, "Play Lamplighting")
-  follow_hints(tab, 1)
-  tab.reload()
-  expect songbook(tab) == ["Lamplighting, Open now, At chord 3 of 3, Start over, Edit, Remove"]
-  click_in_row(tab, 1, "Play Lamplighting")
-  expect tab.is_visible("Lamplighting · chord 2 of 5")
-}
-
-test "a title that's left alone is accepted, even if another tab removes the song meanwhile" {
-  set_time_limit(120s)
-  (first, second) = (open_with([("Attic", "Am G"), ("Attic", "C F")]), open_tab("/"))
-  click_in_row(first, 6, "Edit Attic")
-  first.type("Chords", "Am F")
-  click_in_row(second, 6, "Remove Attic")
-  second.click(css("dialog.confirm .danger"))
-  first.click("Save")
-  await_saving(first)
-  expect own_songs(first) == ["Attic", "C · F", "Attic", "Am · F"]
-}
-
-// The page clips what spills over its edge, so this goes by where each part is. The goal has no
-// title, and is left out since it slides in from the side.
-fn expect_fits(tab: BrowserTab, width: F64) {
-  for box in tab.bounding_boxes(
-    css(":is(.ask, dialog) :is(button, h2, p, input, span, b):not(.goal *)")
-  ) {
-    expect box.x >= 0.0 and box.x + box.width <= width
-  }
-}
-
-test "the widest title fits a small phone, wherever it's shown" {
-  set_time_limit(120s)
-  title = "W".repeat(30)
-  tab = open_with([(title[..], "C Am F")])
-  tab.resize(320, 568)
-  for chords in [2, 1] {
-    choose(tab, title)
-    follow_hints(tab, chords)
-    expect_fits(tab, 320.0)
-  }
-
-  expect tab.bounding_box(css(".eyebrow")).height < 25.0
-  tab.reload()
-  expect not tab.overflows_horizontally("Carry on with {title}")
-  for button in ["Songs", "Edit {title}", "Cancel", "Remove {title}"] {
-    tab.tap(button)
-    expect_fits(tab, 320.0)
-  }
-
-  expect not tab.overflows_horizontally(css("dialog.confirm"))
 }

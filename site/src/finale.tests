@@ -1,6 +1,11 @@
 import test_tabs { becomes_true, css, wait }
-import ./helpers/player { begin, finish_in_five_throws, save_audio }
+import ./helpers/known_throws { past_nothing }
+import ./helpers/player {
+  ask_for_a_hint, begin, finish_in_five_throws, follow_hints, save_audio, throw,
+}
 import ./helpers/reading { is_humming, lit }
+import ./helpers/songs_dialog { choose, songbook }
+import ./helpers/written_songs { open_with }
 
 with test_tabs
 
@@ -54,4 +59,34 @@ test "the song can be saved as a WAV file of the right length" {
   expect file.body.le32(24) == 24_000 and file.body.le32(28) == 96_000
   expect file.body[44..1000].any(byte => byte != 0)
   expect file.body[file.body.size - 1000..].all(byte => byte == 0)
+}
+
+test "the page says what a song can be done in only if that's fewer" {
+  set_time_limit(120s)
+  tab = open_with([("Leap", "Cmaj7 F#maj7"), ("Step", "C Am")])
+  choose(tab, "Leap")
+  ask_for_a_hint(tab)
+  expect tab.has_text(css(".advice"), "Take two throws.")
+  tab.click("Hint")
+  follow_hints(tab, 1)
+  expect tab.is_visible("1 chord change in 2 throws.")
+
+  choose(tab, "Step")
+  throw(tab, past_nothing)
+  follow_hints(tab, 1)
+  expect tab.is_visible("1 chord change in 2 throws. It can be done in 1.")
+  expect songbook(tab) == [
+    "Leap, Best: 2 throws, Listen, Edit, Remove",
+    "Step, Open now, Best: 2 throws, Listen, Edit, Remove",
+  ]
+}
+
+test "what a song can be done in counts two throws for a chord that needs them" {
+  set_time_limit(120s)
+  tab = open_with([("Leap", "Cmaj7 F#maj7 F#")])
+  choose(tab, "Leap")
+  follow_hints(tab, 1)
+  throw(tab, past_nothing)
+  follow_hints(tab, 1)
+  expect tab.is_visible("2 chord changes in 4 throws. It can be done in 3.")
 }

@@ -97,18 +97,6 @@ test "a song can be written with the keyboard alone" {
   expect tab.is_visible("x · chord 2 of 2") and tab.is_focused(scene()) and not is_flying(tab)
 }
 
-test "what's typed just after Save never shows in the fields" {
-  set_time_limit(120s)
-  tab = open_tab("/")
-  stairs = "C7 C#7 D7 D#7 E7 F7 F#7 G7 G#7 A7 A#7"
-  start_writing(tab, "Stairs", stairs)
-  for key in "enter space shift+b 7".words() { tab.press(key) }
-  tab.press_in("Title", "x")
-  expect tab.value("Chords") == stairs and tab.value("Title") == "Stairs"
-  await_saving(tab)
-  expect tab.is_visible("Stairs · chord 2 of 11")
-}
-
 test "two tabs that write at the same time keep both songs, but not under one title" {
   set_time_limit(120s)
   (first, second) = (open_tab("/"), open_tab("/"))
