@@ -120,7 +120,7 @@ test "a double click on the way back from a miss doesn't throw" {
   expect not is_flying(tab) and tab.is_visible("2 throws left")
 }
 
-test "nor does one on any button that closes a dialog over the block" {
+test "a double click on a button that closes a dialog over the block doesn't throw" {
   set_time_limit(120s)
   (dialog, button) = each(("Songs", "Play Night Bus"), ("Songs", "Close"), ("How to play", "Close"))
   tab = begin()
@@ -131,7 +131,7 @@ test "nor does one on any button that closes a dialog over the block" {
   expect not is_flying(tab) and tab.is_visible("2 throws left")
 }
 
-test "nor does one that begins the game on the dark block" {
+test "a double click that begins the game on the dark block doesn't throw" {
   tab = open_tab("/")
   tab.double_click(scene())
   expect not is_flying(tab) and tab.is_visible("2 throws left")

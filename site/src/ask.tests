@@ -29,7 +29,7 @@ test "one throw reaches the chord, and the page asks for the next" {
   expect tab.count(css(".cheer p")) == 0
 }
 
-test "two throws reach it too" {
+test "a chord that takes two throws is cheered, after the first says what's still missing" {
   tab = begin()
   throw(tab, past_g)
   expect verdict(tab) == "Not Am yet. A is missing." and tab.is_visible("1 throw left")
@@ -67,7 +67,7 @@ test "the forecast says what a throw would leave, and turns gold only for the ch
   expect tab.count(css(".aim.matches")) == 1
 }
 
-test "a miss offers the way back over the roof too" {
+test "after two misses, a button over the roof goes back to the last chord" {
   tab = begin()
   throw(tab, past_d)
   expect tab.count(css(".retry")) == 0

@@ -30,7 +30,7 @@ test "the whole progression plays back by itself, and then the block goes dark" 
   expect tab.is_visible("Listen") and lit(tab) == "" and is_humming(tab, "")
 }
 
-test "the song can be started early, stopped, and heard again from the top" {
+test "the evening song can be started early, stopped, and heard again from the top" {
   set_time_limit(120s)
   tab = begin()
   finish_in_five_throws(tab)
@@ -45,7 +45,7 @@ test "the song can be started early, stopped, and heard again from the top" {
   expect lit(tab) == "G3 E4 C5"
 }
 
-test "the song can be saved as a WAV file of the right length" {
+test "the evening song can be saved as a WAV file of the right length" {
   set_time_limit(120s)
   tab = begin()
   finish_in_five_throws(tab)

@@ -18,7 +18,7 @@ test "one throw can reach a chord" {
   expect game.total_throws() == 1
 }
 
-test "so can two" {
+test "two throws can reach a chord" {
   var game = Game(songs[0])
   expect not throw_and_land(edit game, past_g)
   expect sounding(game) == "E4 C5"

@@ -23,7 +23,7 @@ fn hear_it_out(tab: BrowserTab, heard: Str, afterward: Str) {
   expect_sounding(tab, afterward)
 }
 
-test "the button or the C key plays the chord for two seconds, and then the hum comes back" {
+test "Hear it, or the C key, plays the chord for two seconds, and then the hum comes back" {
   is_by_key = each(false, true)
   tab = begin_humming()
   if is_by_key { tab.press("c") } else { tab.click("Hear it") }
@@ -39,7 +39,7 @@ test "the button or the C key plays the chord for two seconds, and then the hum 
   expect all_stored(tab).is_empty()
 }
 
-test "after a miss, it goes by the notes that were left humming" {
+test "after a miss, Hear it goes by the notes that were left humming" {
   (aim, heard, humming, said) = each(
     (past_high_a, "E4 C5 A4", "G3 E4 C5 A4", "Not Am yet. G is extra."),
     (
@@ -55,7 +55,7 @@ test "after a miss, it goes by the notes that were left humming" {
   expect tab.is_visible("1 throw left") and verdict(tab) == said
 }
 
-test "it plays out of silence with both throws spent, and a refused throw doesn't end it" {
+test "Hear it plays out of silence with both throws spent, and a refused throw doesn't end it" {
   tab = begin_humming()
   choose(tab, "Blue Hour")
   hear_it_out(tab, "E3 G4 C5", "E3 C5 A4")
@@ -70,7 +70,7 @@ test "it plays out of silence with both throws spent, and a refused throw doesn'
   expect tab.is_visible("0 throws left")
 }
 
-test "pressing it again starts the two seconds again, and opening a song ends it" {
+test "pressing Hear it again starts the two seconds again, and opening a song ends it" {
   tab = begin_humming()
   choose(tab, "Night Bus")
   for _ in 0..2 {
@@ -89,7 +89,7 @@ test "pressing it again starts the two seconds again, and opening a song ends it
   }
 }
 
-test "trying again ends it at once, and its old two seconds don't cut the next short" {
+test "trying again ends Hear it at once, and its old two seconds don't cut the next short" {
   tab = begin_humming()
   throw(tab, past_high_a)
   tab.click("Hear it")
@@ -103,7 +103,7 @@ test "trying again ends it at once, and its old two seconds don't cut the next s
   expect_sounding(tab, "G3 E4 C5")
 }
 
-test "it doesn't unmute, typing a C doesn't start it, and a player's song has it too" {
+test "Hear it doesn't unmute, typing a C doesn't start it, and a player's song has it too" {
   set_time_limit(120s)
   tab = begin_humming()
   tab.click("Sound")
@@ -128,7 +128,7 @@ test "it doesn't unmute, typing a C doesn't start it, and a player's song has it
   expect becomes_true(1s, () => is_humming(tab, notes))
 }
 
-test "a song ends and is kept the same with it as without, and the final screen has none" {
+test "a song ends and is kept the same with Hear it as without, and the final screen has none" {
   set_time_limit(240s)
   chords = ["G3 E4 C5", "A3 E4 C5", "A3 F4 C5", "G3 F4 C5", "G3 E4 C5"]
   tab = begin_humming()
@@ -164,7 +164,7 @@ fn guidance(tab: BrowserTab) -> List<Text> {
     ]
 }
 
-test "while it plays, the marks, the tiles, the forecast and a hint stay as they were" {
+test "while Hear it plays, the marks, the tiles, the forecast and a hint stay as they were" {
   set_time_limit(120s)
   tab = begin_humming()
   ask_for_a_hint(tab)
@@ -175,7 +175,7 @@ test "while it plays, the marks, the tiles, the forecast and a hint stay as they
   expect guidance(tab) == before
 }
 
-test "a throw ends it at once, and does what it would have done" {
+test "a throw ends Hear it at once, and does what it would have done" {
   (aim, left, said) = each(
     (past_nothing, "G3 E4 C5", "Not Am yet. G is extra. A is missing."),
     (past_a_and_g, "A3 E4 C5", "To reach F: E is extra. F is missing."),
@@ -190,7 +190,7 @@ test "a throw ends it at once, and does what it would have done" {
   expect verdict(tab) == said
 }
 
-test "with the ball in the air, it plays until the ball toggles a window" {
+test "with the ball in the air, Hear it plays until the ball toggles a window" {
   tab = begin_humming()
   let_fly(tab, past_g)
   tab.press("c")
@@ -200,7 +200,7 @@ test "with the ball in the air, it plays until the ball toggles a window" {
   expect_sounding(tab, "E4 C5")
 }
 
-test "a ball that lands while it plays is judged by the player's own windows" {
+test "a ball that lands while Hear it plays is judged by the player's own windows" {
   tab = begin_humming()
   let_fly(tab, past_nothing)
   while is_flying(tab) {
@@ -212,7 +212,7 @@ test "a ball that lands while it plays is judged by the player's own windows" {
   expect verdict(tab) == "Not Am yet. G is extra. A is missing." and all_stored(tab).is_empty()
 }
 
-test "Enter on the button never throws, even once the next chord is asked for" {
+test "Enter on Hear it never throws, even once the next chord is asked for" {
   tab = begin_humming()
   let_fly(tab, past_a_and_g)
   tab.press_in(role(:button, "Hear it"), "enter")
@@ -224,7 +224,7 @@ test "Enter on the button never throws, even once the next chord is asked for" {
   }
 }
 
-test "How to play mentions the button and the key" {
+test "How to play mentions Hear it and its key" {
   tab = begin()
   tab.click("How to play")
   expect tab.has_text(css("dialog ul"), "press Hear it, or the C key")

@@ -55,7 +55,7 @@ test "one chord that couldn't have been played spoils a place or an evening song
   expect read_evening_song(songs[0], kept(chords)) is none
 }
 
-test "text that can't be read is neither" {
+test "text that can't be read is neither a place nor an evening song" {
   text = each("", "[oops", "null", "\{}", `{"reached":7}`, "[".repeat(100_000))
   expect read_place(songs[0], text) is none and read_evening_song(songs[0], text) is none
 }

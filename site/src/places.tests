@@ -38,7 +38,7 @@ test "a song with only its opening chord isn't half played" {
   expect tab.is_visible("Lamplighting · chord 2 of 5")
 }
 
-test "a click on the dark block carries on too, and so does Enter" {
+test "a click on the dark block, or Enter, carries on from a song's place" {
   tab = begin()
   throw(tab, past_a_and_g)
   tab.reload()

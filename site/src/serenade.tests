@@ -2,7 +2,7 @@ import ./helpers/known_throws { finish_by_easiest_routes }
 import ./notes { full_name, usual }
 import ./songs { songs }
 
-test "the song has each chord in order, twice, and only lit windows chime" {
+test "the evening song has each chord in order, twice, and only lit windows chime" {
   game = finish_by_easiest_routes(each(songs))
   beats = arrange(game)
   count = game.song.chords.size

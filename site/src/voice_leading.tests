@@ -28,7 +28,8 @@ test "a name that's humming adds nothing" { expect heard(0, 1, "G3 E4 A4 C5") ==
 
 test "out of silence, each name takes its lowest note" { expect heard(2, 1, "") == "E3 C4 G4" }
 
-// The ticket's words, by a search that spreads out from the humming notes a semitone at a time.
+// README.md's rule for "Hear it", worked out apart from lead_to: a search that spreads out from the
+// humming notes a semitone at a time.
 fn plain_lead(chord: Chord, humming: [Note], block: Block) -> List<Note> {
   var notes = humming.filter(note => chord.has(name_of(note)))
   for name in chord.difference(humming).missing {

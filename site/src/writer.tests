@@ -33,7 +33,7 @@ test "a song that's written begins at once, and can be finished, heard and saved
   expect tab.texts(css("dialog li:nth-child(6) :is(b, small)")) == ["Porch Light", "C · G · Am · F"]
 }
 
-test "a refusal says what's wrong, keeps what was typed and saves nothing" {
+test "a refused song isn't saved, and the form says what's wrong and keeps what was typed" {
   tab = open_tab("/")
   start_writing(tab, "", "")
   tab.click("Save")
