@@ -1,5 +1,6 @@
 """What a player does to the built page, and what they hear from it."""
 import cmath
+import contextlib
 import math
 import time
 
@@ -115,6 +116,13 @@ def begin(tab, song="Lamplighting"):
     tab.click("Songs")
     tab.click(f"Play {song}")
     return connect(tab)
+
+
+@contextlib.contextmanager
+def muted(tab):
+    tab.click("Sound")
+    yield
+    tab.click("Sound")
 
 
 def fill_in_song(tab, title, chords):

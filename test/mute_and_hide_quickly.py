@@ -1,5 +1,5 @@
 #!/usr/bin/env python3
-"""Stops and starts the built page's sound faster than the browser can follow."""
+"""Mutes and hides the built page faster than the browser can stop and start its sound."""
 import sys
 import time
 
