@@ -1,10 +1,11 @@
 // Editing and removing a player's songs, in one tab and in two.
-import test_tabs { BrowserTab, becomes_true, css, open_tab, role }
+import test_tabs { BrowserTab, becomes_true, css, open_tab, role, wait }
 import ./helpers/known_throws { past_a_and_g }
 import ./helpers/player { ask_for_a_hint, begin, follow_hints, throw }
-import ./helpers/reading { all_stored, has_ring, is_humming, lit, scene }
+import ./helpers/reading { all_stored, expect_sounding, has_ring, is_humming, lit, scene }
 import ./helpers/songs_dialog {
-  agree, await_saving, change, choose, remove, songbook, start_editing, titles, write_song,
+  agree, await_saving, change, choose, own_songs, remove, songbook, start_editing, titles,
+  write_song,
 }
 import ./helpers/written_songs { open_with, open_with_two }
 
@@ -170,4 +171,60 @@ test "two tabs that edit one song keep both changes, and an edit outlives a remo
   first.click("Save")
   await_saving(first)
   expect titles(second)[5..] == ["Attic", "Back Step"]
+}
+
+test "a title that's left alone stays in its field, and saving doesn't undo another tab's rename" {
+  set_time_limit(120s)
+  (first, second) = (open_tab("/"), open_tab("/"))
+  write_song(first, "Porch Light", "C G Am F")
+  start_editing(first, "Chords", "C G F")
+  change(second, "Title", "Back Step")
+  expect first.value("Title") == "Porch Light"
+  first.click("Save")
+  await_saving(first)
+  expect first.is_visible("Back Step · chord 2 of 3")
+  for tab in [first, second] { expect titles(tab)[5..] == ["Back Step"] }
+}
+
+test "a song that another tab removes while the page asks about its chords is kept as a new one" {
+  set_time_limit(120s)
+  (first, second) = (open_tab("/"), open_tab("/"))
+  first.set_frame_rate(10)
+  write_song(first, "Porch Light", "C G Am F")
+  follow_hints(first, 1)
+  change(first, "Chords", "C G F")
+  expect first.is_visible("Change the chords of Porch Light?")
+  remove(second, "Porch Light")
+  second.click("Close")
+  agree(first)
+  expect first.is_visible("Porch Light · chord 2 of 3")
+  expect songbook(first) == ["Porch Light, Open now, Edit, Remove"]
+  expect titles(second)[5..] == ["Porch Light"]
+}
+
+test "another tab's rename is kept, even if it comes while the page asks about the chords" {
+  set_time_limit(120s)
+  (first, second) = (open_with_two(), open_tab("/"))
+  choose(first, "Porch Light")
+  follow_hints(first, 1)
+  change(first, "Chords", "C G F")
+  expect first.is_visible("Change the chords of Porch Light?")
+  change(second, "Title", "Back Step")
+  agree(first)
+  expect own_songs(first) == ["Back Step", "C · G · F", "Attic", "Am · G · F · E"]
+}
+
+test "removing a song while its evening song plays leaves only Lamplighting's opening sounding" {
+  set_time_limit(120s)
+  tab = open_tab("/")
+  tab.set_frame_rate(10)
+  write_song(tab, "Yard", "C Am")
+  follow_hints(tab, 1)
+  expect becomes_true(3s, () => tab.is_visible("Stop"))
+  remove(tab, "Yard")
+  expect tab.is_visible("Lamplighting · chord 2 of 5") and lit(tab) == "G3 E4 C5"
+  wait(5s)
+  expect_sounding(tab, "G3 E4 C5")
+  expect titles(tab).size == 5
+  expect not tab.stored_keys(:local).any(key => key.starts_with("songs/"))
 }

@@ -1,8 +1,11 @@
-import test_tabs { css, wait }
+import test_tabs { becomes_true, css, wait }
 import ./aim { Aim }
 import ./helpers/known_throws { past_a_and_g, past_e_and_f, past_high_a }
-import ./helpers/player { ask_for_a_hint, begin, throw, throw_as_aimed, throw_each }
-import ./helpers/reading { has_ring, scene }
+import ./helpers/player {
+  ask_for_a_hint, await_landing, begin, let_fly, take_aim, throw, throw_as_aimed, throw_each,
+}
+import ./helpers/reading { has_ring, scene, verdict }
+import ./helpers/songs_dialog { choose }
 
 with test_tabs
 
@@ -78,4 +81,26 @@ test "a hint that was asked for in one song isn't given in the next" {
   tab.click("Play Night Bus")
   wait(1s)
   expect not has_ring(tab) and tab.attribute("Hint", "aria-pressed") == "false"
+}
+
+test "a hint that's asked for with both throws spent shows nothing until the player tries again" {
+  set_time_limit(120s)
+  tab = begin()
+  choose(tab, "Blue Hour")
+  throw(tab, Aim { spot: :left, x: 250, y: 560 })
+  into_silence = Aim { spot: :far_left, x: 300, y: 40 }
+  take_aim(tab, into_silence)
+  expect tab.is_visible("This throw leaves silence.")
+  let_fly(tab, into_silence)
+  expect tab.is_visible("There it goes…")
+  await_landing(tab)
+  expect verdict(tab) == "That isn't C. C, E and G are missing."
+  expect tab.is_visible("Both throws are spent. Try again from Am.")
+
+  tab.click("Hint")
+  wait(1s)
+  expect not has_ring(tab) and tab.texts(css(".advice")).join("") == ""
+  tab.click("Try again")
+  expect becomes_true(10s, () => has_ring(tab))
+  expect tab.is_visible("Stand on mark 1 and aim at the ring.")
 }
