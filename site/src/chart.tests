@@ -1,6 +1,6 @@
 import random
+import ./five
 import ./notes { in_words }
-import ./songs { songs }
 
 fn listed(text: Str) -> Text {
   chart = Chart.read(text)
@@ -92,7 +92,7 @@ test "in any song, each root is listed as it was first typed" (seed: Int) {
 }
 
 test "each of the five songs reads back from its listing, with the names that it's always had" {
-  song = each(songs)
+  song = each(five.all)
   chart = Chart.read(song.chords.map(chord => chord.symbol(usual)).join(" · "))
   expect chart.chords == song.chords and chart.spelling == song.spelling
 }

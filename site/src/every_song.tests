@@ -3,6 +3,7 @@
 import test_tabs { BrowserTab, becomes_true, css, open_tab }
 import ./aim { Aim }
 import ./audio/ear { expect_sings }
+import ./five
 import ./flight { Flight, touches }
 import ./helpers/known_throws { play_easiest_routes }
 import ./helpers/written_songs { store_song, written }
@@ -10,7 +11,7 @@ import ./helpers/player { save_audio, take_aim, throw }
 import ./helpers/reading { expect_sounding, is_humming, is_marked }
 import ./notes { full_name, name_of }
 import ./serenade { arrange }
-import ./songs { Song, songs }
+import ./songs { Song }
 
 with test_tabs
 
@@ -88,7 +89,7 @@ const wild_throws = [
 test "each song can be missed, tried again, left, finished, saved and heard again" {
   set_time_limit(240s)
   own = written("Side Street", "Ab Fm7 Dbmaj7 E7 Ebsus4", 1)
-  song = each(songs + [own])
+  song = each(five.all + [own])
   tab = open_tab("/")
   store_song(tab, own)
   tab.set_frame_rate(10)

@@ -4,12 +4,13 @@ import icons { Icon }
 import worker
 import ./audio/recording { record }
 import ./concert
+import ./five
 import ./library
 import ./par { fewest_throws }
 import ./play
 import ./records
 import ./serenade
-import ./songs { Song, songs }
+import ./songs { Song }
 
 live song = play.song
 live throws = play.game.total_throws()
@@ -50,7 +51,7 @@ pub view Finale(on.next: Song) {
       <button aria-busy={save.running} on.click={save()}>
         <Icon name={icons.download}/>"Save as audio"
       </button>
-      <button class="primary" on.click={on.next(@next else songs[0])}>
+      <button class="primary" on.click={on.next(@next else five.all[0])}>
         if @next is none { "Back to the first song" } else { "Next song" }
       </button>
     </div>

@@ -1,7 +1,7 @@
 import ./aim { Spot }
 import ./block { window_center }
+import ./five
 import ./notes { Note }
-import ./songs { songs }
 
 const scale: [Note; 12] = [48, 50, 52, 53, 55, 57, 59, 60, 62, 64, 65, 67]
 
@@ -83,7 +83,7 @@ test "a ball that clips a balcony's corner at the top of its arc flies on" {
 // Few throws hit a corner, so drawn ones would seldom try it.
 test "every bounce but the last sends the ball on its way, in each song's block" {
   set_time_limit(120s)
-  (song, spot) = (each(songs), each(Spot.all))
+  (song, spot) = (each(five.all), each(Spot.all))
   for x in 20..=780 by 10 {
     for y in 20..=700 by 10 {
       flight = Flight(song.block, Aim { spot, x, y })

@@ -4,6 +4,7 @@ import ./aim { Aim }
 import ./block { WindowId }
 import ./play
 import ./routes { Puzzle, Route }
+import ./song_key { key_of }
 import ./survey { Shot, survey }
 
 // A hint stays on until its chord is reached, so that it can lead through both throws.
@@ -35,7 +36,7 @@ fn find_route() -> Route? {
 }
 
 task end_with_the_chord {
-  restart on play.song.key(), play.game.reached.size
+  restart on key_of(play.song), play.game.reached.size
 
   @is_on = false
 }

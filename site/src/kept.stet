@@ -6,6 +6,7 @@ import ./keepsake
 import ./library
 import ./records
 import ./shelf
+import ./song_key { key_of }
 import ./songs { Song }
 
 // The songs' keys, starting with the one in which a chord was most recently reached. Times
@@ -16,8 +17,8 @@ Recent is Json { keys as "titles" }
 // Nothing that a player has earned is lost with this, so there's no notice if it can't be saved.
 live recent = storage.slot("recent", Recent {}, shows_notice: false)
 
-fn place_key(song: Song) -> Text { "place/{song.key()}" }
-fn evening_key(song: Song) -> Text { "evening/{song.key()}" }
+fn place_key(song: Song) -> Text { "place/{key_of(song)}" }
+fn evening_key(song: Song) -> Text { "evening/{key_of(song)}" }
 
 // The game at its last chord, if the song is half played.
 pub fn place(song: Song) -> Game? { keepsake.read_place(song, try shelf.get(place_key(song))) }
@@ -37,7 +38,7 @@ pub fn evening_song(song: Song) -> Game? {
 pub fn latest_half_played() -> Song? {
   keys = @recent.value.keys
   half_played = library.all.filter(song => place(song) is not none)
-  half_played.min_by(song => keys.find(song.key()) else keys.size)
+  half_played.min_by(song => keys.find(key_of(song)) else keys.size)
 }
 
 // Keeps a game in which a chord has just counted, unless another tab has removed its song or
@@ -47,7 +48,7 @@ pub fn keep(game: Game) {
   if library.same_edition(game.song) is none { return }
   shelve(game)
   if game.is_finished() { records.add(game.song, game.total_throws()) }
-  key = game.song.key()
+  key = key_of(game.song)
   @recent.change(it => {
     it.keys.retain(other => other != key)
     it.keys.insert(0, key)
@@ -89,13 +90,13 @@ fn unshelve(song: Song) {
 pub fn drop_everything(song: Song) {
   unshelve(song)
   records.drop(song)
-  key = song.key()
+  key = key_of(song)
   if @recent.value.keys.has(key) { @recent.change(it => it.keys.retain(other => other != key)) }
 }
 
 pub proof fn nothing_shares_a_key(song: Song, other: Song) {
   claim place_key(song) != evening_key(other)
-  claim if song.key() != other.key() {
+  claim if key_of(song) != key_of(other) {
     place_key(song) != place_key(other) and evening_key(song) != evening_key(other)
   }
 }

@@ -1,11 +1,11 @@
 import ./block { Block }
-import ./songs { songs }
+import ./five
 import ./survey { survey }
 
 test "a layout lists exactly the passes that a hint's survey finds" {
   set_time_limit(120s)
   layout = each(layouts)
-  shots = survey(Block { ..songs[0].block, balconies: layout.balconies })
+  shots = survey(Block { ..five.all[0].block, balconies: layout.balconies })
   found = shots.map(shot => shot.passed.list().sum(window => 1 << window).hex(3)).sorted()
   expect layout.passes.words().list().join(" ") == found.join(" ")
 

@@ -1,9 +1,11 @@
 // All the songs that can be played: the five, and then the player's own.
 import page
+import ./five
 import ./kept
 import ./manuscript { age, all_songs }
 import ./shelf
-import ./songs { Own, Song, Uuid, songs }
+import ./song_key { key_of }
+import ./songs { Own, Song, Uuid }
 
 const folder = "own/"
 
@@ -19,12 +21,12 @@ pub fn latest(song: Song) -> Song? {
 // The same, but it's none if its chords have been changed too.
 pub fn same_edition(song: Song) -> Song? {
   now = try latest(song)
-  if now.key() == song.key() { now } else { none }
+  if key_of(now) == key_of(song) { now } else { none }
 }
 
 // The song that follows this one, even if this one has been removed.
 pub fn after(song: Song) -> Song? {
-  if songs.find(song) is some(number) { return @all.get(number + 1) }
+  if five.number_of(song) is some(number) { return @all.get(number + 1) }
   @all.first_where(other => age(other) > age(song))
 }
 
@@ -44,7 +46,7 @@ pub fn add(song: Song, typed: Str) -> Song {
 // kept.
 pub fn revise(earlier: Song, edited: Song, typed: Str) -> Song {
   claim result.id() == earlier.id() and result.own?.position == earlier.own?.position
-  claim if edited.chords == earlier.chords { result.key() == earlier.key() }
+  claim if edited.chords == earlier.chords { key_of(result) == key_of(earlier) }
 
   var own = earlier.own else panic("the five can't be edited")
   own.typed = typed

@@ -1,5 +1,6 @@
 // The order of the songs, and which of them the page opens on.
 import test_tabs { open_blank_tab }
+import ./five
 import ./helpers/known_throws { past_a_and_g, past_e_and_f, to_b_minor }
 import ./helpers/player { begin, follow_hints, throw, throw_each }
 import ./helpers/reading { lit, starred }
@@ -27,7 +28,7 @@ test "a player's songs follow the five, in Songs and for Next song" {
 test "the page opens on a player's song if it's the first unfinished, or the latest half played" {
   set_time_limit(120s)
   tab = open_with([("Yard", "C Am"), ("Attic", "Am G F E")])
-  scores = songs.map(song => "\"{song.title}\":20").join(",")
+  scores = five.all.map(song => "\"{song.title}\":20").join(",")
   tab.store(:local, "records", `{"fewest_throws":{` + scores + "}}")
   tab.reload()
   tab.click("Light the first chord")
@@ -63,7 +64,7 @@ test "the page opens on the song with the latest chord, and not on the latest th
 
 test "someone who has finished every song comes back to the first" {
   tab = open_blank_tab()
-  scores = songs.map(song => "\"{song.title}\":20").join(",")
+  scores = five.all.map(song => "\"{song.title}\":20").join(",")
   tab.store(:local, "records", `{"fewest_throws":{` + scores + "}}")
   tab.visit("/")
   tab.click("Light the first chord")

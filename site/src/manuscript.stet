@@ -5,8 +5,9 @@ import unicode
 import ./block { Block, WindowId }
 import ./builder { checked_song, is_fit }
 import ./chart { Chart }
+import ./five
 import ./notes { Note }
-import ./songs { Own, Song, Uuid, songs }
+import ./songs { Own, Song, Uuid }
 
 pub const longest_title = 30
 
@@ -76,8 +77,8 @@ pub fn age(song: Song) -> (Int, Text) {
 // The five, and then the songs in these texts, oldest first. Each text is under its song's id.
 pub fn all_songs(texts: Map<Text, Text>) -> List<Song> {
   // Whatever has been stored, the five come first as they are, and every other song is fit to play.
-  claim result.size >= songs.size and every i, listed in result {
-    if i < songs.size { identical(listed, songs[i]) } else { is_fit(listed) }
+  claim result.size >= five.all.size and every i, listed in result {
+    if i < five.all.size { identical(listed, five.all[i]) } else { is_fit(listed) }
   }
 
   // A song that can be read is listed, whatever else has been stored.
@@ -95,5 +96,5 @@ pub fn all_songs(texts: Map<Text, Text>) -> List<Song> {
     written.push(read(id, text) else continue)
   }
 
-  songs + written.sorted_by(song => age(song))
+  five.all + written.sorted_by(song => age(song))
 }

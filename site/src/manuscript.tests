@@ -1,30 +1,31 @@
+import ./five
 import ./helpers/written_songs { id, text_of, written }
 
 fn own_titles(texts: [(Text, Text)]) -> List<Text> {
   all = all_songs(Map.of(texts, it => it))
-  expect all[..5] == songs
+  expect all[..5] == five.all
   all[5..].map(song => song.title)
 }
 
 test "a title has 1 to 30 characters once it's trimmed" {
-  expect checked_title("\u{a0} Porch Light\t", songs) == "Porch Light"
-  expect checked_title(each("", "   ", "\u{3000}"), songs) fails BadTitle.blank
+  expect checked_title("\u{a0} Porch Light\t", five.all) == "Porch Light"
+  expect checked_title(each("", "   ", "\u{3000}"), five.all) fails BadTitle.blank
   for character in ["x", "é", "e\u{301}", "🇫🇷"] {
-    expect checked_title(" {character.repeat(30)} ", songs) == character.repeat(30)
-    expect checked_title(character.repeat(31), songs) fails BadTitle.too_long(31)
+    expect checked_title(" {character.repeat(30)} ", five.all) == character.repeat(30)
+    expect checked_title(character.repeat(31), five.all) fails BadTitle.too_long(31)
   }
 }
 
 test "a title differs from the others, ignoring case" {
-  expect checked_title(" blue hour ", songs) fails BadTitle.taken("Blue Hour")
-  expect checked_title("ÉTÉ", [Song { ..songs[0], title: "été" }]) fails BadTitle.taken("été")
+  expect checked_title(" blue hour ", five.all) fails BadTitle.taken("Blue Hour")
+  expect checked_title("ÉTÉ", [Song { ..five.all[0], title: "été" }]) fails BadTitle.taken("été")
 }
 
 test "a song keeps a title that another has too, but can't change to one" {
-  expect checked_title(" Blue Hour ", songs, already_has: "Blue Hour") == "Blue Hour"
+  expect checked_title(" Blue Hour ", five.all, already_has: "Blue Hour") == "Blue Hour"
   expect checked_title(
     "Blue Hour",
-    songs,
+    five.all,
     already_has: each("blue hour", "Attic"),
   ) fails BadTitle.taken("Blue Hour")
 }
@@ -69,13 +70,4 @@ test "a kept block is ignored if it has the notes, but two throws can't make a c
   chart = Chart.read("C7 C#7 D7 D#7 E7 F7 F#7 G7 G#7 A7 A#7 B7")
   block = try Block.checked([60, 61, 62, 63, 64, 65, 66, 67, 68, 69, 70, 71], [0, 1, 2])
   expect checked_song("Stairs", chart, block) is none
-}
-
-test "only a song's id, its edition and its chords decide its key" {
-  song = written("Porch", "C G Am F", 1)
-  own = try song.own
-  expect written("Back Step", "C | G | Am | F", 1).key() == song.key()
-  expect written("Porch", "C G Am F", 2).key() != song.key()
-  expect written("Porch", "C G Am Em", 1).key() != song.key()
-  expect Song { ..song, own: Own { ..own, edition: id(9) } }.key() != song.key()
 }

@@ -1,13 +1,14 @@
 // The fewest throws in which a whole song can be played.
+import ./five
 import ./layouts { easy_passes }
 import ./reach { voicings }
-import ./songs { Song, songs }
+import ./songs { Song }
 import ./window_set { WindowSet }
 
 // This counts only throws that are easy enough for a hint.
 pub fn fewest_throws(song: Song) -> Int? {
   // The five were arranged for one throw to each chord, as routes.tests checks.
-  if songs.has(song) { return song.changes() }
+  if five.has(song) { return song.changes() }
   count_throws(try shortest_way(song, try easy_passes(song.block.balconies)))
 }
 

@@ -1,6 +1,7 @@
 import random
 import ./builder { build }
 import ./chart { Chart }
+import ./five
 import ./game { Game }
 import ./helpers/known_throws { throw_and_land }
 import ./survey { Shot, survey }
@@ -46,7 +47,7 @@ fn expect_shortest(song: Song, shots: [Shot]) -> Int? {
 
 test "the shortest way can be thrown and can't be beaten, whichever shots there are" {
   set_time_limit(120s)
-  song = each(songs)
+  song = each(five.all)
   shots = survey(song.block)
   expect expect_shortest(song, shots) == fewest_throws(song)
   var rng = random.new(1)
@@ -62,7 +63,7 @@ test "a built song can be done in the throws that are given for it, and in no fe
 
 test "a throw that makes the chord can't be the first of two" {
   song = Song {
-    ..songs[0],
+    ..five.all[0],
     opening: WindowSet.of([1, 8, 9]),
     chords: Chart.read("Am Am7 F").chords,
   }

@@ -1,6 +1,7 @@
 // The game that's being played.
 import ./aim { Aim }
 import ./concert
+import ./five
 import ./flight { step_seconds }
 import ./frames { Frames }
 import ./game { Game, max_throws }
@@ -8,17 +9,17 @@ import ./kept
 import ./library
 import ./records
 import ./serenade
-import ./songs { Song, songs }
+import ./songs { Song }
 import ./voice_leading { lead_to }
 import ./window_set { WindowSet }
 
 // A browser allows no sound until the first click, so the windows wait in the dark until then.
 pub type Phase = waiting | playing | listening
 
-pub var game = Game(songs[0])
+pub var game = Game(five.all[0])
 
 // This is the game's song, kept apart since the game changes at every frame of a flight.
-var opened = songs[0]
+var opened = five.all[0]
 
 pub var phase = Phase.waiting
 pub var has_thrown = false
@@ -73,7 +74,7 @@ task pick_up {
 // Someone who comes back finds the song that they left, or else the first that they haven't
 // finished.
 fn song_to_pick_up() -> Song {
-  kept.latest_half_played() else records.first_unfinished() else songs[0]
+  kept.latest_half_played() else records.first_unfinished() else five.all[0]
 }
 
 fn open(take game: Game) {

@@ -1,7 +1,7 @@
 import ./block { window_count }
+import ./five
 import ./layouts { layouts }
 import ./routes { Puzzle }
-import ./songs { songs }
 import ./survey { survey }
 
 fn every_lighting() -> List<WindowSet> {
@@ -9,7 +9,7 @@ fn every_lighting() -> List<WindowSet> {
 }
 
 test "a chord's voicings are all the lightings that make it" {
-  song = each(songs)
+  song = each(five.all)
   for chord in song.chords {
     expect voicings(song.block, chord)
       == every_lighting().filter(it => chord.matches(it.notes(song.block)))
@@ -18,7 +18,7 @@ test "a chord's voicings are all the lightings that make it" {
 
 test "a song is in reach just when there's a hint from every voicing, with few shots or many" {
   set_time_limit(120s)
-  song = songs[0]
+  song = five.all[0]
   all = survey(song.block)
   var verdicts = List<Bool>()
   for count in [0, 10, 20, 30, 40, 60, 80, all.size] {
@@ -40,6 +40,6 @@ test "a song is in reach just when there's a hint from every voicing, with few s
 }
 
 test "a chord that the block hasn't the notes for is out of reach" {
-  chords = songs[0].chords + [Chord { root: :d, quality: :major }]
-  expect not is_always_in_reach(songs[0].block, chords, layouts[0].easy_passes())
+  chords = five.all[0].chords + [Chord { root: :d, quality: :major }]
+  expect not is_always_in_reach(five.all[0].block, chords, layouts[0].easy_passes())
 }

@@ -2,6 +2,7 @@
 import json { Json }
 import storage
 import ./library
+import ./song_key { key_of }
 import ./songs { Song }
 
 data Records { fewest_throws: Map<Text, Int> = Map() }
@@ -9,19 +10,19 @@ Records is Json
 
 live saved = storage.slot("records", Records {})
 
-pub fn best(song: Song) -> Int? { @saved.value.fewest_throws.get(song.key()) }
+pub fn best(song: Song) -> Int? { @saved.value.fewest_throws.get(key_of(song)) }
 
 // The first song that hasn't been finished, if there is one.
 pub fn first_unfinished() -> Song? { library.all.first_where(song => best(song) is none) }
 
 pub fn drop(song: Song) {
   if best(song) is none { return }
-  key = song.key()
+  key = key_of(song)
   @saved.change(it => it.fewest_throws.retain((other, _) => other != key))
 }
 
 pub fn add(song: Song, throws: Int) {
-  key = song.key()
+  key = key_of(song)
   @saved.change(it => {
     it.fewest_throws[key] = min(throws, it.fewest_throws.get(key) else throws)
   })

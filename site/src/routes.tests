@@ -1,7 +1,8 @@
 import ./block { window_count }
+import ./five
 import ./game { Game }
 import ./helpers/known_throws { throw_and_land }
-import ./songs { Song, songs }
+import ./songs { Song }
 import ./survey { survey }
 
 // Every way of lighting the block that makes this chord.
@@ -19,7 +20,7 @@ fn shots_of(route: Route) -> List<Shot> {
 }
 
 test "every chord can be reached in two throws, however the one before it was voiced" {
-  song = each(songs)
+  song = each(five.all)
   shots = survey(song.block)
   for i in 0..song.changes() {
     starts = voicings(song.block, song.chords[i])
@@ -47,17 +48,17 @@ fn can_finish_in_single_throws(game: Game, shots: [Shot]) -> Bool {
 }
 
 test "every song can be played with one throw to each chord" {
-  song = each(songs)
+  song = each(five.all)
   expect can_finish_in_single_throws(Game(song), survey(song.block))
 }
 
 test "every window can be toggled by itself" {
-  shots = survey(each(songs).block)
+  shots = survey(each(five.all).block)
   for window in 0..window_count { expect shots.any(shot => shot.passed.list() == [window]) }
 }
 
 test "with one throw left, a chord that needs two has no route" {
-  song = songs[0]
+  song = five.all[0]
   shots = survey(song.block)
   puzzle = Puzzle {
     block: song.block,

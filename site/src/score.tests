@@ -4,6 +4,7 @@ import ./helpers/written_songs { open_with, written }
 import ./helpers/player { ask_for_a_hint, begin, finish_in_five_throws, follow_hints }
 import ./helpers/songs_dialog { choose }
 import ./keepsake
+import ./song_key { key_of }
 
 with test_tabs
 
@@ -76,7 +77,7 @@ test "on a phone, every label of a long song can be read, and none is over anoth
   )
   game = finish_by_easiest_routes(written("Steps", chords, 1))
   tab = open_with([("Steps", chords)])
-  tab.store(:local, "songs/evening/{game.song.key()}", keepsake.write(game))
+  tab.store(:local, "songs/evening/{key_of(game.song)}", keepsake.write(game))
   tab.resize(390, 844)
   tab.click("Songs")
   tab.click("Listen to Steps")

@@ -1,9 +1,9 @@
+import ./five
 import ./helpers/known_throws { finish_by_easiest_routes }
 import ./notes { full_name, usual }
-import ./songs { songs }
 
 test "the evening song has each chord in order, twice, and only lit windows chime" {
-  game = finish_by_easiest_routes(each(songs))
+  game = finish_by_easiest_routes(each(five.all))
   beats = arrange(game)
   count = game.song.chords.size
   expect beats.size == (2 * count + 2) * 6
@@ -17,8 +17,8 @@ test "the evening song has each chord in order, twice, and only lit windows chim
 }
 
 test "the first song's opening chord is rippled, given a tune, and swelled" {
-  block = songs[0].block
-  beats = arrange(Game(songs[0]))
+  block = five.all[0].block
+  beats = arrange(Game(five.all[0]))
   chimes =
     beats.filter_map(beat => beat.struck).map(window => full_name(block.notes[window], usual))
   expect chimes[..6].join(" ") == "G3 E4 C5 G3 C5 E4"

@@ -1,11 +1,12 @@
 // The dialog in which a song is chosen.
 import icons { Icon }
 import widgets/dialog
+import ./five
 import ./kept
 import ./library
 import ./play
 import ./records
-import ./songs { Song, songs }
+import ./songs { Song }
 import ./writer { Writer }
 
 pub type Choice = play(Song) | start_over(Song) | listen(Song)
@@ -34,7 +35,7 @@ pub view Songbook(on.choose: Choice, on.close) {
 
     was_open = song.id() == play.song.id()
     library.remove(song)
-    if was_open { await on.choose(:play(songs[0])) } else { Window.focus("write") }
+    if was_open { await on.choose(:play(five.all[0])) } else { Window.focus("write") }
   }
 
   <dialog.Dialog aria-label="Songs" on.close={on.close()}>
@@ -65,6 +66,7 @@ view Entry(song: Song, on.choose: Choice, on.revise, on.remove) {
   live is_open = song.id() == play.song.id()
   live place = kept.place(song)
   live can_listen = kept.evening_song(song) is not none
+  live can_edit = not five.has(song)
 
   <li class.open={@is_open}>
     <button
@@ -80,7 +82,7 @@ view Entry(song: Song, on.choose: Choice, on.revise, on.remove) {
       <span class="best">{describe_best(song)}</span>
       <small>{song.chords.map(chord => chord.symbol(song.spelling)).join(" · ")}</small>
     </button>
-    if @place is not none or @can_listen or song.own is not none {
+    if @place is not none or @can_listen or @can_edit {
       <div class="kept">
         if @place is some(place) {
           <span class="place">"At chord {place.reached.size + 1} of {song.chords.size}"</span>
@@ -104,7 +106,7 @@ view Entry(song: Song, on.choose: Choice, on.revise, on.remove) {
               "Listen"
             </button>
           }
-          if song.own is not none {
+          if @can_edit {
             <button class="small" aria-label="Edit {song.title}" on.click={on.revise()}>
               "Edit"
             </button>

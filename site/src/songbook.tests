@@ -1,11 +1,11 @@
 // Choosing a song in Songs, by mouse, by touch and by keyboard.
 import test_tabs { BrowserTab, css, open_blank_tab, open_tab, role, wait }
+import ./five
 import ./game { Game }
 import ./helpers/known_throws { finish_by_easiest_routes, past_a }
 import ./helpers/player { begin, let_fly }
 import ./helpers/reading { is_flying, is_humming, lit, scene }
 import ./keepsake
-import ./songs { songs }
 
 with test_tabs
 
@@ -32,14 +32,14 @@ test "a ball in the air doesn't follow the player into another song" {
 // A browser with the most that can be kept: every song finished, and then left one chord short.
 fn open_full_songbook() -> BrowserTab {
   tab = open_blank_tab()
-  for song in songs {
+  for song in five.all {
     whole = finish_by_easiest_routes(song)
     place = Game.resume(song, whole.reached[..song.changes()]) else panic("these were just played")
     tab.store(:local, "songs/evening/{song.title}", keepsake.write(whole))
     tab.store(:local, "songs/place/{song.title}", keepsake.write(place))
   }
 
-  scores = songs.map(song => "\"{song.title}\":{2 * song.changes()}").join(",")
+  scores = five.all.map(song => "\"{song.title}\":{2 * song.changes()}").join(",")
   tab.store(:local, "records", `{"fewest_throws":{` + scores + "}}")
   tab.visit("/")
   tab
@@ -47,7 +47,7 @@ fn open_full_songbook() -> BrowserTab {
 
 fn press_by_keyboard(tab: BrowserTab, button: Str, key: Str) {
   tab.press_in(role(:button, "Songs"), key)
-  for _ in 0..3 * songs.size {
+  for _ in 0..3 * five.all.size {
     if not tab.is_focused(button) { tab.press("tab") }
   }
 

@@ -1,5 +1,6 @@
 // Places and evening songs, when the page is open in several tabs.
 import test_tabs { css, open_tab }
+import ./five
 import ./helpers/known_throws {
   at_a_minor, finish_by_easiest_routes, past_a, past_a_and_g, past_e_and_f, past_g, to_b_minor,
 }
@@ -9,7 +10,6 @@ import ./helpers/player {
 import ./helpers/reading { lit, starred }
 import ./helpers/songs_dialog { choose, listen, songbook }
 import ./keepsake
-import ./songs { songs }
 
 with test_tabs
 
@@ -91,7 +91,7 @@ test "another tab's finish doesn't change the evening song that's on the screen"
 test "a tab that was frozen shows what was saved meanwhile" {
   tab = begin()
   tab.hide()
-  whole = finish_by_easiest_routes(songs[2])
+  whole = finish_by_easiest_routes(five.all[2])
   tab.store(:local, "songs/evening/Blue Hour", keepsake.write(whole), is_heard: false)
   tab.show()
   expect songbook(tab) == ["Lamplighting, Open now", "Blue Hour, Listen"]

@@ -1,12 +1,12 @@
+import ./five
 import ./helpers/written_songs { written }
 import ./notes { full_name, usual }
-import ./songs { songs }
 
 // What's heard of a chord in one of the five songs, after these notes.
 fn heard(song: Int, chord: Int, humming: Str) -> Text {
-  block = songs[song].block
+  block = five.all[song].block
   lights = WindowSet.matching(window => humming.contains(full_name(block.notes[window], usual)))
-  lead_to(songs[song].chords[chord], lights, block)
+  lead_to(five.all[song].chords[chord], lights, block)
     .notes(block)
     .sorted()
     .map(note => full_name(note, usual))
@@ -48,7 +48,7 @@ fn plain_lead(chord: Chord, humming: [Note], block: Block) -> List<Note> {
 
 test "whatever is lit, each chord of each song is heard whole, as the plain search has it" {
   set_time_limit(120s)
-  song = each(songs + [written("Tritone", "Cmaj7 F#maj7", 1)])
+  song = each(five.all + [written("Tritone", "Cmaj7 F#maj7", 1)])
   for lights in WindowSet.matching(_ => true).subsets() {
     for chord in song.chords[1..] {
       notes = lead_to(chord, lights, song.block).notes(song.block)

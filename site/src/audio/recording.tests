@@ -1,7 +1,7 @@
 import ../block { WindowId }
+import ../five
 import ../helpers/known_throws { finish_by_easiest_routes }
 import ../serenade { arrange }
-import ../songs { songs }
 import ../window_set { WindowSet }
 import ./ear { expect_sings, strength }
 
@@ -14,7 +14,7 @@ fn excerpt(file: [u8], bar: Int) -> List<F64> {
 }
 
 test "the recording moves from G3 to A3 and back, as the song does" {
-  file = record(songs[0].block, arrange(finish_by_easiest_routes(songs[0])))
+  file = record(five.all[0].block, arrange(finish_by_easiest_routes(five.all[0])))
   for bar, has_a in [false, true, true, false, false] {
     sound = excerpt(file, bar)
     expect (strength(sound, 24_000.0, 220.0) > 0.03) == has_a
@@ -24,14 +24,14 @@ test "the recording moves from G3 to A3 and back, as the song does" {
 
 test "each beat of each song's recording has the lit windows' notes, and its chime" {
   set_time_limit(120s)
-  song = each(songs)
+  song = each(five.all)
   beats = arrange(finish_by_easiest_routes(song))
   expect_sings(record(song.block, beats), song.block, beats)
 }
 
 // An ear can't tell such a note from the lower one's overtone, so this takes the lower one away.
 test "a note that's an octave above a lit one is in the recording just when its window is lit" {
-  block = each(songs).block
+  block = each(five.all).block
   for lower, note in block.notes {
     upper = block.notes.find(note + 12) else continue
     (alone, doubled) = (held_for_a_bar(block, [lower]), held_for_a_bar(block, [lower, upper]))

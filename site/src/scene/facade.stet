@@ -1,6 +1,7 @@
 // The block itself, apart from its windows. Only the balconies are in the ball's way.
 import ../block { WindowId, balcony_rect, floor_count, ground, window_center, column_count }
-import ../songs { Song, songs }
+import ../five
+import ../songs { Song }
 
 const wall_left = 112.0
 const wall_width = 576.0
@@ -11,7 +12,7 @@ const wall_hues = [348, 190, 226, 24, 280]
 
 // A built block's color goes by its notes, so that it stays as other songs come and go.
 fn wall_hue(song: Song) -> Int {
-  number = songs.find(song) else song.block.notes.sum(note => Int(note))
+  number = five.number_of(song) else song.block.notes.sum(note => Int(note))
   wall_hues[number % wall_hues.size]
 }
 
