@@ -64,11 +64,7 @@ fn sings_higher_upstairs(notes: [Note; window_count]) -> Bool {
   }
 }
 
-pub proof fn higher_floors_sing_higher(block: Block, upper: WindowId, lower: WindowId) {
-  claim if floor_of(upper) > floor_of(lower) { block.notes[upper] > block.notes[lower] }
-}
-
-// The same rule as the player sees it, which doesn't depend on how floors are numbered.
+// Block's rule as the player sees it, which doesn't depend on how floors are numbered.
 pub proof fn higher_in_the_picture_sings_higher(block: Block, upper: WindowId, lower: WindowId) {
   claim if window_center(upper).y < window_center(lower).y {
     block.notes[upper] > block.notes[lower]

@@ -81,20 +81,21 @@ fn first_touch(path: [Point], window: WindowId) -> Int? {
   path.find_where(ball => pane.meets_circle(ball, ball_radius))
 }
 
-data Ball { position: Point, velocity: Point }
+// Where the ball is and how it's moving, while its path is being traced.
+data Motion { position: Point, velocity: Point }
 
 // Throws the ball just hard enough to peak where it's aimed, if nothing is in its way.
-fn Ball.thrown(aim: Aim) -> Ball {
+fn Motion.thrown(aim: Aim) -> Motion {
   hand = aim.spot.hand()
   offset = aim.peak() - hand
   seconds = (-2.0 * offset.y / gravity).sqrt()
-  Ball { position: hand, velocity: Point { x: offset.x / seconds, y: -gravity * seconds } }
+  Motion { position: hand, velocity: Point { x: offset.x / seconds, y: -gravity * seconds } }
 }
 
-fn Ball.next_position(self) -> Point { @position + (@velocity + pull / 2.0) * step_seconds }
+fn Motion.next_position(self) -> Point { @position + (@velocity + pull / 2.0) * step_seconds }
 
 // Moves the ball on by one step, and returns true if it bounced.
-fn Ball.step(edit self, balconies: [Rect]) -> Bool {
+fn Motion.step(edit self, balconies: [Rect]) -> Bool {
   next = @next_position()
   if not is_blocked(next, balconies) {
     @position = next
@@ -127,7 +128,7 @@ fn trace_path(balconies: [Rect], aim: Aim) -> (List<Point>, List<Int>) {
   claim result.0.first() == aim.spot.hand()
   claim every point in result.0 { point == aim.spot.hand() or not is_blocked(point, balconies) }
 
-  var ball = Ball.thrown(aim)
+  var ball = Motion.thrown(aim)
   var path: List<Point> = [ball.position]
   var bounces = List<Int>()
   for step in 1..=max_steps {

@@ -51,10 +51,18 @@ pub fn Puzzle.find_route(self, shots: [Shot], throws_left: Int) -> Route? {
   none
 }
 
-// Shows that a shot which solves the puzzle reaches the chord when it's really thrown.
-pub fn is_reached_as_promised(take game: Game, shot: Shot, steps: Size) -> Bool {
-  claim result
+fn Puzzle.finishing_shot(self, shots: [Shot]) -> Shot? {
+  shots.first_where(shot => @after(shot).is_solved())
+}
 
+// A hint keeps its word: when a surveyed shot is really thrown, it leaves the lights that the
+// puzzle expects, and reaches the chord just when it solves the puzzle.
+pub proof fn a_shot_does_as_promised(before: Game, shot: Shot, steps: Size) {
+  claim is_reached_as_promised(before, shot, steps)
+}
+
+spec fn is_reached_as_promised(before: Game, shot: Shot, steps: Size) -> Bool {
+  var game = before
   chord = game.wanted() else return true
   if not game.can_throw() or shot.passed != Flight(game.song.block, shot.aim).passed() {
     return true
@@ -63,10 +71,7 @@ pub fn is_reached_as_promised(take game: Game, shot: Shot, steps: Size) -> Bool 
   promised = Puzzle { block: game.song.block, lights: game.lights(), chord }.after(shot)
   game.throw(shot.aim)
   game.fly(steps)
-  not game.is_ball_down()
-    or (game.land() == promised.is_solved() and game.lights() == promised.lights)
-}
-
-fn Puzzle.finishing_shot(self, shots: [Shot]) -> Shot? {
-  shots.first_where(shot => @after(shot).is_solved())
+  if not game.is_ball_down() { return true }
+  is_reached = game.land()
+  is_reached == promised.is_solved() and game.lights() == promised.lights
 }
