@@ -1,27 +1,26 @@
 // All the songs that can be played: the five, and then the player's own.
 import page
 import ./five
+import ./game { Game }
 import ./kept
 import ./manuscript { age, all_songs }
+import ./recent
+import ./records
 import ./shelf
-import ./song_key { key_of }
+import ./song_key { key_of, same_edition_in }
 import ./songs { Own, Song, Uuid }
 
 const folder = "own/"
 
 live texts = shelf.all_in(folder)
+
+// The songs as this tab last heard of them, which is what's drawn.
 pub live all = all_songs(@texts)
 
-// This song as it is now, which is none if it's been removed.
-pub fn latest(song: Song) -> Song? {
-  id = song.id()
-  @all.first_where(other => other.id() == id)
-}
-
-// The same, but it's none if its chords have been changed too.
-pub fn same_edition(song: Song) -> Song? {
-  now = try latest(song)
-  if key_of(now) == key_of(song) { now } else { none }
+// The songs without waiting to hear of another tab's change, which is what a save goes by.
+pub fn newest() -> List<Song> {
+  shelf.read_again()
+  @all
 }
 
 // The song that follows this one, even if this one has been removed.
@@ -30,10 +29,23 @@ pub fn after(song: Song) -> Song? {
   @all.first_where(other => age(other) > age(song))
 }
 
+// Someone who comes back finds the song that they left, or else the first that they haven't
+// finished.
+pub fn song_to_come_back_to() -> Song {
+  recent.latest_of(@all.filter(song => kept.place(song) is not none))
+    else @all.first_where(song => records.best(song) is none)
+    else five.all[0]
+}
+
+// Keeps a game in which a chord has just counted, unless another tab has removed its song or
+// changed its chords.
+pub fn keep(game: Game) {
+  if same_edition_in(newest(), game.song) is not none { kept.add(game) }
+}
+
 // Keeps a song that's just been built, after all the others.
 pub fn add(song: Song, typed: Str) -> Song {
-  shelf.read_again()
-  last: u32 = @all.last()?.own?.position else 0
+  last: u32 = newest().last()?.own?.position else 0
 
   // Only a position that was written by hand could have none after it, and songs can share one.
   position = last.checked_add(1) else last
@@ -59,8 +71,7 @@ pub fn revise(earlier: Song, edited: Song, typed: Str) -> Song {
 }
 
 pub fn remove(song: Song) {
-  shelf.read_again()
-  now = latest(song) else return
+  now = song.latest_in(newest()) else return
   shelf.remove("{folder}{now.id()}")
   kept.drop_everything(now)
 }

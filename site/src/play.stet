@@ -7,8 +7,8 @@ import ./frames { Frames }
 import ./game { Game, max_throws }
 import ./kept
 import ./library
-import ./records
 import ./serenade
+import ./song_key { same_edition_in }
 import ./songs { Song }
 import ./voice_leading { lead_to }
 import ./window_set { WindowSet }
@@ -35,7 +35,7 @@ pub var cheering: Text? = none
 var heard: WindowSet? = none
 
 // Another tab may have renamed or respelled the song since it was opened.
-pub live song: Song = library.same_edition(@opened) else @opened
+pub live song: Song = same_edition_in(library.all, @opened) else @opened
 
 pub live block = @opened.block
 pub live spelling = @song.spelling
@@ -64,17 +64,11 @@ pub live progress = F64(@game.reached.size - 1) / F64(@game.song.changes())
 task pick_up {
   run while not @has_begun
 
-  open(kept.place_or_opening(song_to_pick_up()))
+  open(kept.place_or_opening(library.song_to_come_back_to()))
   loop {
-    await until library.same_edition(@opened) is none
-    open(kept.place_or_opening(library.latest(@opened) else song_to_pick_up()))
+    await until same_edition_in(library.all, @opened) is none
+    open(kept.place_or_opening(@opened.latest_in(library.all) else library.song_to_come_back_to()))
   }
-}
-
-// Someone who comes back finds the song that they left, or else the first that they haven't
-// finished.
-fn song_to_pick_up() -> Song {
-  kept.latest_half_played() else records.first_unfinished() else five.all[0]
 }
 
 fn open(take game: Game) {
@@ -156,7 +150,7 @@ task fly {
 
   is_first_throw = @game.throws == 0
   if not @game.land() { return }
-  kept.keep(@game)
+  library.keep(@game)
   cheer(
     "{@game.last_chord().title(@spelling)}{if is_first_throw { ", in one throw" } else { "" }}!"
   )

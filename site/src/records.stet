@@ -1,7 +1,8 @@
-// The fewest throws in which each song has been finished, kept in the browser.
+// The fewest throws in which each song has been finished, kept in the browser. They're all in one
+// slot, and not on the shelf, because browsers have held them so since before there was a shelf. A
+// slot shows its own notice if it can't be saved.
 import json { Json }
 import storage
-import ./library
 import ./song_key { key_of }
 import ./songs { Song }
 
@@ -11,9 +12,6 @@ Records is Json
 live saved = storage.slot("records", Records {})
 
 pub fn best(song: Song) -> Int? { @saved.value.fewest_throws.get(key_of(song)) }
-
-// The first song that hasn't been finished, if there is one.
-pub fn first_unfinished() -> Song? { library.all.first_where(song => best(song) is none) }
 
 pub fn drop(song: Song) {
   if best(song) is none { return }

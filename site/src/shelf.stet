@@ -1,6 +1,6 @@
 // Texts that are kept in the browser, each under its own key, so that neither damage to one nor
 // another tab's save can harm the rest. Any that the browser refuses last until the page is closed,
-// and the player is told.
+// and the player is told. Places, evening songs and a player's own songs are all kept here.
 import storage
 import widgets/toasts
 
@@ -13,6 +13,7 @@ pub table Kind | words: Str {
   evening_song | "evening song"
 }
 
+// A view can't ask the browser, so it's drawn from this copy.
 var stored = read_all()
 
 // The changes that the browser refused, where none is a removal.
@@ -31,8 +32,15 @@ task catch_up {
   }
 }
 
+// The text as this tab last heard of it.
 pub fn get(key: Str) -> Text? {
   if @unsaved.get(key) is some(text) { text } else { @stored.get(key) }
+}
+
+// The same, without waiting to hear of another tab's change.
+pub fn get_newest(key: Str) -> Text? {
+  read_again()
+  get(key)
 }
 
 // The texts whose keys start with `folder`, by the rest of their keys.

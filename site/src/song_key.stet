@@ -10,6 +10,13 @@ pub fn key_of(song: Song) -> Text {
   "{own.id}/{own.edition}/{song.chords.map(chord => chord.symbol(usual)).join(" ")}"
 }
 
+// This song as it is among these, which is none if it's been removed or its chords have been
+// changed.
+pub fn same_edition_in(songs: [Song], song: Song) -> Song? {
+  now = try song.latest_in(songs)
+  if key_of(now) == key_of(song) { now } else { none }
+}
+
 // The five are kept by title, so two with one title would share all that the browser keeps.
 expect Set.of(five.all.map(song => song.title)).size == five.all.size
 

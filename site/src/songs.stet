@@ -25,3 +25,9 @@ pub fn Song.changes(self) -> Int { @chords.size - 1 }
 
 // What tells a song from the others, however it's edited.
 pub fn Song.id(self) -> Text { @own?.id else @title }
+
+// This song as it is among these, which is none if it's been removed.
+pub fn Song.latest_in(self, songs: [Song]) -> Song? {
+  id = @id()
+  songs.first_where(other => other.id() == id)
+}

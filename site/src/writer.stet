@@ -22,7 +22,7 @@ pub view Writer(editing: Song?, on.save: Song, on.close) {
 
   // Another tab may edit or remove the song meanwhile. A field that's left alone doesn't undo its
   // edit.
-  live earlier: Song? = if editing is some(song) { library.latest(song) } else { none }
+  live earlier: Song? = if editing is some(song) { song.latest_in(library.all) } else { none }
   live new_title: Text = if @title == editing?.title { @earlier?.title else @title } else { @title }
   live new_chords: Text = if @chords == editing?.own?.typed {
     @earlier?.own?.typed else @chords
