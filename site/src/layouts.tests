@@ -1,6 +1,6 @@
 import ./block { Block }
-import ./five
 import ./survey { survey }
+import ./five
 
 test "a layout lists exactly the passes that a hint's survey finds" {
   set_time_limit(120s)

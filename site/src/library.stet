@@ -43,8 +43,13 @@ pub fn keep(game: Game) {
   if same_edition_in(newest(), game.song) is not none { kept.add(game) }
 }
 
-// Keeps a song that's just been built, after all the others.
-pub fn add(song: Song, typed: Str) -> Song {
+// Keeps a song that a player has written or edited, and returns it as it's kept.
+pub fn save(song: Song, typed: Str, replaces: Song?) -> Song {
+  if replaces is some(earlier) { revise(earlier, song, typed) } else { add(song, typed) }
+}
+
+// Keeps a new song, after all the others.
+fn add(song: Song, typed: Str) -> Song {
   last: u32 = newest().last()?.own?.position else 0
 
   // Only a position that was written by hand could have none after it, and songs can share one.
@@ -56,7 +61,7 @@ pub fn add(song: Song, typed: Str) -> Song {
 
 // Puts an edited song in the place of the one that it was. Only the same chords inherit what was
 // kept.
-pub fn revise(earlier: Song, edited: Song, typed: Str) -> Song {
+fn revise(earlier: Song, edited: Song, typed: Str) -> Song {
   claim result.id() == earlier.id() and result.own?.position == earlier.own?.position
   claim if edited.chords == earlier.chords { key_of(result) == key_of(earlier) }
 

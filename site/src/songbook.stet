@@ -58,7 +58,7 @@ pub view Songbook(on.choose: Choice, on.close) {
     </footer>
   </dialog.Dialog>
   if @is_writing {
-    <Writer editing={@editing} on.save={on.choose(:play(value))} on.close={@is_writing = false}/>
+    <Writer original={@editing} on.save={on.choose(:play(value))} on.close={@is_writing = false}/>
   }
 }
 
