@@ -7,7 +7,7 @@ import ./notes { NoteName, in_words }
 import ./play
 
 pub view Ask(chord: Chord) {
-  live difference = chord.difference(play.game_lights.notes(play.block))
+  live difference = chord.difference(play.played_lights.notes(play.block))
   live throws_left = play.game.throws_left()
 
   <section

@@ -4,7 +4,7 @@ import ./chords { is_heard, recognize }
 import ./notes { Note, NoteName, Spelling, in_words, usual }
 import ./play
 
-live notes_after = play.game_lights.toggled_by(aiming.preview.passed()).notes(play.block)
+live notes_after = play.played_lights.toggled_by(aiming.preview.passed()).notes(play.block)
 
 pub live would_match =
   play.can_throw and play.game.wanted() is some(chord) and chord.matches(@notes_after)

@@ -31,7 +31,7 @@ pub live advice: Text = match @route {
 pub fn toggle() { @is_on = not @is_on }
 
 fn find_route() -> Route? {
-  puzzle = Puzzle { block: play.block, lights: play.game_lights, chord: try play.game.wanted() }
+  puzzle = Puzzle { block: play.block, lights: play.played_lights, chord: try play.game.wanted() }
   puzzle.find_route(try @surveys.get(play.block.balconies), play.game.throws_left())
 }
 

@@ -18,8 +18,9 @@ pub type Phase = waiting | playing | listening
 
 pub var game = Game(five.all[0])
 
-// This is the game's song, kept apart since the game changes at every frame of a flight.
-var opened = five.all[0]
+// This is `game.song`. The game changes at every frame of a flight, and the two live values that
+// follow this would otherwise be worked out again each time.
+var song_as_opened = five.all[0]
 
 pub var phase = Phase.waiting
 pub var has_thrown = false
@@ -34,23 +35,24 @@ pub var cheering: Text? = none
 // The windows that sing the chord that's asked for, while the player is hearing it.
 var heard: WindowSet? = none
 
-// Another tab may have renamed or respelled the song since it was opened.
-pub live song: Song = same_edition_in(library.all, @opened) else @opened
+// The open song, for every other file to use. It follows another tab's new title or spelling, but
+// its chords are always the game's.
+pub live song: Song = same_edition_in(library.all, @song_as_opened) else @song_as_opened
 
-pub live block = @opened.block
+pub live block = @song_as_opened.block
 pub live spelling = @song.spelling
 
 // The windows as the player's throws have left them, which is what the next throw starts from.
-pub live game_lights = @game.lights()
+pub live played_lights = @game.lights()
 
 // The picture and the sound both follow this, and nothing else says what's lit.
-pub live lights = match @phase {
+pub live shown_lights = match @phase {
   :waiting => WindowSet.empty()
-  :playing => @heard else @game_lights
+  :playing => @heard else @played_lights
   :listening => concert.beat?.lights else WindowSet.empty()
 }
 
-pub live sounding = @lights.notes(@block)
+pub live sounding = @shown_lights.notes(@block)
 
 pub live has_begun = @phase != :waiting
 pub live is_underway = @has_begun and not @game.is_finished()
@@ -59,15 +61,15 @@ pub live is_out_of_throws = @game.throws == max_throws
 pub live can_try_again = @game.throws > 0 or @game.ball is not none
 
 // How much of the song has been reached, from 0 to 1.
-pub live progress = F64(@game.reached.size - 1) / F64(@game.song.changes())
+pub live progress = F64(@game.reached.size - 1) / F64(@song.changes())
 
 task pick_up {
   run while not @has_begun
 
   open(kept.place_or_opening(library.song_to_come_back_to()))
   loop {
-    await until same_edition_in(library.all, @opened) is none
-    open(kept.place_or_opening(@opened.latest_in(library.all) else library.song_to_come_back_to()))
+    await until same_edition_in(library.all, @song) is none
+    open(kept.place_or_opening(@song.latest_in(library.all) else library.song_to_come_back_to()))
   }
 }
 
@@ -76,7 +78,7 @@ fn open(take game: Game) {
   concert.stop()
   stop_hearing()
   @cheering = none
-  @opened = game.song
+  @song_as_opened = game.song
   @game = game
 }
 
@@ -123,7 +125,7 @@ pub action hear() {
   claim Game.throw never called and Game.land never called and Game.try_again never called
 
   chord = @game.wanted() else return
-  @heard = lead_to(chord, @game_lights, @block)
+  @heard = lead_to(chord, @played_lights, @block)
   await sleep(2s)
   @heard = none
 }

@@ -89,9 +89,8 @@ view Line(from: Int, to: Int) {
   }
 }
 
-live summary = play.game.song.chords[..play.game.reached.size]
-  .map(chord => chord.title(play.spelling))
-  .join(", ")
+live summary =
+  play.song.chords[..play.game.reached.size].map(chord => chord.title(play.spelling)).join(", ")
 
 view HeldNote(held: Held) {
   live note = play.block.notes[held.window]

@@ -38,7 +38,7 @@ pub view Scene() {
         window={window}
         note={play.block.notes[window]}
         spelling={play.spelling}
-        is_lit={play.lights.has(window)}
+        is_lit={play.shown_lights.has(window)}
       />
     }
     for window in play.block.balconies { <Balcony window={window}/> }
@@ -48,7 +48,12 @@ pub view Scene() {
       <AimLine aim={aiming.aim} flight={aiming.preview} would_match={forecast.would_match}/>
     }
     if play.has_begun and play.game.wanted() is some(chord) {
-      <Badges block={play.block} lights={play.game_lights} chord={chord} spelling={play.spelling}/>
+      <Badges
+        block={play.block}
+        lights={play.played_lights}
+        chord={chord}
+        spelling={play.spelling}
+      />
     }
     if hints.aim is some(hint) {
       <HintRing peak={hint.peak()} radius={aiming.ring_radius}/>
