@@ -4,6 +4,7 @@ import widgets/tooltips
 import ./ask { Ask }
 import ./audio/speaker
 import ./banner { Banner }
+import ./choosing
 import ./controls { Controls }
 import ./finale { Finale }
 import ./kept
@@ -51,9 +52,9 @@ fn start(song: Song) { choose(:play(song)) }
 fn choose(choice: Choice) {
   speaker.switch_on()
   match choice {
-    :play(song) => play.start(song)
-    :start_over(song) => play.start_over(song)
-    :listen(song) => play.listen(song)
+    :play(song) => choosing.start(song)
+    :start_over(song) => choosing.start_over(song)
+    :listen(song) => choosing.listen(song)
   }
 
   keys.focus_scene()

@@ -2,6 +2,7 @@
 import icons { Icon }
 import ./chords { Chord, Difference }
 import ./game { max_throws }
+import ./hearing
 import ./keys
 import ./notes { NoteName, in_words }
 import ./play
@@ -58,7 +59,7 @@ pub view Ask(chord: Chord) {
 // A click hands the focus back, so that Space then throws. A key leaves it on the button, or
 // pressing that key again would spend a throw.
 fn hear(event: PointerEvent) {
-  play.hear()
+  hearing.start(play.game)
   if event.click_count > 0 { keys.focus_scene() }
 }
 

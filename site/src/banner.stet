@@ -1,12 +1,13 @@
 // What's shown over the roof, where the player is looking, when a chord is reached or missed.
 import icons { Icon }
+import ./cheer
 import ./keys
 import ./play
 
 pub view Banner() {
   <div class="banner">
     <div class="cheer" role="status">
-      if play.cheering is some(words) { <p key={words}>{words}</p> }
+      if cheer.words is some(words) { <p key={words}>{words}</p> }
     </div>
     if play.is_out_of_throws {
       <button class="retry" on.click={go_back()}>

@@ -1,4 +1,3 @@
-// "Hear it", which plays the chord that's asked for.
 import test_tabs { BrowserTab, becomes_true, css, open_tab, role, wait }
 import ./aim { Aim }
 import ./helpers/known_throws { past_a_and_g, past_g, past_high_a, past_nothing, perfect_throws }

@@ -4,6 +4,7 @@ import ./aim { Spot }
 import ./aiming
 import ./audio/speaker
 import ./geometry { Point }
+import ./hearing
 import ./hints
 import ./play
 
@@ -43,7 +44,7 @@ pub fn press(event: KeyEvent) {
     :nudge(offset) => aiming.nudge(offset)
     _ if event.repeat => return
     :stand(spot) => aiming.stand_at(spot)
-    :hear => play.hear()
+    :hear => hearing.start(play.game)
     :hint => hints.toggle()
     :try_again => play.try_again()
     :mute => speaker.toggle_mute()

@@ -3,6 +3,7 @@ import browser
 import sound
 import widgets/toasts
 import ../concert
+import ../flying
 import ../notes { Note }
 import ../play
 import ./choir { Choir, channels }
@@ -10,7 +11,7 @@ import ./cue { Cue, follow }
 
 live cue = Cue {
   notes: play.sounding,
-  bounces: play.bounces,
+  bounces: flying.bounces,
   beat: concert.position,
   struck: concert.beat?.struck.map(window => play.block.notes[window]),
   is_paused: @is_paused,
