@@ -1,7 +1,7 @@
-import test_tabs { css, open_tab }
+import test_tabs { becomes_true, css, open_tab }
 import ./helpers/known_throws { past_d }
-import ./helpers/player { begin, throw }
-import ./helpers/reading { lit }
+import ./helpers/player { ask_for_a_hint, begin, throw, throw_as_aimed }
+import ./helpers/reading { is_humming, lit, verdict }
 
 with test_tabs
 
@@ -12,6 +12,19 @@ test "the windows are dark until the player begins, and then they show the first
   tab.click("Light the first chord")
   expect lit(tab) == "G3 E4 C5"
   expect tab.name_of(css("#courtyard")) == "The courtyard. Lit windows: G3, E4, C5."
+}
+
+test "README.md's way to a first chord runs as it's shown" {
+  set_time_limit(120s)
+  tab = begin()
+  expect tab.is_visible("Lamplighting · chord 2 of 5")
+  expect becomes_true(1s, () => is_humming(tab, "G3 E4 C5")) and lit(tab) == "G3 E4 C5"
+  expect verdict(tab) == "To reach Am: G is extra. A is missing."
+  ask_for_a_hint(tab)
+  expect tab.is_visible("This throw leaves A, C and E: A minor!")
+  throw_as_aimed(tab)
+  expect lit(tab) == "A3 E4 C5" and tab.is_visible("A minor, in one throw!")
+  expect tab.texts(css(".goal h2")) == ["From Am to F major"]
 }
 
 test "each balcony is drawn under its window" {
