@@ -14,15 +14,14 @@ const no_block =
 
 // `original` is the song to edit, or none to write a new one.
 pub view Writer(original: Song?, on.save: Song, on.close) {
-  var draft = Draft(original)
   var problems = Problems {}
 
-  action save() {
+  action save(draft: Draft) {
     skip if running
 
-    checked = check() else return
+    checked = check(draft) else return
     speaker.switch_on()
-    found = await song_for(@draft, checked) catch problems {
+    found = await song_for(draft, checked) catch problems {
       @problems = problems
       return
     }
@@ -30,14 +29,14 @@ pub view Writer(original: Song?, on.save: Song, on.close) {
     song = found else return
 
     // During that wait, another tab may have taken the title, or renamed or removed the song.
-    now = check() else return
+    now = check(draft) else return
     await on.save(library.save(Song { ..song, title: now.title }, checked.typed, now.replaces))
   }
 
   // Shows any problems, and puts the focus on the first field that has one.
-  fn check() -> Checked? {
+  fn check(draft: Draft) -> Checked? {
     @problems = Problems {}
-    @draft.check(library.newest()) catch problems {
+    draft.check(library.newest()) catch problems {
       @problems = problems
       Window.focus(if problems.title is none { "song-chords" } else { "song-title" })
       return none
@@ -54,52 +53,14 @@ pub view Writer(original: Song?, on.save: Song, on.close) {
     <h2>
       if original is none { "Write a song" } else { "Edit your song" }
     </h2>
-    <form on.submit={save()}>
-      <Fields draft={edit @draft} problems={@problems} is_locked={save.running}/>
-      <footer>
-        <button type="button" on.click={cancel()}>"Cancel"</button>
-        <button class="primary" aria-busy={save.running}>"Save"</button>
-      </footer>
-    </form>
+    <SongForm
+      original={original}
+      problems={@problems}
+      is_saving={save.running}
+      on.save={save(value)}
+      on.cancel={cancel()}
+    />
   </dialog.AlertDialog>
-}
-
-view Fields(edit draft: Draft, problems: Problems, is_locked: Bool) {
-  <label>
-    "Title"
-    <input
-      id="song-title"
-      autofocus
-      autocomplete="off"
-      aria-invalid={problems.title is not none}
-      aria-describedby="title-problem"
-      readonly={is_locked}
-      value={edit @draft.title}
-    />
-  </label>
-  if problems.title is some(problem) { <p id="title-problem" role="alert">{problem}</p> }
-  <label>
-    "Chords"
-    <input
-      id="song-chords"
-      autocomplete="off"
-      autocapitalize="words"
-      autocorrect="off"
-      spellcheck="false"
-      aria-invalid={problems.chords is not none}
-      aria-describedby="chords-problem chords-help"
-      readonly={is_locked}
-      value={edit @draft.chords}
-    />
-  </label>
-  if problems.chords is some(problem) {
-    <p id="chords-problem" role="alert">{problem}</p>
-  }
-  <p id="chords-help">
-    "For example, " <b>"C G Am F"</b> " or " <b>"Bbmaj7 | Gm7 | Csus4 | C7"</b> ". "
-    "Write {fewest_chords} to {most_chords} chords. Each is a capital A to G, then perhaps # or b "
-    "for a black key, then nothing, m, sus4, 7, maj7 or m7."
-  </p>
 }
 
 // The same chords keep their block, and new ones get a new block. It's none if the player would
@@ -127,4 +88,50 @@ fn agrees_to_start_afresh(song: Song) -> Bool {
     decline: "Keep them",
     is_destructive: true,
   )
+}
+
+view SongForm(original: Song?, problems: Problems, is_saving: Bool, on.save: Draft, on.cancel) {
+  var draft = Draft(original)
+
+  <form on.submit={on.save(@draft)}>
+    <label>
+      "Title"
+      <input
+        id="song-title"
+        autofocus
+        autocomplete="off"
+        aria-invalid={problems.title is not none}
+        aria-describedby="title-problem"
+        readonly={is_saving}
+        value={edit @draft.title}
+      />
+    </label>
+    if problems.title is some(problem) { <p id="title-problem" role="alert">{problem}</p> }
+    <label>
+      "Chords"
+      <input
+        id="song-chords"
+        autocomplete="off"
+        autocapitalize="words"
+        autocorrect="off"
+        spellcheck="false"
+        aria-invalid={problems.chords is not none}
+        aria-describedby="chords-problem chords-help"
+        readonly={is_saving}
+        value={edit @draft.chords}
+      />
+    </label>
+    if problems.chords is some(problem) {
+      <p id="chords-problem" role="alert">{problem}</p>
+    }
+    <p id="chords-help">
+      "For example, " <b>"C G Am F"</b> " or " <b>"Bbmaj7 | Gm7 | Csus4 | C7"</b> ". "
+      "Write {fewest_chords} to {most_chords} chords. Each is a capital A to G, then perhaps # or b "
+      "for a black key, then nothing, m, sus4, 7, maj7 or m7."
+    </p>
+    <footer>
+      <button type="button" on.click={on.cancel()}>"Cancel"</button>
+      <button class="primary" aria-busy={is_saving}>"Save"</button>
+    </footer>
+  </form>
 }
